@@ -1,0 +1,60 @@
+// Binary angles. A full turn is 2^64 units, so the wrapping of a u64 is the wrapping of the circle.
+
+// A direction, measured counterclockwise from the positive x axis, in units of 2^-64 of a turn.
+pub data Angle { units: u64 }
+
+pub const zero = Angle { units: 0 }
+pub const eighth_turn = Angle { units: 1 << 61 }
+pub const quarter_turn = Angle { units: 1 << 62 }
+pub const half_turn = Angle { units: 1 << 63 }
+
+pub fn Angle.plus(self, other: Angle) -> Angle {
+  claim result.units == (@units + other.units) % (1 << 64)
+
+  Angle { units: @units +% other.units }
+}
+
+pub fn Angle.minus(self, other: Angle) -> Angle {
+  claim result.plus(other) == self
+
+  Angle { units: @units -% other.units }
+}
+
+pub fn Angle.negated(self) -> Angle {
+  claim result.plus(self) == zero
+
+  zero.minus(self)
+}
+
+// Returns the angle that's nearest to count / per_turn of a turn, such as an encoder's position.
+pub fn Angle.from_count(count: Int, per_turn: Int) -> Angle {
+  require per_turn > 0
+
+  within_turn = i128(count.floor_mod(per_turn))
+  Angle { units: u64((within_turn * (1 << 64) + per_turn / 2) / per_turn) }
+}
+
+pub fn Angle.from_degrees(degrees: Int) -> Angle { Angle.from_count(degrees, 360) }
+
+// Returns the nearest of per_turn equal marks around the circle, numbered from 0. An angle that's
+// halfway between two marks goes to the counterclockwise one.
+pub fn Angle.to_count(self, per_turn: Int) -> Int {
+  require per_turn > 0
+
+  claim 0 <= result < per_turn
+
+  nearest = (i128(@units) * per_turn + (1 << 63)) >> 64
+  if nearest == per_turn { 0 } else { Int(nearest) }
+}
+
+// Like to_count, but numbers the marks from the half turn onward as negative, so that with 360 of
+// them the result is from -180 to 179.
+pub fn Angle.to_signed_count(self, per_turn: Int) -> Int {
+  require per_turn > 0
+
+  claim -per_turn <= 2 * result < per_turn
+  claim result.floor_mod(per_turn) == @to_count(per_turn)
+
+  count = @to_count(per_turn)
+  if count < per_turn - count { count } else { count - per_turn }
+}

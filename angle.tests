@@ -1,0 +1,44 @@
+type PerTurn = Int where it > 0
+
+test Angle.from_degrees {
+  0    => zero
+  45   => eighth_turn
+  90   => quarter_turn
+  180  => half_turn
+  -180 => half_turn
+  -270 => quarter_turn
+  720  => zero
+  120  => Angle { units: 0x5555_5555_5555_5555 }
+  240  => Angle { units: 0xaaaa_aaaa_aaaa_aaab }
+}
+
+test "sums and differences wrap around the circle" {
+  expect half_turn.plus(half_turn) == zero
+  expect Angle.from_degrees(350).plus(Angle.from_degrees(30)).to_count(360) == 20
+  expect Angle.from_degrees(10).minus(Angle.from_degrees(30)).to_signed_count(360) == -20
+  expect half_turn.negated() == half_turn
+}
+
+test "a count goes to the nearest mark, and the last half mark wraps to 0" {
+  expect Angle { units: (1 << 61) - 1 }.to_count(4) == 0
+  expect eighth_turn.to_count(4) == 1
+  expect Angle { units: u64.max_value() }.to_count(360) == 0
+  expect half_turn.to_signed_count(360) == -180
+  expect Angle.from_degrees(179).to_signed_count(360) == 179
+  expect half_turn.to_signed_count(1) == 0
+}
+
+test "a count comes back as it went in, less any whole turns" (count: Int, per_turn: PerTurn) {
+  expect Angle.from_count(count, per_turn).to_count(per_turn) == count.floor_mod(per_turn)
+}
+
+test "the largest counts come back too" {
+  most = Int.max_value()
+  count = each(Int.min_value(), -1, most - 1, most)
+  expect Angle.from_count(count, most).to_count(most) == count.floor_mod(most)
+}
+
+// Without this, sin(-30°) might not be exactly -sin(30°).
+test "negating a count exactly negates its angle" (count: i32, per_turn: PerTurn) {
+  expect Angle.from_count(-Int(count), per_turn) == Angle.from_count(count, per_turn).negated()
+}
