@@ -1,0 +1,18 @@
+const sixteen_bits: Cordic = Cordic.new(16)
+
+test "a calculator can be made while the program is built" {
+  expect sixteen_bits.bits() == 16 and sixteen_bits.one() == 65_536
+  expect sixteen_bits.steps() == 18 and sixteen_bits.guard_bits() == 8
+}
+
+test "every accuracy up to the limit is accepted" {
+  bits = each(1..=52)
+  expect Cordic.new(bits).bits() == bits
+}
+
+test "an accuracy that can't be met is refused" {
+  bits = each(Int.min_value(), -1, 0, 53, 64, Int.max_value())
+  expect Cordic.new(bits) fails UnsupportedAccuracy { bits }
+}
+
+expect "{UnsupportedAccuracy { bits: 60 }}" == "can't give 60 good bits, only from 1 to 52"
