@@ -3,7 +3,9 @@
 pub module
 
 import ./angle as angles
-import ./plan as plans { Bits, Plan }
+import ./octant
+import ./plan as plans { Bits, Plan, shift_rounded }
+import ./rotations
 
 pub type Angle = angles.Angle
 
@@ -47,4 +49,29 @@ pub fn Cordic.one(self) -> Int {
   claim result == 1 << @bits()
 
   1 << @plan.bits
+}
+
+// Both are scaled so that `Cordic.one()` stands for 1.
+pub data SinCos { sin: Int, cos: Int }
+
+// Returns an angle's sine and cosine. Each is less than one unit from its true value.
+pub fn Cordic.sin_cos(self, angle: Angle) -> SinCos {
+  (folded, mirrors) = octant.fold_angle(angle)
+  (x, y) = @point_in_first_eighth(folded)
+  (cos, sin) = mirrors.unfold_point(x, y)
+  SinCos { sin, cos }
+}
+
+pub fn Cordic.sin(self, angle: Angle) -> Int { @sin_cos(angle).sin }
+pub fn Cordic.cos(self, angle: Angle) -> Int { @sin_cos(angle).cos }
+
+// The two ends of the eighth lie on mirrors, so their points have to be their own images.
+inline fn Cordic.point_in_first_eighth(self, units: Int) -> (Int, Int) {
+  if units == 0 { return (@one(), 0) }
+
+  // The vector starts short, so that the steps stretch it to a length of 1.
+  start = (1 << @plan.width) - @plan.excess
+  (x, y) = rotations.turn_by(@plan, start, 0, units >> (plans.max_width - @plan.width))
+  cos = shift_rounded(x, @guard_bits())
+  (cos, if units == eighth_turn.units { cos } else { shift_rounded(y, @guard_bits()) })
 }

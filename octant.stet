@@ -1,0 +1,25 @@
+// Three mirrors bring any direction into the first eighth of the circle. Only that eighth is ever
+// calculated, which is why the results are exactly symmetric.
+import ./angle { Angle, eighth_turn, half_turn, quarter_turn }
+
+// The mirrors that were used, in the order that they were.
+pub data Octant { flips_y: Bool, flips_x: Bool, swaps: Bool }
+
+// Returns an angle's image in the first eighth, from 0 to 2^61 units, and how it got there.
+pub inline fn fold_angle(angle: Angle) -> (Int, Octant) {
+  claim 0 <= result.0 <= 1 << 61
+
+  flips_y = angle.units > half_turn.units
+  in_half = if flips_y { angle.negated().units } else { angle.units }
+  flips_x = in_half > quarter_turn.units
+  in_quarter = if flips_x { half_turn.units - in_half } else { in_half }
+  swaps = in_quarter > eighth_turn.units
+  in_eighth = if swaps { quarter_turn.units - in_quarter } else { in_quarter }
+  (Int(in_eighth), Octant { flips_y, flips_x, swaps })
+}
+
+// Takes a point in the first eighth back out through the mirrors.
+pub inline fn Octant.unfold_point(self, x: Int, y: Int) -> (Int, Int) {
+  (across, up) = if @swaps { (y, x) } else { (x, y) }
+  (if @flips_x { -across } else { across }, if @flips_y { -up } else { up })
+}

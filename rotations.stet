@@ -1,0 +1,20 @@
+// CORDIC's inner loops. Step i turns a vector one way or the other by atan(2^-i), which takes two
+// shifts and two additions. Callers first bring the angle within an eighth of a turn, so step 0
+// isn't needed.
+//
+// Which way to turn is a coin toss, so the loops don't branch on it. They XOR with a mask that's 0
+// or -1. That gives -n - 1 in place of -n, but once it's shifted, it's within one unit of the true
+// quotient, just as a plain shift is.
+import ./plan { Plan }
+
+// Turns (x, y) by an angle of up to an eighth of a turn either way, and stretches it by the gain.
+pub inline fn turn_by(plan: Plan, start_x: Int, start_y: Int, angle: Int) -> (Int, Int) {
+  var x = start_x, y = start_y, left = angle
+  for i in 1..plan.steps + 1 {
+    mask = left >> 63
+    (x, y) = (x - ((y ^ mask) >> i), y + ((x ^ mask) >> i))
+    left = left + mask - (plan.step_angles[i] ^ mask)
+  }
+
+  (x, y)
+}

@@ -1,0 +1,54 @@
+// The true answers, to far more bits than any accuracy asks for. They come from Taylor series and
+// multiplication, and share no code or constants with the package.
+
+const one = i128(1) << 120
+const pi: i128 = 4175892906503776358826876457663557747  // It's scaled by `one`, and is from mpmath.
+
+fn scaled(a: i128, b: i128, divisor: i128) -> i128 {
+  a.mul_div(b, divisor, :half_even) else panic("the reference overflowed")
+}
+
+// The sine and cosine of units / 2^64 of a turn, scaled by `one`.
+pub fn sin_cos(units: u64) -> (i128, i128) {
+  radians = scaled(pi, Int.wrap(units), i128(1) << 63)
+  var sin: i128 = 0, cos: i128 = 0, term = one, n = 0
+  while term != 0 {
+    match n % 4 {
+      0 => cos += term
+      1 => sin += term
+      2 => cos -= term
+      else => sin -= term
+    }
+
+    n += 1
+    term = scaled(term, radians, one) / n
+  }
+
+  (sin, cos)
+}
+
+// The larger error of a sine and a cosine that are scaled by 2^bits, in units of their last bit.
+pub fn sin_cos_error(units: u64, bits: Int, sin: Int, cos: Int) -> F64 {
+  (true_sin, true_cos) = sin_cos(units)
+  last_bit = one >> bits
+  F64(max((sin * last_bit - true_sin).abs(), (cos * last_bit - true_cos).abs())) / F64(last_bit)
+}
+
+fn is_near(units: u64, true_sin: i128, true_cos: i128) -> Bool {
+  (sin, cos) = sin_cos(units)
+  (sin - true_sin).abs() < 1024 and (cos - true_cos).abs() < 1024
+}
+
+test "the reference agrees with mpmath to 110 bits" {
+  expect is_near(
+    0x1234_5678_9abc_def0,
+    574340473887283540459242757534734816,
+    1198741041607116621529971702314651593,
+  )
+  expect is_near(0x7fff_ffff_ffff_ffff, 452751216129820178, -1329227995784915872903807060280344576)
+  expect is_near(
+    0xb000_0000_0000_0001,
+    -1228046539346682719610637131591235703,
+    -508673531822740685212010415666933260,
+  )
+}
