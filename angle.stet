@@ -58,3 +58,12 @@ pub fn Angle.to_signed_count(self, per_turn: Int) -> Int {
   count = @to_count(per_turn)
   if count < per_turn - count { count } else { count - per_turn }
 }
+
+// Splits an angle into whole quarter turns, and the units that are left either way.
+pub inline fn nearest_quarter(angle: Angle) -> (Int, Int) {
+  claim 0 <= result.0 < 4 and -(1 << 61) <= result.1 < 1 << 61
+  claim ((result.0 << 62) + result.1 - angle.units) % (1 << 64) == 0
+
+  shifted = angle.plus(eighth_turn).units
+  (Int(shifted >> 62), Int(shifted % quarter_turn.units) - Int(eighth_turn.units))
+}

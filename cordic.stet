@@ -6,8 +6,11 @@ import ./angle as angles
 import ./octant
 import ./plan as plans { Bits, Plan, shift_rounded }
 import ./rotations
+import ./vector as vectors { Scale }
 
 pub type Angle = angles.Angle
+pub type Vector = vectors.Vector
+pub type Overflow = vectors.Overflow
 
 pub const zero_angle: Angle = angles.zero
 pub const eighth_turn: Angle = angles.eighth_turn
@@ -71,7 +74,22 @@ inline fn Cordic.point_in_first_eighth(self, units: Int) -> (Int, Int) {
 
   // The vector starts short, so that the steps stretch it to a length of 1.
   start = (1 << @plan.width) - @plan.excess
-  (x, y) = rotations.turn_by(@plan, start, 0, units >> (plans.max_width - @plan.width))
+  (x, y) = rotations.turn_by(@plan, start, 0, units)
   cos = shift_rounded(x, @guard_bits())
   (cos, if units == eighth_turn.units { cos } else { shift_rounded(y, @guard_bits()) })
+}
+
+// Turns a vector counterclockwise. Each coordinate is off by less than 1/2 + length / 2^bits, and
+// whole quarter turns are exact.
+pub fn Cordic.rotate(self, vector: Vector, angle: Angle) -> Vector fails Overflow {
+  (quarters, rest) = angles.nearest_quarter(angle)
+  if rest == 0 { return vector.turned_by_quarters(quarters) }
+
+  scale = Scale.new(vector, @plan.width)
+  loaded = Vector { x: scale.load(vector.x), y: scale.load(vector.y) }.turned_by_quarters(quarters)
+  (x, y) = rotations.turn_by(@plan, loaded.x, loaded.y, rest)
+  Vector {
+    x: scale.unload(rotations.without_gain(@plan, x)),
+    y: scale.unload(rotations.without_gain(@plan, y)),
+  }
 }

@@ -5,11 +5,12 @@
 // Which way to turn is a coin toss, so the loops don't branch on it. They XOR with a mask that's 0
 // or -1. That gives -n - 1 in place of -n, but once it's shifted, it's within one unit of the true
 // quotient, just as a plain shift is.
-import ./plan { Plan }
+import ./plan { Plan, max_width }
 
-// Turns (x, y) by an angle of up to an eighth of a turn either way, and stretches it by the gain.
-pub inline fn turn_by(plan: Plan, start_x: Int, start_y: Int, angle: Int) -> (Int, Int) {
-  var x = start_x, y = start_y, left = angle
+// Turns (x, y) by up to an eighth of a turn either way, in an Angle's units, and stretches it by
+// the gain.
+pub inline fn turn_by(plan: Plan, start_x: Int, start_y: Int, units: Int) -> (Int, Int) {
+  var x = start_x, y = start_y, left = units >> (max_width - plan.width)
   for i in 1..plan.steps + 1 {
     mask = left >> 63
     (x, y) = (x - ((y ^ mask) >> i), y + ((x ^ mask) >> i))
@@ -17,4 +18,15 @@ pub inline fn turn_by(plan: Plan, start_x: Int, start_y: Int, angle: Int) -> (In
   }
 
   (x, y)
+}
+
+// Undoes the steps' stretching, with a shift and a subtraction for each set bit of the excess.
+pub inline fn without_gain(plan: Plan, n: Int) -> Int {
+  var shrunk = n, bits_left = plan.excess
+  while bits_left != 0 {
+    shrunk -= n >> (plan.width - bits_left.trailing_zeros())
+    bits_left &= bits_left - 1
+  }
+
+  shrunk
 }

@@ -34,6 +34,32 @@ pub fn sin_cos_error(units: u64, bits: Int, sin: Int, cos: Int) -> F64 {
   F64(max((sin * last_bit - true_sin).abs(), (cos * last_bit - true_cos).abs())) / F64(last_bit)
 }
 
+// Where (x, y) ends up when it's turned by an angle, scaled by 2^60.
+pub fn rotated(x: Int, y: Int, units: u64) -> (i128, i128) {
+  (sin, cos) = sin_cos(units)
+  (
+    scaled(x, cos, 1 << 60) - scaled(y, sin, 1 << 60),
+    scaled(x, sin, 1 << 60) + scaled(y, cos, 1 << 60),
+  )
+}
+
+// How much of the promised 1/2 + length / 2^bits a coordinate or a length is off by. The half is
+// taken off first, since a float would lose a short vector's allowance beside it.
+fn share_of_allowance(found: Int, exact: i128, x: Int, y: Int, bits: Int) -> F64 {
+  beyond_half = (i128(found) * (1 << 60) - exact).abs() - (1 << 59)
+  if beyond_half < 0 { return 0.0 }
+  F64(beyond_half) / F64(1 << 60) / (F64(x).hypot(F64(y)) / F64(1 << bits))
+}
+
+// The larger error in a turned vector's coordinates, as a share of what's allowed.
+pub fn rotation_error(x: Int, y: Int, units: u64, bits: Int, found: (Int, Int)) -> F64 {
+  (true_x, true_y) = rotated(x, y, units)
+  max(
+    share_of_allowance(found.0, true_x, x, y, bits),
+    share_of_allowance(found.1, true_y, x, y, bits),
+  )
+}
+
 fn is_near(units: u64, true_sin: i128, true_cos: i128) -> Bool {
   (sin, cos) = sin_cos(units)
   (sin - true_sin).abs() < 1024 and (cos - true_cos).abs() < 1024

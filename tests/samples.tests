@@ -9,3 +9,16 @@ pub fn angle_units(edit rng: random.Rng) -> u64 {
   offset = Int.wrap(rng.next()) >> rng.below(64)
   (u64(rng.below(8)) << 61) +% u64.wrap(offset)
 }
+
+// A vector of any size up to 2^62. Many are close to an axis or a diagonal, or just past a power
+// of two, where the registers are least full.
+pub fn coordinates(edit rng: random.Rng) -> (Int, Int) {
+  size = 1 << rng.below(62)
+  long = if rng.chance(0.3) { size } else { size + rng.below(size) }
+  gap = rng.below(long + 1) >> if rng.chance(0.5) { 0 } else { rng.below(62) }
+  short = if rng.chance(0.5) { gap } else { long - gap }
+  (x, y) = if rng.chance(0.5) { (long, short) } else { (short, long) }
+  (if rng.chance(0.5) { x } else { -x }, if rng.chance(0.5) { y } else { -y })
+}
+
+pub const extremes = [Int.min_value(), Int.min_value() + 1, -1, 0, 1, 1 << 62, Int.max_value()]

@@ -1,0 +1,60 @@
+import cordic { Angle, Cordic, Overflow, Vector, eighth_turn, half_turn, quarter_turn, zero_angle }
+import random
+import ./reference
+import ./samples { Bits }
+
+// Whether a vector is turned as promised, or else refused because it might really be too large.
+fn is_turned_well(trig: Cordic, vector: Vector, angle: Angle) -> Bool {
+  found = trig.rotate(vector, angle) catch _ {
+    (x, y) = reference.rotated(vector.x, vector.y, angle.units)
+    allowance =
+      i128(F64(vector.x).hypot(F64(vector.y)).to_int_clamped(0, Int.max_value()) >> trig.bits())
+    return (max(x.abs(), y.abs()) >> 60) + allowance >= Int.max_value()
+  }
+
+  reference.rotation_error(vector.x, vector.y, angle.units, trig.bits(), (found.x, found.y)) < 1.0
+}
+
+test "a vector turns counterclockwise" {
+  trig = Cordic.new(16)
+  expect trig.rotate(Vector { x: 1000, y: 0 }, Angle.from_degrees(30)) == Vector { x: 866, y: 500 }
+  expect trig.rotate(Vector { x: 1, y: 1 }, Angle.from_degrees(-135)) == Vector { x: 0, y: -1 }
+  expect trig.rotate(Vector { x: 0, y: 0 }, Angle.from_degrees(17)) == Vector { x: 0, y: 0 }
+}
+
+test "vectors of every size are turned as promised at every accuracy" {
+  trig = Cordic.new(each(1..=52))
+  var rng = random.new(trig.bits())
+  for _ in 0..100 {
+    (x, y) = samples.coordinates(edit rng)
+    expect is_turned_well(trig, Vector { x, y }, Angle { units: samples.angle_units(edit rng) })
+  }
+}
+
+test "any vector is turned as promised" (bits: Bits, vector: Vector, angle: Angle) {
+  expect is_turned_well(Cordic.new(bits), vector, angle)
+}
+
+test "the largest and smallest vectors are turned as promised" {
+  trig = Cordic.new(each(1, 16, 52))
+  vector = Vector { x: each(samples.extremes), y: each(samples.extremes) }
+  for degrees in [0, 1, 45, 90, 100, 180, 225, 270, 359] {
+    expect is_turned_well(trig, vector, Angle.from_degrees(degrees))
+  }
+}
+
+test "quarter turns are exact, even with one good bit" {
+  trig = Cordic.new(1)
+  (x, y) = (Int.max_value(), -12_345)
+  expect trig.rotate(Vector { x, y }, zero_angle) == Vector { x, y }
+  expect trig.rotate(Vector { x, y }, quarter_turn) == Vector { x: -y, y: x }
+  expect trig.rotate(Vector { x, y }, half_turn) == Vector { x: -x, y: -y }
+  expect trig.rotate(Vector { x, y }, quarter_turn.negated()) == Vector { x: y, y: -x }
+}
+
+test "a result that doesn't fit is refused" {
+  trig = Cordic.new(16)
+  corner = Vector { x: Int.max_value(), y: Int.max_value() }
+  expect trig.rotate(corner, eighth_turn) fails Overflow {}
+  expect trig.rotate(Vector { x: Int.min_value(), y: 0 }, half_turn) fails Overflow {}
+}
