@@ -3,10 +3,10 @@
 pub module
 
 import ./angle as angles
-import ./octant
-import ./plan as plans { Bits, Plan, shift_rounded }
-import ./rotations
-import ./vector as vectors { Scale }
+import ./octant { Folded }
+import ./plan as plans { Bits, Plan, Steps, shift_rounded }
+import ./rotations { Descent }
+import ./vector as vectors { Scale, magnitude }
 
 pub type Angle = angles.Angle
 pub type Vector = vectors.Vector
@@ -85,11 +85,72 @@ pub fn Cordic.rotate(self, vector: Vector, angle: Angle) -> Vector fails Overflo
   (quarters, rest) = angles.nearest_quarter(angle)
   if rest == 0 { return vector.turned_by_quarters(quarters) }
 
-  scale = Scale.new(vector, @plan.width)
+  scale = Scale.new(max(magnitude(vector.x), magnitude(vector.y)), @plan.width)
   loaded = Vector { x: scale.load(vector.x), y: scale.load(vector.y) }.turned_by_quarters(quarters)
   (x, y) = rotations.turn_by(@plan, loaded.x, loaded.y, rest)
   Vector {
     x: scale.unload(rotations.without_gain(@plan, x)),
     y: scale.unload(rotations.without_gain(@plan, y)),
   }
+}
+
+pub data Polar { length: Int, angle: Angle }
+
+// Returns the bearing of the point (x, y), which is off by less than 2^-bits of a turn. The axes
+// and the diagonals are exact, and the origin gives zero.
+pub fn Cordic.atan2(self, y: Int, x: Int) -> Angle {
+  folded = octant.fold_vector(Vector { x, y })
+  @bearing_after(folded, @descent(folded, @plan.bearing_steps()))
+}
+
+// Returns the angle whose tangent is tangent / one(), to within 2^-bits of a turn.
+pub fn Cordic.atan(self, tangent: Int) -> Angle { @atan2(tangent, @one()) }
+
+// Returns a vector's length, which is off by less than 1/2 + length / 2^bits. A length along an
+// axis is exact.
+pub fn Cordic.length(self, vector: Vector) -> Int fails Overflow {
+  folded = octant.fold_vector(vector)
+  @length_after(folded, @descent(folded, @plan.length_steps()))
+}
+
+// Returns what `length` and `atan2` do, in one pass.
+pub fn Cordic.to_polar(self, vector: Vector) -> Polar fails Overflow {
+  folded = octant.fold_vector(vector)
+  halfway = @descent(folded, @plan.length_steps())
+  finished = rotations.descend(@plan, halfway, @plan.length_steps(), @plan.bearing_steps())
+  Polar { length: @length_after(folded, halfway), angle: @bearing_after(folded, finished) }
+}
+
+// Returns the vector with this length and bearing, as accurately as `rotate` does. A negative
+// length points the opposite way.
+pub fn Cordic.from_polar(self, polar: Polar) -> Vector fails Overflow {
+  @rotate(Vector { x: polar.length, y: 0 }, polar.angle)
+}
+
+inline fn Cordic.descent(self, folded: Folded, steps: Steps) -> Descent {
+  scale = Scale.new(folded.x, @plan.width)
+  start = Descent { x: scale.load_magnitude(folded.x), y: scale.load_magnitude(folded.y) }
+  rotations.descend(@plan, start, 0, steps)
+}
+
+inline fn Cordic.length_after(self, folded: Folded, descent: Descent) -> Int fails Overflow {
+  if folded.y == 0 { return Int.of(folded.x) else fail Overflow {} }
+  Scale.new(folded.x, @plan.width).unload(rotations.without_gain(@plan, descent.x))
+}
+
+inline fn Cordic.bearing_after(self, folded: Folded, descent: Descent) -> Angle {
+  in_eighth = if folded.y == 0 {
+    zero_angle
+  } else if folded.y == folded.x {
+    eighth_turn
+  } else {
+    @rounded_angle(descent.turned)
+  }
+
+  folded.mirrors.unfold_angle(in_eighth)
+}
+
+// Rounds an angle in the plan's units to the good bits of a turn, which has 3 more than an eighth.
+inline fn Cordic.rounded_angle(self, turned: Int) -> Angle {
+  Angle { units: u64.wrap(shift_rounded(turned, @guard_bits() + 3)) <<% (64 - @bits()) }
 }

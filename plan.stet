@@ -45,6 +45,12 @@ pub fn Plan.new(bits: Bits) -> Plan {
 
 pub fn Plan.guard_bits(self) -> Int { @width - @bits }
 
+// A last bit of a turn is 2π times a last bit of a radian, so a bearing needs two steps fewer.
+pub fn Plan.bearing_steps(self) -> Steps { @bits }
+
+// A length is short by under 4^-n after n steps, so it needs only half as many.
+pub fn Plan.length_steps(self) -> Steps { @bits / 2 + 1 }
+
 // After n steps, the angle that's left is under 2^-n radians.
 fn steps_for(bits: Int) -> Int { bits + 2 }
 

@@ -5,7 +5,7 @@
 // Which way to turn is a coin toss, so the loops don't branch on it. They XOR with a mask that's 0
 // or -1. That gives -n - 1 in place of -n, but once it's shifted, it's within one unit of the true
 // quotient, just as a plain shift is.
-import ./plan { Plan, max_width }
+import ./plan { Plan, Steps, max_width }
 
 // Turns (x, y) by up to an eighth of a turn either way, in an Angle's units, and stretches it by
 // the gain.
@@ -18,6 +18,22 @@ pub inline fn turn_by(plan: Plan, start_x: Int, start_y: Int, units: Int) -> (In
   }
 
   (x, y)
+}
+
+// A vector on its way to the x axis, and how far it has been turned, in the plan's units.
+pub data Descent { x: Int, y: Int, turned: Int = 0 }
+
+// Takes the steps after `done`, up to `last`, each toward the x axis. The angle that they add up
+// to is the vector's bearing, and x becomes its length, stretched by the gain.
+pub inline fn descend(plan: Plan, start: Descent, done: Steps, last: Steps) -> Descent {
+  var x = start.x, y = start.y, turned = start.turned
+  for i in done + 1..last + 1 {
+    mask = y >> 63
+    (x, y) = (x + ((y ^ mask) >> i), y - ((x ^ mask) >> i))
+    turned = turned - mask + (plan.step_angles[i] ^ mask)
+  }
+
+  Descent { x, y, turned }
 }
 
 // Undoes the steps' stretching, with a shift and a subtraction for each set bit of the excess.

@@ -15,13 +15,17 @@ Overflow is Shown {
 // a long one doesn't overflow. A unit in a register is worth 2^exponent of the caller's.
 pub type Scale { exponent: Int } where -61 <= exponent <= 63
 
-// Picks the scale at which the larger coordinate takes up the whole width.
-pub inline fn Scale.new(vector: Vector, width: Width) -> Scale {
-  Scale { exponent: (magnitude(vector.x) | magnitude(vector.y)).bit_width() - width }
+// Picks the scale at which the larger of a vector's two magnitudes takes up the whole width.
+pub inline fn Scale.new(larger: u64, width: Width) -> Scale {
+  Scale { exponent: larger.bit_width() - width }
 }
 
 pub inline fn Scale.load(self, n: Int) -> Int {
   if @exponent >= 0 { n >> @exponent } else { n << -@exponent }
+}
+
+pub inline fn Scale.load_magnitude(self, n: u64) -> Int {
+  Int(if @exponent >= 0 { n >> @exponent } else { n << -@exponent })
 }
 
 // Undoes `load`, to the nearest whole number.

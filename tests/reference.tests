@@ -1,5 +1,7 @@
 // The true answers, to far more bits than any accuracy asks for. They come from Taylor series and
 // multiplication, and share no code or constants with the package.
+import big { Integer }
+import math { tau }
 
 const one = i128(1) << 120
 const pi: i128 = 4175892906503776358826876457663557747  // It's scaled by `one`, and is from mpmath.
@@ -58,6 +60,32 @@ pub fn rotation_error(x: Int, y: Int, units: u64, bits: Int, found: (Int, Int)) 
     share_of_allowance(found.0, true_x, x, y, bits),
     share_of_allowance(found.1, true_y, x, y, bits),
   )
+}
+
+// How far an angle is from the bearing of (x, y), in units of 2^-bits of a turn. Turning the point
+// back by that angle leaves only the error, which is small enough for a float to measure.
+pub fn bearing_error(x: Int, y: Int, bits: Int, found_units: u64) -> F64 {
+  (along, across) = rotated(x, y, 0 -% found_units)
+  F64(across).atan2(F64(along)).abs() / tau * F64(1 << bits)
+}
+
+fn squared(n: Int) -> Integer { Integer.from_int(n).pow(2) }
+
+fn square_root(n: Integer) -> i128 {
+  n.magnitude.sqrt().to_integer().to_i128() else panic("the reference overflowed")
+}
+
+// The length of (x, y), scaled by 2^60.
+pub fn length(x: Int, y: Int) -> i128 { square_root(squared(x).add(squared(y)).shl(120)) }
+
+// The error in a length, as a share of what's allowed.
+pub fn length_error(x: Int, y: Int, bits: Int, found: Int) -> F64 {
+  share_of_allowance(found, length(x, y), x, y, bits)
+}
+
+// Whether an answer for (x, y) could be beyond an Int and still be within the allowance.
+pub fn may_overflow(exact: i128, x: Int, y: Int, bits: Int) -> Bool {
+  (exact.abs() + (length(x, y) >> bits)) >> 60 >= Int.max_value()
 }
 
 fn is_near(units: u64, true_sin: i128, true_cos: i128) -> Bool {

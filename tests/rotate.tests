@@ -7,9 +7,7 @@ import ./samples { Bits }
 fn is_turned_well(trig: Cordic, vector: Vector, angle: Angle) -> Bool {
   found = trig.rotate(vector, angle) catch _ {
     (x, y) = reference.rotated(vector.x, vector.y, angle.units)
-    allowance =
-      i128(F64(vector.x).hypot(F64(vector.y)).to_int_clamped(0, Int.max_value()) >> trig.bits())
-    return (max(x.abs(), y.abs()) >> 60) + allowance >= Int.max_value()
+    return reference.may_overflow(max(x.abs(), y.abs()), vector.x, vector.y, trig.bits())
   }
 
   reference.rotation_error(vector.x, vector.y, angle.units, trig.bits(), (found.x, found.y)) < 1.0

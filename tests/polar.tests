@@ -1,0 +1,87 @@
+import cordic { Angle, Cordic, Overflow, Polar, Vector, eighth_turn, quarter_turn, zero_angle }
+import random
+import ./reference
+import ./samples { Bits }
+
+fn has_good_bearing(trig: Cordic, x: Int, y: Int) -> Bool {
+  found = trig.atan2(y, x)
+  if x == 0 and y == 0 { return found == zero_angle }
+  reference.bearing_error(x, y, trig.bits(), found.units) < 1.0
+}
+
+// Whether a length is as promised, or else refused because it might really be too large.
+fn has_good_length(trig: Cordic, x: Int, y: Int) -> Bool {
+  found = trig.length(Vector { x, y }) catch _ {
+    return reference.may_overflow(reference.length(x, y), x, y, trig.bits())
+  }
+
+  found >= 0 and reference.length_error(x, y, trig.bits(), found) < 1.0
+}
+
+test "a vector goes to polar coordinates and back" {
+  trig = Cordic.new(16)
+  polar = trig.to_polar(Vector { x: -3000, y: 4000 })
+  expect polar.length == 5000 and polar.angle.to_count(3600) == 1269
+  expect trig.from_polar(polar) == Vector { x: -3000, y: 4000 }
+}
+
+test "vectors of every size are measured as promised at every accuracy" {
+  trig = Cordic.new(each(1..=52))
+  var rng = random.new(trig.bits())
+  for _ in 0..100 {
+    (x, y) = samples.coordinates(edit rng)
+    expect has_good_bearing(trig, x, y) and has_good_length(trig, x, y)
+  }
+}
+
+test "any vector is measured as promised" (bits: Bits, x: Int, y: Int) {
+  trig = Cordic.new(bits)
+  expect has_good_bearing(trig, x, y) and has_good_length(trig, x, y)
+}
+
+test "the largest and smallest vectors are measured as promised" {
+  trig = Cordic.new(each(1, 2, 16, 52))
+  (x, y) = (each(samples.extremes), each(samples.extremes))
+  expect has_good_bearing(trig, x, y) and has_good_length(trig, x, y)
+}
+
+test "polar coordinates are the length and the bearing" (bits: Bits, x: i32, y: i32) {
+  trig = Cordic.new(bits)
+  vector = Vector { x, y }
+  expect trig.to_polar(vector) == Polar { length: trig.length(vector), angle: trig.atan2(y, x) }
+}
+
+test "the axes and the diagonals have exact bearings" {
+  trig = Cordic.new(each(1, 2, 3, 16, 52))
+  n = each(1, 77, Int.max_value())
+  for eighths, (x, y) in [(n, 0), (n, n), (0, n), (-n, n), (-n, 0), (-n, -n), (0, -n), (n, -n)] {
+    expect trig.atan2(y, x) == Angle.from_count(eighths, 8)
+    if x == 0 or y == 0 { expect trig.length(Vector { x, y }) == n }
+  }
+}
+
+test "the zero vector has no length, and a bearing of zero" {
+  expect Cordic.new(16).to_polar(Vector { x: 0, y: 0 }) == Polar { length: 0, angle: zero_angle }
+}
+
+test "a length that doesn't fit is refused" {
+  trig = Cordic.new(16)
+  expect trig.length(Vector { x: Int.min_value(), y: 0 }) fails Overflow {}
+  expect trig.to_polar(Vector { x: Int.max_value(), y: Int.max_value() }) fails Overflow {}
+}
+
+test "a negative length points the opposite way" {
+  polar = Polar { length: -1000, angle: Angle.from_degrees(30) }
+  expect Cordic.new(16).from_polar(polar) == Vector { x: -866, y: -500 }
+}
+
+test "an arctangent is as promised for any tangent" (bits: Bits, tangent: Int) {
+  expect reference.bearing_error(1 << bits, tangent, bits, Cordic.new(bits).atan(tangent).units)
+    < 1.0
+}
+
+test "the arctangent of one is 45°, and of the largest tangent a quarter turn" {
+  trig = Cordic.new(16)
+  expect trig.atan(trig.one()) == eighth_turn
+  expect trig.atan(Int.min_value()) == quarter_turn.negated()
+}
