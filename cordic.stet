@@ -5,6 +5,7 @@ pub module
 import ./angle as angles
 import ./octant { Folded }
 import ./plan as plans { Bits, Plan, Steps, shift_rounded }
+import ./root { square_root }
 import ./rotations { Descent }
 import ./vector as vectors { Scale, magnitude }
 
@@ -125,6 +126,46 @@ pub fn Cordic.to_polar(self, vector: Vector) -> Polar fails Overflow {
 // length points the opposite way.
 pub fn Cordic.from_polar(self, polar: Polar) -> Vector fails Overflow {
   @rotate(Vector { x: polar.length, y: 0 }, polar.angle)
+}
+
+// A sine or a cosine was beyond plus or minus one, so no angle has it.
+pub data OutOfRange { value: Int }
+
+OutOfRange is Shown {
+  fn text(self) -> Text { "no angle has a sine or cosine of {@value} at this accuracy" }
+}
+
+// Returns the angle from 0° to 180° whose cosine is cosine / one(), to within 2^-bits of a turn.
+pub fn Cordic.acos(self, cosine: Int) -> Angle fails OutOfRange {
+  claim fails == (cosine < -@one() or cosine > @one())
+
+  if cosine < -@one() or cosine > @one() { fail OutOfRange { value: cosine } }
+  if cosine == 0 { return quarter_turn }
+  acute = @acute_acos(cosine.abs())
+  if cosine < 0 { half_turn.minus(acute) } else { acute }
+}
+
+// Returns the angle from -90° to 90° whose sine is sine / one(), to within 2^-bits of a turn.
+pub fn Cordic.asin(self, sine: Int) -> Angle fails OutOfRange {
+  claim fails == (sine < -@one() or sine > @one())
+
+  quarter_turn.minus(@acos(sine))
+}
+
+// Half of acos(c) is the bearing of (sqrt(1 + c), sqrt(1 - c)). That needs no multiplication, and
+// stays accurate next to 1, where the cosine is too flat for a search to find the angle.
+inline fn Cordic.acute_acos(self, cosine: Int) -> Angle {
+  require 0 < cosine <= @one()
+
+  if cosine == @one() { return zero_angle }
+  x = square_root(@one() + cosine, @plan.bits)
+  y = square_root(@one() - cosine, @plan.bits)
+
+  // Doubling the angle doubles its error too, so this takes more steps than a bearing does.
+  spare_bits = @guard_bits() - 2
+  half =
+    rotations.descend(@plan, Descent { x: x << spare_bits, y: y << spare_bits }, 0, @plan.steps)
+  @rounded_angle(half.turned << 1)
 }
 
 inline fn Cordic.descent(self, folded: Folded, steps: Steps) -> Descent {

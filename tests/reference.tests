@@ -75,6 +75,20 @@ fn square_root(n: Integer) -> i128 {
   n.magnitude.sqrt().to_integer().to_i128() else panic("the reference overflowed")
 }
 
+// How far an angle is from the arcsine of sine / 2^bits, in units of 2^-bits of a turn.
+pub fn asin_error(sine: Int, bits: Int, found_units: u64) -> F64 {
+  y = sine << (62 - bits)
+  bearing_error(other_side(y), y, bits, found_units)
+}
+
+pub fn acos_error(cosine: Int, bits: Int, found_units: u64) -> F64 {
+  x = cosine << (62 - bits)
+  bearing_error(x, other_side(x), bits, found_units)
+}
+
+// The third side of a right triangle whose hypotenuse is 2^62.
+fn other_side(side: Int) -> Int { Int(square_root(squared(1 << 62).sub(squared(side)))) }
+
 // The length of (x, y), scaled by 2^60.
 pub fn length(x: Int, y: Int) -> i128 { square_root(squared(x).add(squared(y)).shl(120)) }
 
