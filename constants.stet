@@ -16,12 +16,30 @@ pub const step_angles: [Int; fraction_bits] = all_step_angles()
 // in all. This is the share of the stretched vector that has to be taken off again, about 0.1412.
 pub const excess: Int = Int((wide_one - inverse_gain()) >> (wide_bits - fraction_bits))
 
+// The same share as a sum of powers of two, 2^-3 + 2^-6 + 2^-11 + …, largest first.
+pub const excess_shifts: [Int; 26] = places_of_set_bits(excess)
+
+fn places_of_set_bits(fraction: Int) -> [Int; 26] {
+  var places = [0; 26], bits_left = fraction
+  for edit place in places {
+    if bits_left <= 0 { panic("the fraction has too few set bits") }
+    top = bits_left.bit_width() - 1
+    place = fraction_bits - top
+    bits_left -= 1 << top
+  }
+
+  if bits_left != 0 { panic("the fraction has too many set bits") }
+  places
+}
+
+const at_most_an_eighth = "no step turns by more than an eighth of a turn"
+
 fn all_step_angles() -> [Int; fraction_bits] {
   eighth_turn = arctan_of_inverse(2) + arctan_of_inverse(3)  // This is Euler's formula for π/4.
   var angles = [1 << fraction_bits; fraction_bits]
   for i in 1..fraction_bits {
     share = arctan_of_inverse(1 << i).mul_div(1 << fraction_bits, eighth_turn, :floor)
-    angles[i] = Int(share else panic("no step turns by more than an eighth of a turn"))
+    angles[i] = Int.of(share else panic(at_most_an_eighth)) else panic(at_most_an_eighth)
   }
 
   angles

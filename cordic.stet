@@ -2,6 +2,8 @@
 
 pub module
 
+must only panic explicitly
+
 import ./angle as angles
 import ./octant { Folded }
 import ./plan as plans { Bits, Plan, Steps, shift_rounded }

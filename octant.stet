@@ -21,6 +21,8 @@ pub inline fn fold_angle(angle: Angle) -> (Int, Octant) {
 
 // Takes a point in the first eighth back out through the mirrors.
 pub inline fn Octant.unfold_point(self, x: Int, y: Int) -> (Int, Int) {
+  proved require x > Int.min_value() and y > Int.min_value()
+
   (across, up) = if @swaps { (y, x) } else { (x, y) }
   (if @flips_x { -across } else { across }, if @flips_y { -up } else { up })
 }

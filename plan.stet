@@ -27,7 +27,8 @@ pub type Plan {
   // The constants of the same names, rounded to that width. Step 0 is never taken.
   pub readonly step_angles: [Int; max_steps + 1],
   pub readonly excess: Int,
-} where steps == bits + 2 and width >= bits + 6 and 0 <= excess < 1 << width
+} where steps == bits + 2 and width >= bits + 6 and 0 <= excess <= 1 << 60
+  claim every i in 1..=max_steps { 0 <= @step_angles[i] <= (1 << 62) >> i }
 
 pub fn Plan.new(bits: Bits) -> Plan {
   claim result.bits == bits
@@ -52,7 +53,7 @@ pub fn Plan.bearing_steps(self) -> Steps { @bits }
 pub fn Plan.length_steps(self) -> Steps { @bits / 2 + 1 }
 
 // After n steps, the angle that's left is under 2^-n radians.
-fn steps_for(bits: Int) -> Int { bits + 2 }
+fn steps_for(bits: Bits) -> Steps { bits + 2 }
 
 // Each step adds up to 2.26 units of noise: 1.47 from its two shifts, once later steps have
 // stretched them, and 0.79 from its rounded angle. Getting started adds under 2 more. The last good

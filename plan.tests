@@ -8,7 +8,7 @@ test "more accuracy takes more steps and more guard bits" {
 
 test "the limit on accuracy is where the registers run out" {
   expect Plan.new(max_bits).width == max_width
-  expect max_bits + 1 + (9 * steps_for(max_bits + 1) + 12).bit_width() > max_width
+  expect max_bits + 1 + Plan.new(max_bits).guard_bits() > max_width
 }
 
 test "a plan's table is the arctangents, rounded to its width" {

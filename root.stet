@@ -6,15 +6,23 @@ import ./plan { Bits }
 pub inline fn square_root(n: Int, bits: Bits) -> Int {
   require 0 <= n <= 2 << bits
 
-  tested claim result * result <= n << (bits + 2) < (result + 1) * (result + 1)
+  claim 0 <= result < 4 << bits
+  claim result * result <= n << (bits + 2) < (result + 1) * (result + 1)
 
   // The remainder is kept divided by the bit that's being tried, so it needs no wider register.
   var root = 0, remainder = n << 1, bit = 2 << bits
-  while bit != 0 {
-    reduced = remainder - (root << 1) - bit
-    too_large = reduced >> 63
-    root += bit & ~too_large
-    remainder = (if reduced < 0 { remainder } else { reduced }) << 1
+  for left in reverse 0..bits + 2 {
+    invariant bit == (1 << left) / 2 and 0 <= root and root + (1 << left) <= 4 << bits
+    invariant 0 <= remainder < 4 * root + (2 << left)
+    invariant 2 * (n << (bits + 2)) == 2 * root * root + remainder * (1 << left)
+
+    reduced = remainder - bit - (root << 1)
+    kept = if reduced < 0 { remainder } else { reduced }
+    root += bit & ~(reduced >> 63)
+
+    // This doesn't wrap. The operator only saves the overflow check.
+    prove 0 <= kept < 1 << 62
+    remainder = kept +% kept
     bit >>= 1
   }
 

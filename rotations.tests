@@ -1,5 +1,6 @@
 // The loops as a textbook has them, with a branch for each direction.
 import random
+import ./constants
 
 fn plain_turn_by(plan: Plan, start_x: Int, start_y: Int, units: Int) -> (Int, Int) {
   var x = start_x, y = start_y, left = units >> (61 - plan.width)
@@ -59,7 +60,8 @@ test "taking off the gain is a multiplication, give or take a unit for each shif
   for bits in 1..=52 {
     plan = Plan.new(bits)
     n = Int.wrap(rng.next()) >> (62 - plan.width)
-    product = n - Int((i128(n) * plan.excess) >> plan.width)
-    expect 0 <= without_gain(plan, n) - product <= plan.excess.count_ones()
+    kept = constants.excess >> (62 - plan.width)
+    product = n - Int((i128(n) * kept) >> plan.width)
+    expect 0 <= without_gain(plan, n) - product <= kept.count_ones()
   }
 }

@@ -12,27 +12,38 @@ Overflow is Shown {
 }
 
 // A power of two that makes a vector fill the registers, so that a short one loses no accuracy and
-// a long one doesn't overflow. A unit in a register is worth 2^exponent of the caller's.
-pub type Scale { exponent: Int } where -61 <= exponent <= 63
+// a long one doesn't overflow. `zeros` is how many leading zeros its larger magnitude has.
+pub type Scale { pub readonly zeros: Int, width: Width } where 0 <= zeros < 64
 
-// Picks the scale at which the larger of a vector's two magnitudes takes up the whole width.
 pub inline fn Scale.new(larger: u64, width: Width) -> Scale {
-  Scale { exponent: larger.bit_width() - width }
+  claim result.fits(larger)
+
+  Scale { zeros: (larger | 1).leading_zeros(), width }
+}
+
+pub spec fn Scale.fits(self, n: Int) -> Bool { n << @zeros < 1 << 64 }
+
+pub inline fn Scale.load_magnitude(self, n: u64) -> Int {
+  proved require @fits(n)
+
+  claim 0 <= result < 1 << 61
+
+  Int((n << @zeros) >> (64 - @width))
 }
 
 pub inline fn Scale.load(self, n: Int) -> Int {
-  if @exponent >= 0 { n >> @exponent } else { n << -@exponent }
-}
+  proved require @fits(max(n, -n))
 
-pub inline fn Scale.load_magnitude(self, n: u64) -> Int {
-  Int(if @exponent >= 0 { n >> @exponent } else { n << -@exponent })
+  loaded = @load_magnitude(magnitude(n))
+  if n < 0 { -loaded } else { loaded }
 }
 
 // Undoes `load`, to the nearest whole number.
 pub inline fn Scale.unload(self, n: Int) -> Int fails Overflow {
-  if @exponent < 0 { return shift_rounded(n, -@exponent) }
-  widened = n <<% @exponent
-  if widened >> @exponent != n { fail Overflow {} }
+  exponent = 64 - @width - @zeros
+  if exponent < 0 { return shift_rounded(n, -exponent) }
+  widened = n <<% exponent
+  if widened >> exponent != n { fail Overflow {} }
   widened
 }
 
