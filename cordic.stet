@@ -7,7 +7,7 @@ must only panic explicitly
 import ./angle as angles
 import ./octant { Folded }
 import ./plan as plans { Bits, Plan, Steps, shift_rounded }
-import ./root { square_root }
+import ./root { square_roots }
 import ./rotations { Descent }
 import ./vector as vectors { Scale, magnitude }
 
@@ -160,8 +160,7 @@ inline fn Cordic.acute_acos(self, cosine: Int) -> Angle {
   require 0 < cosine <= @one()
 
   if cosine == @one() { return zero_angle }
-  x = square_root(@one() + cosine, @plan.bits)
-  y = square_root(@one() - cosine, @plan.bits)
+  (x, y) = square_roots(@one() + cosine, @one() - cosine, @plan.bits)
 
   // Doubling the angle doubles its error too, so this takes more steps than a bearing does.
   spare_bits = @guard_bits() - 2

@@ -1,30 +1,49 @@
 // Square roots, found a bit at a time by shifts and subtractions.
 import ./plan { Bits }
 
-// Returns the square root of a number from 0 to 2 that has `bits` fraction bits. The root has one
-// fraction bit more, and is rounded down.
-pub inline fn square_root(n: Int, bits: Bits) -> Int {
-  require 0 <= n <= 2 << bits
+// Returns the square roots of two numbers from 0 to 2 that have `bits` fraction bits. The roots
+// have one fraction bit more, and are rounded down. Each bit has to wait for the one before it, so
+// two roots side by side take little longer than one.
+pub inline fn square_roots(a: Int, b: Int, bits: Bits) -> (Int, Int) {
+  require 0 <= a <= 2 << bits and 0 <= b <= 2 << bits
 
-  claim 0 <= result < 4 << bits
-  claim result * result <= n << (bits + 2) < (result + 1) * (result + 1)
+  claim 0 <= result.0 < 4 << bits and 0 <= result.1 < 4 << bits
+  claim is_whole_root(result.0, a << (bits + 2)) and is_whole_root(result.1, b << (bits + 2))
 
-  // The remainder is kept divided by the bit that's being tried, so it needs no wider register.
-  var root = 0, remainder = n << 1, bit = 2 << bits
+  var first = Partial { remainder: a << 1 }, second = Partial { remainder: b << 1 }
+  var bit = 2 << bits
   for left in reverse 0..bits + 2 {
-    invariant bit == (1 << left) / 2 and 0 <= root and root + (1 << left) <= 4 << bits
-    invariant 0 <= remainder < 4 * root + (2 << left)
-    invariant 2 * (n << (bits + 2)) == 2 * root * root + remainder * (1 << left)
+    invariant bit == (1 << left) / 2
+    invariant first.root + (1 << left) <= 4 << bits and second.root + (1 << left) <= 4 << bits
+    invariant first.is_toward(a << (bits + 2), 1 << left)
+    invariant second.is_toward(b << (bits + 2), 1 << left)
 
-    reduced = remainder - bit - (root << 1)
-    kept = if reduced < 0 { remainder } else { reduced }
-    root += bit & ~(reduced >> 63)
-
-    // This doesn't wrap. The operator only saves the overflow check.
-    prove 0 <= kept < 1 << 62
-    remainder = kept +% kept
+    first = first.after_trying(bit)
+    second = second.after_trying(bit)
     bit >>= 1
   }
 
-  root
+  (first.root, second.root)
+}
+
+pub spec fn is_whole_root(root: Int, n: Int) -> Bool { root * root <= n < (root + 1) * (root + 1) }
+
+// The high bits of a root. What's left of the square is kept divided by the next bit to try, so
+// that it needs no wider register.
+data Partial { root: Int = 0, remainder: Int }
+
+// Whether the true root of n is at least this one, and less than `span` above it.
+spec fn Partial.is_toward(self, n: Int, span: Int) -> Bool {
+  @root >= 0
+    and 0 <= @remainder < 4 * @root + 2 * span
+    and 2 * n == 2 * @root * @root + @remainder * span
+}
+
+inline fn Partial.after_trying(self, bit: Int) -> Partial {
+  // With this much room, nothing wraps below. Those operators only save the overflow checks.
+  proved require 0 <= @root < 1 << 60 and 0 <= @remainder < 1 << 60 and 0 <= bit < 1 << 60
+
+  reduced = @remainder -% bit -% (@root <<% 1)
+  kept = if reduced < 0 { @remainder } else { reduced }
+  Partial { root: @root +% (bit & ~(reduced >> 63)), remainder: kept +% kept }
 }
