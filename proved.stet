@@ -1,0 +1,104 @@
+// The package's laws, for every accuracy and every input. This file is only here for its proofs.
+import ./cordic { Angle, Cordic, Polar, SinCos, Vector }
+
+spec fn eighths(count: Int) -> Angle {
+  require 0 <= count < 8
+
+  Angle { units: u64(count << 61) }
+}
+
+pub proof fn quarter_turns_are_exact(trig: Cordic) {
+  spec one = 1 << trig.bits()
+
+  claim trig.sin(eighths(0)) == 0 and trig.cos(eighths(0)) == one
+  claim trig.sin(eighths(2)) == one and trig.cos(eighths(2)) == 0
+  claim trig.sin(eighths(4)) == 0 and trig.cos(eighths(4)) == -one
+  claim trig.sin(eighths(6)) == -one and trig.cos(eighths(6)) == 0
+}
+
+pub proof fn negating_an_angle_negates_its_sine(trig: Cordic, angle: Angle) {
+  claim trig.sin(angle.negated()) == -trig.sin(angle)
+  claim trig.cos(angle.negated()) == trig.cos(angle)
+}
+
+// A motor's two phases would otherwise get slightly different waves.
+pub proof fn cosine_is_sine_a_quarter_turn_on(trig: Cordic, angle: Angle) {
+  claim trig.cos(angle) == trig.sin(angle.plus(eighths(2)))
+}
+
+// A wave that's sampled evenly would otherwise have an offset, which an integrator would add up.
+pub proof fn opposite_angles_cancel(trig: Cordic, angle: Angle) {
+  claim trig.sin(angle) + trig.sin(angle.plus(eighths(4))) == 0
+}
+
+pub proof fn sin_cos_gives_both(trig: Cordic, angle: Angle) {
+  claim trig.sin_cos(angle) == SinCos { sin: trig.sin(angle), cos: trig.cos(angle) }
+}
+
+pub proof fn a_whole_turn_changes_nothing(count: Int, per_turn: Int) {
+  require per_turn > 0 and count + per_turn <= Int.max_value()
+
+  claim Angle.from_count(count + per_turn, per_turn) == Angle.from_count(count, per_turn)
+}
+
+pub proof fn axes_and_diagonals_have_exact_bearings(trig: Cordic, n: Int) {
+  require n > 0
+
+  claim trig.atan2(0, n) == eighths(0) and trig.atan2(n, n) == eighths(1)
+  claim trig.atan2(n, 0) == eighths(2) and trig.atan2(n, -n) == eighths(3)
+  claim trig.atan2(0, -n) == eighths(4) and trig.atan2(-n, -n) == eighths(5)
+  claim trig.atan2(-n, 0) == eighths(6) and trig.atan2(-n, n) == eighths(7)
+}
+
+// A vehicle would otherwise steer harder to one side than to the other.
+pub proof fn left_mirrors_right(trig: Cordic, x: Int, y: Int) {
+  require y > Int.min_value()
+
+  claim trig.atan2(-y, x) == trig.atan2(y, x).negated()
+}
+
+pub proof fn inverses_of_zero_and_one_are_exact(trig: Cordic) {
+  claim trig.asin(0) == eighths(0) and trig.acos(0) == eighths(2)
+  claim trig.asin(trig.one()) == eighths(2) and trig.acos(trig.one()) == eighths(0)
+  claim trig.asin(-trig.one()) == eighths(6) and trig.acos(-trig.one()) == eighths(4)
+}
+
+pub proof fn negating_a_sine_negates_its_arcsine(trig: Cordic, sine: Int) {
+  require -trig.one() <= sine <= trig.one()
+
+  claim trig.asin(-sine) == trig.asin(sine).negated()
+}
+
+pub proof fn quarter_turns_of_a_vector_are_exact(trig: Cordic, x: Int, y: Int) {
+  require x > Int.min_value() and y > Int.min_value()
+
+  claim trig.rotate(Vector { x, y }, eighths(0)) == Vector { x, y }
+  claim trig.rotate(Vector { x, y }, eighths(2)) == Vector { x: -y, y: x }
+  claim trig.rotate(Vector { x, y }, eighths(4)) == Vector { x: -x, y: -y }
+  claim trig.rotate(Vector { x, y }, eighths(6)) == Vector { x: y, y: -x }
+}
+
+pub proof fn a_length_along_an_axis_is_exact(trig: Cordic, n: Int) {
+  require n > Int.min_value()
+
+  claim trig.length(Vector { x: n, y: 0 }) == max(n, -n)
+  claim trig.length(Vector { x: 0, y: n }) == max(n, -n)
+}
+
+// Makes each of a calculator's calls, with any arguments. A refusal doesn't skip the next one.
+pub fn every_call_is_safe(bits: Int, angle: Angle, vector: Vector, polar: Polar, value: Int) {
+  claim never panics
+  claim never allocates
+  claim terminates
+
+  trig = Cordic.new(bits) catch _ { return }
+  _ = (trig.bits(), trig.steps(), trig.guard_bits(), trig.one())
+  _ = (trig.sin_cos(angle), trig.sin(angle), trig.cos(angle))
+  _ = (trig.atan2(vector.y, vector.x), trig.atan(value))
+  _ = trig.asin(value) catch _ {}
+  _ = trig.acos(value) catch _ {}
+  _ = trig.length(vector) catch _ {}
+  _ = trig.to_polar(vector) catch _ {}
+  _ = trig.from_polar(polar) catch _ {}
+  _ = trig.rotate(vector, angle) catch _ {}
+}
