@@ -1,0 +1,103 @@
+// Runs whole ranges of inputs through the built package, and compares the results with floats. It
+// prints each sweep's worst error as a share of the promised one, and fails if that reaches 1.
+// Vectors come very close, since a short one's allowance is nearly all for rounding.
+import cordic { Angle, Cordic, Vector }
+import math { tau }
+import random
+
+fn radians(angle: Angle) -> F64 { F64(Int.wrap(angle.units)) / F64(1 << 62) * tau / 4.0 }
+
+fn sine_error(trig: Cordic, angle: Angle) -> F64 {
+  found = trig.sin_cos(angle)
+  (sin, cos) = (radians(angle).sin() * F64(trig.one()), radians(angle).cos() * F64(trig.one()))
+  max((F64(found.sin) - sin).abs(), (F64(found.cos) - cos).abs())
+}
+
+fn angle_error(trig: Cordic, found: Angle, exact: F64) -> F64 {
+  turns = (radians(found) - exact) / tau
+  (turns - turns.round()).abs() * F64(trig.one())
+}
+
+fn coordinate_error(trig: Cordic, found: Int, exact: F64, length: F64) -> F64 {
+  (F64(found) - exact).abs() / (0.5 + length / F64(trig.one()))
+}
+
+fn polar_error(trig: Cordic, x: Int, y: Int) -> F64 {
+  found = trig.to_polar(Vector { x, y })
+  length = F64(x).hypot(F64(y))
+  bearing_error = angle_error(trig, found.angle, F64(y).atan2(F64(x)))
+  max(bearing_error, coordinate_error(trig, found.length, length, length))
+}
+
+fn rotation_error(trig: Cordic, x: Int, y: Int, angle: Angle) -> F64 {
+  found = trig.rotate(Vector { x, y }, angle)
+  (sin, cos, length) = (radians(angle).sin(), radians(angle).cos(), F64(x).hypot(F64(y)))
+  x_error = coordinate_error(trig, found.x, F64(x) * cos - F64(y) * sin, length)
+  max(x_error, coordinate_error(trig, found.y, F64(x) * sin + F64(y) * cos, length))
+}
+
+// The registers only see an angle's top bits, so all the angles in a slice of the circle get the
+// same answer, and its ends are the worst. The other eighths are proved to be mirror images.
+fn every_angle(trig: Cordic) -> F64 {
+  slice = u64(1) << (61 - trig.bits() - trig.guard_bits())
+  var worst = sine_error(trig, cordic.eighth_turn), start: u64 = 0
+  while start < cordic.eighth_turn.units {
+    worst = max(worst, sine_error(trig, Angle { units: max(start, 1) }))
+    worst = max(worst, sine_error(trig, Angle { units: start + slice - 1 }))
+    start += slice
+  }
+
+  worst
+}
+
+fn every_sine(trig: Cordic) -> F64 {
+  var worst = 0.0
+  for value in -trig.one()..=trig.one() {
+    exact = F64(value) / F64(trig.one())
+    worst = max(worst, angle_error(trig, trig.asin(value), exact.asin()))
+    worst = max(worst, angle_error(trig, trig.acos(value), exact.acos()))
+  }
+
+  worst
+}
+
+fn every_short_vector(trig: Cordic) -> F64 {
+  var worst = 0.0
+  for x in -128..=128 {
+    for y in -128..=128 { worst = max(worst, polar_error(trig, x, y)) }
+  }
+
+  worst
+}
+
+fn random_inputs(trig: Cordic) -> F64 {
+  var rng = random.new(trig.bits()), worst = 0.0
+  for _ in 0..100_000 {
+    shift = 1 + rng.below(62)
+    (x, y) = (Int.wrap(rng.next()) >> shift, Int.wrap(rng.next()) >> shift)
+    angle = Angle { units: rng.next() }
+    worst = max(worst, max(polar_error(trig, x, y), rotation_error(trig, x, y, angle)))
+    worst = max(worst, sine_error(trig, angle))
+  }
+
+  worst
+}
+
+fn holds<E>(name: Str, most_bits: Int, sweep: fn(Cordic) -> F64 fails E) -> Bool {
+  var worst = 0.0
+  for bits in 1..=most_bits { worst = max(worst, sweep(Cordic.new(bits))) }
+  Console.print("{name}, at 1 to {most_bits} bits: {worst.to_fixed(6)}")
+  worst < 1.0
+}
+
+fn main() -> u8 {
+  // Past 40 bits, a float's own error would start to count.
+  results = [
+    holds("every angle", 16, every_angle),
+    holds("every sine", 20, every_sine),
+    holds("every short vector", 40, every_short_vector),
+    holds("random inputs", 40, random_inputs),
+  ]
+
+  if results.has(false) { 1 } else { 0 }
+}
