@@ -15,4 +15,6 @@ test "an accuracy that can't be met is refused" {
   expect Cordic.new(bits) fails UnsupportedAccuracy { bits }
 }
 
+expect "{Overflow {}}" == "the result doesn't fit in 64 bits"
+expect "{OutOfRange { value: 9 }}" == "no angle has a sine or cosine of 9 at this accuracy"
 expect "{UnsupportedAccuracy { bits: 60 }}" == "can't give 60 good bits, only from 1 to 52"

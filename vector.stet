@@ -40,6 +40,12 @@ pub inline fn Scale.load(self, n: Int) -> Int {
 
 // Undoes `load`, to the nearest whole number.
 pub inline fn Scale.unload(self, n: Int) -> Int fails Overflow {
+  // A result is refused exactly when it would lose its top bits.
+  spec growth = max(64 - @width - @zeros, 0)
+
+  claim fails == not (Int.min_value() <= n << growth <= Int.max_value())
+  claim if succeeds and growth > 0 { result == n << growth }
+
   exponent = 64 - @width - @zeros
   if exponent < 0 { return shift_rounded(n, -exponent) }
   widened = n <<% exponent
