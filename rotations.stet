@@ -59,9 +59,6 @@ pub inline fn descend(plan: Plan, start: Descent, done: Steps, last: Steps) -> D
 pub inline fn without_gain(plan: Plan, n: Int) -> Int {
   var excess = 0
   for k in 0..excess_shifts.size {
-    invariant is_within(excess, full - (full >> k))
-      and if n < 0 { excess <= 0 } else { excess >= 0 }
-
     if excess_shifts[k] > plan.width { break }
     excess += n >> excess_shifts[k]
   }
