@@ -32,8 +32,8 @@ An `Angle` is a fraction of a turn, counterclockwise from the x axis. Its `units
 
 `Angle.from_degrees(d)` and `Angle.from_count(count, per_turn)` make the nearest angle, and
 `to_count(per_turn)` and `to_signed_count(per_turn)` give the nearest count. These four do multiply
-or divide, and panic unless `per_turn` is positive. A 16-bit binary angle `a` needs only a shift:
-`Angle { units: u64(a) << 48 }`.
+or divide, and a `per_turn` that isn't positive fails with `InvalidPerTurn`. A 16-bit binary angle
+`a` needs only a shift: `Angle { units: u64(a) << 48 }`.
 
 ## Calls
 `Cordic.new(bits)` makes a calculator, or fails with `UnsupportedAccuracy`. Its sines, cosines and
@@ -69,7 +69,7 @@ For every accuracy and every input (proved.stet, and the claims beside the code)
   turns of a vector. Negating y negates a bearing, and negating a sine negates its arcsine. The laws
   about vectors leave out the lowest Int, which can't be negated.
 - Sums of angles wrap, and adding a whole turn to a count gives the same angle.
-- Making and using a calculator never panics, allocates or loops forever. Its registers don't
+- No call of a calculator or an `Angle` panics, allocates or loops forever. The registers don't
   overflow, and scaling a result back up fails rather than lose its top bits.
 
 ## What's only tested

@@ -26,34 +26,47 @@ pub fn Angle.negated(self) -> Angle {
   zero.minus(self)
 }
 
+// A turn can't be divided into this many counts, since the number isn't positive.
+pub data InvalidPerTurn { per_turn: Int }
+
+InvalidPerTurn is Shown {
+  fn text(self) -> Text { "can't divide a turn into {@per_turn} counts" }
+}
+
 // Returns the angle that's nearest to count / per_turn of a turn, such as an encoder's position.
-pub fn Angle.from_count(count: Int, per_turn: Int) -> Angle {
+pub fn Angle.from_count(count: Int, per_turn: Int) -> Angle fails InvalidPerTurn {
+  claim fails == (per_turn <= 0)
+
+  if per_turn <= 0 { fail InvalidPerTurn { per_turn } }
+  nearest_angle(count, per_turn)
+}
+
+pub fn Angle.from_degrees(degrees: Int) -> Angle { nearest_angle(degrees, 360) }
+
+fn nearest_angle(count: Int, per_turn: Int) -> Angle {
   require per_turn > 0
 
   within_turn = i128(count.floor_mod(per_turn))
   Angle { units: u64((within_turn * (1 << 64) + per_turn / 2) / per_turn) }
 }
 
-pub fn Angle.from_degrees(degrees: Int) -> Angle { Angle.from_count(degrees, 360) }
-
 // Returns the nearest of per_turn equal marks around the circle, numbered from 0. An angle that's
 // halfway between two marks goes to the counterclockwise one.
-pub fn Angle.to_count(self, per_turn: Int) -> Int {
-  require per_turn > 0
+pub fn Angle.to_count(self, per_turn: Int) -> Int fails InvalidPerTurn {
+  claim fails == (per_turn <= 0)
+  claim if succeeds { 0 <= result < per_turn }
 
-  claim 0 <= result < per_turn
-
+  if per_turn <= 0 { fail InvalidPerTurn { per_turn } }
   nearest = (i128(@units) * per_turn + (1 << 63)) >> 64
   if nearest == per_turn { 0 } else { Int(nearest) }
 }
 
 // Like to_count, but numbers the marks from the half turn onward as negative, so that with 360 of
 // them the result is from -180 to 179.
-pub fn Angle.to_signed_count(self, per_turn: Int) -> Int {
-  require per_turn > 0
-
-  claim -per_turn <= 2 * result < per_turn
-  claim result.floor_mod(per_turn) == @to_count(per_turn)
+pub fn Angle.to_signed_count(self, per_turn: Int) -> Int fails InvalidPerTurn {
+  claim fails == (per_turn <= 0)
+  claim if succeeds { -per_turn <= 2 * result < per_turn }
+  claim if succeeds { result.floor_mod(per_turn) == @to_count(per_turn) }
 
   count = @to_count(per_turn)
   if count < per_turn - count { count } else { count - per_turn }

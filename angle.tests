@@ -28,6 +28,13 @@ test "a count goes to the nearest mark, and the last half mark wraps to 0" {
   expect half_turn.to_signed_count(1) == 0
 }
 
+test "a turn of no counts, or fewer, is refused" {
+  per_turn = each(0, -1, -360, Int.min_value())
+  expect Angle.from_count(5, per_turn) fails InvalidPerTurn { per_turn }
+  expect quarter_turn.to_count(per_turn) fails InvalidPerTurn { per_turn }
+  expect quarter_turn.to_signed_count(per_turn) fails InvalidPerTurn { per_turn }
+}
+
 test "a count comes back as it went in, less any whole turns" (count: Int, per_turn: PerTurn) {
   expect Angle.from_count(count, per_turn).to_count(per_turn) == count.floor_mod(per_turn)
 }

@@ -14,6 +14,7 @@ import ./vector as vectors { Scale, magnitude }
 pub type Angle = angles.Angle
 pub type Vector = vectors.Vector
 pub type Overflow = vectors.Overflow
+pub type InvalidPerTurn = angles.InvalidPerTurn
 
 pub const zero_angle: Angle = angles.zero
 pub const eighth_turn: Angle = angles.eighth_turn

@@ -18,3 +18,4 @@ test "an accuracy that can't be met is refused" {
 expect "{Overflow {}}" == "the result doesn't fit in 64 bits"
 expect "{OutOfRange { value: 9 }}" == "no angle has a sine or cosine of 9 at this accuracy"
 expect "{UnsupportedAccuracy { bits: 60 }}" == "can't give 60 good bits, only from 1 to 52"
+expect "{InvalidPerTurn { per_turn: 0 }}" == "can't divide a turn into 0 counts"

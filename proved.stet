@@ -102,3 +102,15 @@ pub fn every_call_is_safe(bits: Int, angle: Angle, vector: Vector, polar: Polar,
   _ = trig.from_polar(polar) catch _ {}
   _ = trig.rotate(vector, angle) catch _ {}
 }
+
+// The same for an Angle's own calls.
+pub fn every_angle_call_is_safe(angle: Angle, other: Angle, count: Int, per_turn: Int) {
+  claim never panics
+  claim never allocates
+  claim terminates
+
+  _ = (angle.plus(other), angle.minus(other), angle.negated(), Angle.from_degrees(count))
+  _ = Angle.from_count(count, per_turn) catch _ {}
+  _ = angle.to_count(per_turn) catch _ {}
+  _ = angle.to_signed_count(per_turn) catch _ {}
+}
