@@ -3,13 +3,15 @@ import random
 import ./reference
 import ./samples { Bits }
 
-// Whether both inverses are as accurate as promised, and in their usual halves of the circle.
+// Whether both inverses are as accurate as promised, in their usual halves of the circle, and have
+// no bits beyond the good ones. At 1 bit, the quarter turns stay exact.
 fn has_good_inverses(trig: Cordic, value: Int) -> Bool {
   (asin, acos) = (trig.asin(value), trig.acos(value))
   reference.asin_error(value, trig.bits(), asin.units) < 1.0
     and reference.acos_error(value, trig.bits(), acos.units) < 1.0
     and -(1 << 62) <= Int.wrap(asin.units) <= 1 << 62
     and acos.units <= 1 << 63
+    and (asin.units | acos.units) % (u64(1) << (64 - max(trig.bits(), 2))) == 0
 }
 
 test "a half is the sine of 30° and the cosine of 60°" {

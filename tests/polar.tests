@@ -6,7 +6,10 @@ import ./samples { Bits }
 fn has_good_bearing(trig: Cordic, x: Int, y: Int) -> Bool {
   found = trig.atan2(y, x)
   if x == 0 and y == 0 { return found == zero_angle }
-  reference.bearing_error(x, y, trig.bits(), found.units) < 1.0
+
+  // At 1 or 2 bits, the axes and the diagonals stay exact.
+  found.units % (u64(1) << (64 - max(trig.bits(), 3))) == 0
+    and reference.bearing_error(x, y, trig.bits(), found.units) < 1.0
 }
 
 // Whether a length is as promised, or else refused because it might really be too large.
@@ -16,6 +19,17 @@ fn has_good_length(trig: Cordic, x: Int, y: Int) -> Bool {
   }
 
   found >= 0 and reference.length_error(x, y, trig.bits(), found) < 1.0
+}
+
+// Whether `to_polar` gives what `length` and `atan2` do, and is refused only if `length` is.
+fn has_matching_polar(trig: Cordic, x: Int, y: Int) -> Bool {
+  vector = Vector { x, y }
+  length = trig.length(vector) catch _ { return trig.to_polar(vector) fails Overflow {} }
+  trig.to_polar(vector) == Polar { length, angle: trig.atan2(y, x) }
+}
+
+fn is_measured_well(trig: Cordic, x: Int, y: Int) -> Bool {
+  has_good_bearing(trig, x, y) and has_good_length(trig, x, y) and has_matching_polar(trig, x, y)
 }
 
 test "a vector goes to polar coordinates and back" {
@@ -30,19 +44,22 @@ test "vectors of every size are measured as promised at every accuracy" {
   var rng = random.new(trig.bits())
   for _ in 0..100 {
     (x, y) = samples.coordinates(edit rng)
-    expect has_good_bearing(trig, x, y) and has_good_length(trig, x, y)
+    expect is_measured_well(trig, x, y)
   }
 }
 
 test "any vector is measured as promised" (bits: Bits, x: Int, y: Int) {
-  trig = Cordic.new(bits)
-  expect has_good_bearing(trig, x, y) and has_good_length(trig, x, y)
+  expect is_measured_well(Cordic.new(bits), x, y)
+}
+
+test "a long vector is measured as promised at a high accuracy" {
+  expect is_measured_well(Cordic.new(each(41..=52)), -47_888_031_934_483, -18_631_205_222_358)
 }
 
 test "the largest and smallest vectors are measured as promised" {
   trig = Cordic.new(each(1, 2, 16, 52))
   (x, y) = (each(samples.extremes), each(samples.extremes))
-  expect has_good_bearing(trig, x, y) and has_good_length(trig, x, y)
+  expect is_measured_well(trig, x, y)
 }
 
 test "polar coordinates are the length and the bearing" (bits: Bits, x: i32, y: i32) {

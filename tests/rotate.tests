@@ -1,4 +1,5 @@
-import cordic { Angle, Cordic, Overflow, Vector, eighth_turn, half_turn, quarter_turn, zero_angle }
+import cordic { Angle, Cordic, Overflow, Polar, Vector }
+import cordic { eighth_turn, half_turn, quarter_turn, zero_angle }
 import random
 import ./reference
 import ./samples { Bits }
@@ -11,6 +12,16 @@ fn is_turned_well(trig: Cordic, vector: Vector, angle: Angle) -> Bool {
   }
 
   reference.rotation_error(vector.x, vector.y, angle.units, trig.bits(), (found.x, found.y)) < 1.0
+}
+
+// The same for the vector that has this length and bearing.
+fn is_placed_well(trig: Cordic, length: Int, angle: Angle) -> Bool {
+  found = trig.from_polar(Polar { length, angle }) catch _ {
+    (x, y) = reference.rotated(length, 0, angle.units)
+    return reference.may_overflow(max(x.abs(), y.abs()), length, 0, trig.bits())
+  }
+
+  reference.rotation_error(length, 0, angle.units, trig.bits(), (found.x, found.y)) < 1.0
 }
 
 test "a vector turns counterclockwise" {
@@ -39,6 +50,31 @@ test "the largest and smallest vectors are turned as promised" {
   for degrees in [0, 1, 45, 90, 100, 180, 225, 270, 359] {
     expect is_turned_well(trig, vector, Angle.from_degrees(degrees))
   }
+}
+
+test "polar coordinates of every size are placed as promised at every accuracy" {
+  trig = Cordic.new(each(1..=52))
+  var rng = random.new(trig.bits())
+  for _ in 0..50 {
+    (length, _) = samples.coordinates(edit rng)
+    expect is_placed_well(trig, length, Angle { units: samples.angle_units(edit rng) })
+  }
+}
+
+test "any polar coordinates are placed as promised" (bits: Bits, length: Int, angle: Angle) {
+  expect is_placed_well(Cordic.new(bits), length, angle)
+}
+
+test "the largest and smallest lengths are placed as promised" {
+  (trig, length) = (Cordic.new(each(1, 16, 52)), each(samples.extremes))
+  for degrees in [0, 1, 45, 90, 100, 180, 225, 270, 359] {
+    expect is_placed_well(trig, length, Angle.from_degrees(degrees))
+  }
+}
+
+test "the low bits of a bearing count" {
+  angle = Angle { units: u64.wrap(-103_460_906_183_868_182) }
+  expect is_placed_well(Cordic.new(each(22..=52)), -11_532_564_365_537, angle)
 }
 
 test "quarter turns are exact, even with one good bit" {
