@@ -1,0 +1,235 @@
+// One relation, `turns`, and its laws. The proofs of accuracy are chains of these, and never have
+// to look at a ray.
+import ./plane { Point, coordinates_are_within, limit_grows, on_axis, product_is_within }
+import ./plane { lengths_multiply, powers_multiply, scale_cancels, square_is_within, sum_is_within }
+import ./truth { fine, ray, ray_length, tick, tick_length, turned }
+
+// Whether turning `from` by exactly this angle brings it within `error` of `to`.
+pub spec fn turns(from: Point, ticks: Int, to: Point, error: Int) -> Bool {
+  opaque
+
+  miss(from, ticks, to).is_within(error * ray_length(ticks))
+}
+
+spec fn miss(from: Point, ticks: Int, to: Point) -> Point {
+  to.scaled(ray_length(ticks)).minus(from.times(ray(ticks)))
+}
+
+proof fn tick_powers_have_their_length(n: Int) {
+  require n >= 0
+  decreases n
+
+  claim tick().power(n).length_squared() == tick_length().power(n) * tick_length().power(n)
+
+  if n > 0 {
+    tick_powers_have_their_length(n - 1)
+    lengths_multiply(tick().power(n - 1), tick())
+  }
+}
+
+proof fn rays_have_their_length(ticks: Int) {
+  claim ray(ticks).length_squared() == ray_length(ticks) * ray_length(ticks)
+  claim ray(ticks).is_within(ray_length(ticks))
+  claim ray(-ticks) == ray(ticks).mirrored() and ray_length(-ticks) == ray_length(ticks)
+
+  unfold ray(ticks)
+  unfold ray(-ticks)
+  unfold ray_length(ticks)
+  unfold ray_length(-ticks)
+  tick_powers_have_their_length(max(ticks, -ticks))
+}
+
+// Rays add their angles. Where they turn opposite ways, the part that cancels leaves this factor.
+spec fn canceled(a: Int, b: Int) -> Int {
+  opaque
+
+  claim result > 0
+
+  if (a >= 0) == (b >= 0) { return 1 }
+  common = ray_length(min(max(a, -a), max(b, -b)))
+  common * common
+}
+
+proof fn forward_rays_multiply(a: Int, b: Int) {
+  require a >= 0, b >= 0
+
+  claim ray(a).times(ray(b)) == ray(a + b)
+  claim ray_length(a) * ray_length(b) == ray_length(a + b)
+
+  powers_multiply(tick(), a, b)
+  power_of_sum(tick_length(), a, b)
+}
+
+proof fn opposite_rays_multiply(a: Int, b: Int) {
+  require 0 <= b <= a
+
+  claim ray(a).times(ray(b).mirrored()) == ray(a - b).scaled(ray_length(b) * ray_length(b))
+  claim ray_length(a) * ray_length(b) == ray_length(a - b) * ray_length(b) * ray_length(b)
+
+  forward_rays_multiply(a - b, b)
+  rays_have_their_length(b)
+  plane.products_regroup(ray(a - b), ray(b), ray(b).mirrored())
+  prove ray(b).times(ray(b).mirrored()) == on_axis(ray_length(b) * ray_length(b))
+}
+
+proof fn rays_multiply(a: Int, b: Int) {
+  claim ray(a).times(ray(b)) == ray(a + b).scaled(canceled(a, b))
+  claim ray_length(a) * ray_length(b) == ray_length(a + b) * canceled(a, b)
+
+  rays_have_their_length(a)
+  rays_have_their_length(b)
+  rays_have_their_length(a + b)
+  unfold canceled(a, b)
+  (size_a, size_b) = (max(a, -a), max(b, -b))
+  if (a >= 0) == (b >= 0) {
+    forward_rays_multiply(size_a, size_b)
+  } else {
+    if size_a >= size_b {
+      opposite_rays_multiply(size_a, size_b)
+    } else {
+      opposite_rays_multiply(size_b, size_a)
+    }
+  }
+}
+
+// With no angle, it's just a distance.
+pub proof fn is_distance(from: Point, to: Point, error: Int) {
+  claim turns(from, 0, to, error) == to.minus(from).is_within(error)
+
+  unfold turns(from, 0, to, error)
+  prove ray(0) == on_axis(1) and ray_length(0) == 1
+}
+
+pub proof fn loosen(from: Point, ticks: Int, to: Point, error: Int, larger: Int) {
+  require turns(from, ticks, to, error), error <= larger
+
+  claim turns(from, ticks, to, larger)
+
+  unfold turns(from, ticks, to, error)
+  unfold turns(from, ticks, to, larger)
+  mul_monotonic(error, larger, ray_length(ticks))
+  limit_grows(miss(from, ticks, to), error * ray_length(ticks), larger * ray_length(ticks))
+}
+
+// Two turns in a row add their angles and their errors.
+pub proof fn chain(from: Point, a: Int, middle: Point, b: Int, to: Point, first: Int, second: Int) {
+  require turns(from, a, middle, first), turns(middle, b, to, second)
+
+  claim turns(from, a + b, to, first + second)
+
+  unfold turns(from, a, middle, first)
+  unfold turns(middle, b, to, second)
+  unfold turns(from, a + b, to, first + second)
+  (length_a, length_b) = (ray_length(a), ray_length(b))
+  (early, late) = (miss(from, a, middle), miss(middle, b, to))
+  rays_have_their_length(b)
+  product_is_within(early, ray(b), first * length_a, length_b)
+  scale_cancels(late, second * length_b, length_a)
+  sum_is_within(
+    early.times(ray(b)),
+    late.scaled(length_a),
+    first * length_a * length_b,
+    second * length_b * length_a,
+  )
+
+  rays_multiply(a, b)
+  prove early.times(ray(b)).plus(late.scaled(length_a))
+    == to.scaled(length_a * length_b).minus(from.times(ray(a).times(ray(b))))
+  prove miss(from, a + b, to).scaled(canceled(a, b))
+    == to.scaled(length_a * length_b).minus(from.times(ray(a).times(ray(b))))
+  prove (first + second) * ray_length(a + b) * canceled(a, b)
+    == (first + second) * length_a * length_b
+  scale_cancels(miss(from, a + b, to), (first + second) * ray_length(a + b), canceled(a, b))
+}
+
+pub proof fn mirror(from: Point, ticks: Int, to: Point, error: Int) {
+  require turns(from, ticks, to, error)
+
+  claim turns(from.mirrored(), -ticks, to.mirrored(), error)
+
+  unfold turns(from, ticks, to, error)
+  unfold turns(from.mirrored(), -ticks, to.mirrored(), error)
+  rays_have_their_length(ticks)
+  prove miss(from.mirrored(), -ticks, to.mirrored()) == miss(from, ticks, to).mirrored()
+}
+
+pub proof fn go_back(from: Point, ticks: Int, to: Point, error: Int) {
+  require turns(from, ticks, to, error)
+
+  claim turns(to, -ticks, from, error)
+
+  unfold turns(from, ticks, to, error)
+  unfold turns(to, -ticks, from, error)
+  rays_have_their_length(ticks)
+  (size, back) = (ray_length(ticks), ray(ticks).mirrored().scaled(-1))
+  prove back.is_within(size)
+  product_is_within(miss(from, ticks, to), back, error * size, size)
+  prove miss(from, ticks, to).times(back)
+    == from.scaled(ray(ticks).length_squared()).minus(to.times(ray(-ticks)).scaled(size))
+  prove miss(from, ticks, to).times(back) == miss(to, -ticks, from).scaled(size)
+  scale_cancels(miss(to, -ticks, from), error * size, size)
+}
+
+pub proof fn multiply(from: Point, ticks: Int, to: Point, error: Int, factor: Point, size: Int) {
+  require turns(from, ticks, to, error), factor.is_within(size)
+
+  claim turns(from.times(factor), ticks, to.times(factor), error * size)
+
+  unfold turns(from, ticks, to, error)
+  unfold turns(from.times(factor), ticks, to.times(factor), error * size)
+  product_is_within(miss(from, ticks, to), factor, error * ray_length(ticks), size)
+  prove miss(from.times(factor), ticks, to.times(factor)) == miss(from, ticks, to).times(factor)
+}
+
+pub proof fn rescale(from: Point, ticks: Int, to: Point, error: Int, factor: Int) {
+  require factor > 0
+
+  claim turns(from.scaled(factor), ticks, to.scaled(factor), error * factor)
+    == turns(from, ticks, to, error)
+
+  unfold turns(from, ticks, to, error)
+  unfold turns(from.scaled(factor), ticks, to.scaled(factor), error * factor)
+  prove miss(from.scaled(factor), ticks, to.scaled(factor)) == miss(from, ticks, to).scaled(factor)
+  scale_cancels(miss(from, ticks, to), error * ray_length(ticks), factor)
+}
+
+// Turning doesn't change a length.
+pub proof fn keeps_length(from: Point, ticks: Int, to: Point, error: Int, size: Int) {
+  require turns(from, ticks, to, error), from.is_within(size)
+
+  claim error >= 0 and to.is_within(size + error)
+
+  unfold turns(from, ticks, to, error)
+  (long, scale) = (from.times(ray(ticks)), ray_length(ticks))
+  coordinates_are_within(miss(from, ticks, to), error * scale)
+  scaling_keeps_order(error, 0, scale)
+  rays_have_their_length(ticks)
+  product_is_within(from, ray(ticks), size, scale)
+  sum_is_within(long, miss(from, ticks, to), size * scale, error * scale)
+  prove long.plus(miss(from, ticks, to)) == to.scaled(scale)
+  scale_cancels(to, size + error, scale)
+}
+
+// This is the way back from `turns` to the true coordinates.
+pub proof fn is_near_truth(point: Point, ticks: Int, to: Point, error: Int) {
+  require turns(point.scaled(fine), ticks, to, error)
+
+  claim -error <= to.x - turned(point, ticks).x <= error
+  claim -error <= to.y - turned(point, ticks).y <= error
+
+  unfold turns(point.scaled(fine), ticks, to, error)
+  unfold turned(point, ticks)
+  (long, scale) = (point.scaled(fine).times(ray(ticks)), ray_length(ticks))
+  coordinates_are_within(miss(point.scaled(fine), ticks, to), error * scale)
+  quotient_is_between(long.x, scale, to.x - error, to.x + error)
+  quotient_is_between(long.y, scale, to.y - error, to.y + error)
+}
+
+proof fn quotient_is_between(n: Int, divisor: Int, low: Int, high: Int) {
+  require divisor > 0, low * divisor <= n <= high * divisor
+
+  claim low <= n.floor_div(divisor) <= high
+
+  scaling_keeps_order(n.floor_div(divisor), low, divisor)
+  scaling_keeps_order(n.floor_div(divisor), high, divisor)
+}
