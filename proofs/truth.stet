@@ -7,7 +7,7 @@ import ./plane { Point }
 // True values have 120 fraction bits, so this stands for 1.
 pub const fine = i128(1) << 120
 
-// This is π * 2^124, from mpmath.
+// This is π * 2^124, from mpmath. table.stet proves that 2^64 ticks make a right angle.
 const pi: i128 = 66814286504060421741230023322616923956
 
 // A point whose slope is π / 2^66, which is half a tick. Its square has a whole length.
