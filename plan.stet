@@ -29,6 +29,16 @@ pub type Plan {
   pub readonly excess: Int,
 } where steps == bits + 2 and width >= bits + 6 and 0 <= excess <= 1 << 60
   claim every i in 1..=max_steps { 0 <= @step_angles[i] <= (1 << 62) >> i }
+  // The proofs of accuracy rest on these.
+  claim @width == @bits + guard_bits_for(@steps)
+  claim @excess == at_width(constants.excess, @width)
+  claim every i in 1..=@steps {
+    @step_angles[i] == at_width(constants.step_angles[i], @width)
+  }
+
+pub spec fn at_width(constant: Int, width: Width) -> Int {
+  shift_rounded(constant, constants.fraction_bits - width)
+}
 
 pub fn Plan.new(bits: Bits) -> Plan {
   claim result.bits == bits
@@ -37,7 +47,9 @@ pub fn Plan.new(bits: Bits) -> Plan {
   width: Width = bits + guard_bits_for(steps)
   dropped = constants.fraction_bits - width
   var step_angles = [0; max_steps + 1]
-  for i in 1..=steps {
+  for i in 1..steps + 1 {
+    invariant every k in 1..i { step_angles[k] == at_width(constants.step_angles[k], width) }
+
     step_angles[i] = shift_rounded(constants.step_angles[i], dropped)
   }
 
@@ -58,7 +70,7 @@ fn steps_for(bits: Bits) -> Steps { bits + 2 }
 // Each step adds up to 2.26 units of noise: 1.47 from its two shifts, once later steps have
 // stretched them, and 0.79 from its rounded angle. Getting started adds under 2 more. The last good
 // bit has to be worth four times the total.
-fn guard_bits_for(steps: Steps) -> Int { (9 * steps + 12).bit_width() }
+pub fn guard_bits_for(steps: Steps) -> Int { (9 * steps + 12).bit_width() }
 
 // Returns n / 2^count to the nearest whole number. A tie goes up.
 pub inline fn shift_rounded(n: Int, count: Int) -> Int {
