@@ -142,6 +142,24 @@ pub proof fn chain(from: Point, a: Int, middle: Point, b: Int, to: Point, first:
   scale_cancels(miss(from, a + b, to), (first + second) * ray_length(a + b), canceled(a, b))
 }
 
+pub proof fn move_end(from: Point, ticks: Int, to: Point, error: Int, moved: Point, gap: Int) {
+  require turns(from, ticks, to, error), moved.minus(to).is_within(gap)
+
+  claim turns(from, ticks, moved, error + gap)
+
+  is_distance(to, moved, gap)
+  chain(from, ticks, to, 0, moved, error, gap)
+}
+
+pub proof fn move_start(from: Point, ticks: Int, to: Point, error: Int, moved: Point, gap: Int) {
+  require turns(from, ticks, to, error), from.minus(moved).is_within(gap)
+
+  claim turns(moved, ticks, to, error + gap)
+
+  is_distance(moved, from, gap)
+  chain(moved, 0, from, ticks, to, gap, error)
+}
+
 pub proof fn mirror(from: Point, ticks: Int, to: Point, error: Int) {
   require turns(from, ticks, to, error)
 
