@@ -32,7 +32,7 @@ UnsupportedAccuracy is Shown {
 }
 
 // A calculator for one accuracy. It holds its own angle table, and never changes.
-pub type Cordic { plan: Plan }
+pub type Cordic { internal readonly plan: Plan }
 
 // Makes a calculator whose results have this many good bits. It can be a constant, as in
 // `const trig: Cordic = Cordic.new(16)`.

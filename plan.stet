@@ -76,5 +76,15 @@ pub fn guard_bits_for(steps: Steps) -> Int { (9 * steps + 12).bit_width() }
 pub inline fn shift_rounded(n: Int, count: Int) -> Int {
   require 1 <= count <= 63
 
+  claim result == nearest(n, count) by { cases count }
+
   (n >> count) + ((n >> (count - 1)) & 1)
+}
+
+pub spec fn nearest(n: Int, count: Int) -> Int {
+  opaque
+
+  require 1 <= count <= 63
+
+  (n + (1 << (count - 1))) >> count
 }

@@ -1,10 +1,31 @@
 // The package's laws, for every accuracy and every input. This file is only here for its proofs.
 import ./cordic { Angle, Cordic, Polar, SinCos, Vector }
+import ./proofs/promises { is_good_sine, ticks }
+import ./proofs/sines
+import ./proofs/truth
 
 spec fn eighths(count: Int) -> Angle {
   require 0 <= count < 8
 
   Angle { units: u64(count << 61) }
+}
+
+pub proof fn sines_are_accurate(trig: Cordic, angle: Angle) {
+  claim is_good_sine(trig.sin(angle), truth.sine(ticks(angle)), trig.bits())
+  claim is_good_sine(trig.cos(angle), truth.cosine(ticks(angle)), trig.bits())
+
+  sines.all_around(trig, angle)
+}
+
+// Otherwise a duty cycle could pass 100%, and `asin` could refuse the package's own sine.
+pub proof fn no_sine_is_beyond_one(trig: Cordic, angle: Angle) {
+  claim -trig.one() <= trig.sin(angle) <= trig.one()
+  claim -trig.one() <= trig.cos(angle) <= trig.one()
+
+  sines_are_accurate(trig, angle)
+  sines.truth_is_within_one(ticks(angle))
+  sines.good_sine_is_within_one(trig.sin(angle), truth.sine(ticks(angle)), trig.bits())
+  sines.good_sine_is_within_one(trig.cos(angle), truth.cosine(ticks(angle)), trig.bits())
 }
 
 pub proof fn quarter_turns_are_exact(trig: Cordic) {

@@ -3,6 +3,9 @@
 
 pub spec data Point { x: Int, y: Int }
 
+// Unlike `n.abs()`, this takes a number of any size.
+pub spec fn abs(n: Int) -> Int { max(n, -n) }
+
 pub spec fn on_axis(x: Int) -> Point { Point { x, y: 0 } }
 
 pub spec fn Point.plus(self, other: Point) -> Point { Point { x: @x + other.x, y: @y + other.y } }

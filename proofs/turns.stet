@@ -243,6 +243,15 @@ pub proof fn is_near_truth(point: Point, ticks: Int, to: Point, error: Int) {
   quotient_is_between(long.y, scale, to.y - error, to.y + error)
 }
 
+pub proof fn truth_is_near(point: Point, ticks: Int) {
+  claim turns(point.scaled(fine), ticks, turned(point, ticks), 2)
+
+  unfold turns(point.scaled(fine), ticks, turned(point, ticks), 2)
+  unfold turned(point, ticks)
+  scale = ray_length(ticks)
+  square_is_within(miss(point.scaled(fine), ticks, turned(point, ticks)), scale, 2 * scale)
+}
+
 proof fn quotient_is_between(n: Int, divisor: Int, low: Int, high: Int) {
   require divisor > 0, low * divisor <= n <= high * divisor
 
