@@ -3,7 +3,8 @@
 // Each keeps a thousandth of its allowance in hand. That's far more than the true values could be
 // off by, so the real error is strictly less than the promised one.
 import ../angle { Angle }
-import ./plane { abs }
+import ../vector { Vector }
+import ./plane { Point, abs }
 import ./truth { fine }
 
 pub spec fn ticks(angle: Angle) -> Int { 4 * angle.units }
@@ -16,3 +17,24 @@ pub spec fn is_good_sine(found: Int, exact: Int, bits: Int) -> Bool {
 
   1000 * abs(found * (fine >> bits) - exact) <= 999 * (fine >> bits)
 }
+
+// Whether a coordinate of a vector, or its length, is off by less than 1/2 + length / 2^bits.
+pub spec fn is_good_coordinate(found: Int, exact: Int, length: Int, bits: Int) -> Bool {
+  opaque
+
+  require 1 <= bits <= 52
+
+  beyond_half = abs(found * fine - exact) - fine / 2
+  (1000 * beyond_half) << bits <= 999 * length
+}
+
+// Whether a coordinate or a length is beyond an Int's limits, or within length / 2^bits of them.
+pub spec fn is_near_limit(exact: Int, length: Int, bits: Int) -> Bool {
+  opaque
+
+  require 1 <= bits <= 52
+
+  (Int.max_value() * fine - abs(exact)) << bits < length
+}
+
+pub spec fn point(vector: Vector) -> Point { Point { x: vector.x, y: vector.y } }

@@ -1,0 +1,269 @@
+// What it costs to load a vector into the registers, take off the gain, and unload a result.
+import ../constants { excess_shifts }
+import ../plan { nearest }
+import ../rotations { excess_of }
+import ./plane { Point, abs, limit_grows, scale_cancels, square_is_within, sum_is_within }
+import ./promises { is_good_coordinate, is_near_limit }
+import ./steps { both_off }
+import ./table { gain }
+import ./truth { fine, length }
+import ./turns { loosen, move_start, multiply, rescale, turns }
+
+// Loading multiplies by `up` and divides by `down`.
+pub spec data Zoom { zeros: Int, width: Int } where 0 <= zeros < 64 and 7 <= width <= 61
+
+pub spec fn Zoom.up(self) -> Int {
+  claim 1 <= result <= 1 << 63
+
+  1 << @zeros
+}
+
+pub spec fn Zoom.down(self) -> Int {
+  claim 8 <= result and result << (@width - 1) == 1 << 63 by { cases @width }
+
+  1 << (64 - @width)
+}
+
+// Whether it makes the vector at least half fill the registers. The zero vector counts as 1 long.
+pub spec fn Zoom.suits(self, v: Point) -> Bool {
+  max(max(abs(v.x), abs(v.y)), 1) * @up() >= 1 << 63
+}
+
+pub spec fn Zoom.load(self, n: Int) -> Int {
+  opaque
+
+  if n < 0 { -((-n << @zeros) >> (64 - @width)) } else { (n << @zeros) >> (64 - @width) }
+}
+
+pub spec fn Zoom.loaded(self, v: Point) -> Point { Point { x: @load(v.x), y: @load(v.y) } }
+
+pub spec fn Zoom.unload(self, n: Int) -> Int {
+  opaque
+
+  exponent = 64 - @width - @zeros
+  if exponent < 0 { nearest(n, -exponent) } else { n << exponent }
+}
+
+// A little more than the loaded vector's length.
+pub spec fn Zoom.size(self, v: Point) -> Int {
+  opaque
+
+  max(length(v), fine) * @up() / (@down() * fine) + 3
+}
+
+pub proof fn length_is_right(v: Point) {
+  claim v.scaled(fine).is_within(length(v) + 1) and not v.scaled(fine).is_within(length(v) - 1)
+  claim length(v) >= abs(v.x) * fine and length(v) >= abs(v.y) * fine
+  claim if v.x == 0 and v.y == 0 { length(v) == 0 }
+
+  unfold v.scaled(fine).is_within(length(v) + 1)
+  unfold v.scaled(fine).is_within(length(v) - 1)
+  plane.squares_keep_order(length(v) + 1, abs(v.x) * fine)
+  plane.squares_keep_order(length(v) + 1, abs(v.y) * fine)
+}
+
+proof fn load_drops_under_a_unit(zoom: Zoom, n: Int) {
+  claim abs(zoom.load(n) * zoom.down() - n * zoom.up()) <= zoom.down() by { cases zoom.width }
+
+  unfold zoom.load(n)
+}
+
+pub proof fn loading(zoom: Zoom, v: Point) {
+  require zoom.suits(v)
+
+  spec (loaded, size) = (zoom.loaded(v), zoom.size(v))
+  spec gap = loaded.scaled(fine).scaled(zoom.down()).minus(v.scaled(fine).scaled(zoom.up()))
+
+  claim gap.is_within(both_off * zoom.down())
+  claim loaded.is_within(size) and size - 3 >= 1 << (zoom.width - 1)
+  claim (size - 3) * zoom.down() * fine <= max(length(v), fine) * zoom.up()
+
+  (up, down, reach) = (zoom.up(), zoom.down(), max(length(v), fine))
+  load_drops_under_a_unit(zoom, v.x)
+  load_drops_under_a_unit(zoom, v.y)
+  square_is_within(gap, fine * down, both_off * down)
+
+  unfold zoom.size(v)
+  length_is_right(v)
+  prove (size - 3) * down * fine <= reach * up < (size - 2) * down * fine
+  mul_monotonic(max(max(abs(v.x), abs(v.y)), 1) * fine, reach, up)
+  scaling_keeps_order(size - 2, 1 << (zoom.width - 1), down)
+
+  limit_grows(v.scaled(fine), length(v) + 1, reach + 1)
+  scale_cancels(v.scaled(fine), reach + 1, up)
+  sum_is_within(v.scaled(fine).scaled(up), gap, (reach + 1) * up, both_off * down)
+  limit_grows(loaded.scaled(fine * down), (reach + 1) * up + both_off * down, size * fine * down)
+  scale_cancels(loaded, size, fine * down)
+}
+
+// What's known about turning the loaded vector is known about the real one, scaled up.
+pub proof fn before_loading(zoom: Zoom, v: Point, ticks: Int, to: Point, error: Int) {
+  require zoom.suits(v), turns(zoom.loaded(v).scaled(fine), ticks, to, error)
+
+  spec (from, down) = (v.scaled(fine).scaled(zoom.up()), zoom.down())
+
+  claim turns(from, ticks, to.scaled(down), (error + both_off) * down)
+
+  loading(zoom, v)
+  loaded = zoom.loaded(v).scaled(fine)
+  rescale(loaded, ticks, to, error, down)
+  move_start(loaded.scaled(down), ticks, to.scaled(down), error * down, from, both_off * down)
+}
+
+// What `without_gain` multiplies by, with 120 fraction bits, and how many shifts that takes.
+pub spec fn shrink(width: Int) -> Int {
+  opaque
+
+  fine - excess_of(fine, width, excess_shifts.size)
+}
+
+pub spec fn shifts_among(width: Int, count: Int) -> Int {
+  require count <= excess_shifts.size
+  decreases count
+
+  if count <= 0 { return 0 }
+  shifts_among(width, count - 1) + if excess_shifts[count - 1] <= width { 1 } else { 0 }
+}
+
+pub spec fn shift_noise(width: Int) -> Int {
+  opaque
+
+  shifts_among(width, excess_shifts.size) * fine
+}
+
+proof fn each_shift_drops_under_a_unit(n: Int, width: Int, count: Int) {
+  require 0 <= count <= excess_shifts.size
+  decreases count
+
+  spec dropped = n * excess_of(fine, width, count) - excess_of(n, width, count) * fine
+
+  claim 0 <= dropped <= shifts_among(width, count) * fine
+
+  if count > 0 {
+    each_shift_drops_under_a_unit(n, width, count - 1)
+    shift = excess_shifts[count - 1]
+    prove 0 <= n * (fine >> shift) - (n >> shift) * fine <= fine by { cases count }
+  }
+}
+
+pub spec fn shrunk(n: Int, width: Int) -> Int { n - excess_of(n, width, excess_shifts.size) }
+
+pub proof fn shrinking_is_a_product(n: Int, width: Int) {
+  claim abs(shrunk(n, width) * fine - n * shrink(width)) <= shift_noise(width)
+
+  unfold shrink(width)
+  unfold shift_noise(width)
+  each_shift_drops_under_a_unit(n, width, excess_shifts.size)
+}
+
+// The error once the gain is off. It includes the steps not having stretched by just that much.
+pub spec fn shrunk_error(error: Int, width: Int, size: Int, steps: Int) -> Int {
+  require 0 <= steps <= 54
+
+  (error * shrink(width) + size * abs(gain(steps) * shrink(width) - fine * fine)) / fine + 1
+}
+
+pub proof fn shrink_is_positive(width: Int) {
+  require 1 <= width <= 61
+
+  claim 0 < shrink(width) <= fine
+
+  prove every each in 1..62 { 0 < shrink(each) <= fine }
+}
+
+pub proof fn take_off_gain(
+  start: Point,
+  size: Int,
+  steps: Int,
+  ticks: Int,
+  end: Point,
+  error: Int,
+  width: Int,
+) {
+  require 0 <= steps <= 54, 1 <= width <= 61, start.is_within(size)
+  require turns(start.scaled(gain(steps)), ticks, end.scaled(fine), error)
+
+  spec total = shrunk_error(error, width, size, steps)
+
+  claim turns(start.scaled(fine), ticks, end.scaled(shrink(width)), total)
+
+  (factor, gap) = (shrink(width), gain(steps) * shrink(width) - fine * fine)
+  (from, to) = (start.scaled(fine).scaled(fine), end.scaled(factor).scaled(fine))
+  stretched = start.scaled(gain(steps))
+  shrink_is_positive(width)
+  rescale(stretched, ticks, end.scaled(fine), error, factor)
+  plane.axis_is_within(gap, abs(gap))
+  plane.product_is_within(start, plane.on_axis(gap), size, abs(gap))
+  move_start(stretched.scaled(factor), ticks, to, error * factor, from, size * abs(gap))
+  loosen(from, ticks, to, error * factor + size * abs(gap), total * fine)
+  rescale(start.scaled(fine), ticks, end.scaled(factor), total, fine)
+}
+
+// How far off a register may be before it's unloaded, which is 0.998 of length / 2^bits.
+pub spec fn allowance(size: Int, bits: Int) -> Int {
+  require 1 <= bits <= 52
+
+  (size - 3) * ((fine >> bits) / 1000 * 998)
+}
+
+pub proof fn nearest_is_within_half(n: Int, count: Int) {
+  require 1 <= count <= 63
+
+  claim 2 * abs((nearest(n, count) << count) - n) <= 1 << count by { cases count }
+
+  unfold nearest(n, count)
+}
+
+proof fn unload_rounds(zoom: Zoom, n: Int) {
+  claim 2 * abs(zoom.unload(n) * zoom.up() - n * zoom.down()) <= zoom.up()
+
+  unfold zoom.unload(n)
+  exponent = 64 - zoom.width - zoom.zeros
+  if exponent < 0 {
+    shift_of_sum(-exponent, 64 - zoom.width)
+    nearest_is_within_half(n, -exponent)
+    gap = (nearest(n, -exponent) << -exponent) - n
+    mul_monotonic(2 * gap, 1 << -exponent, zoom.down())
+    mul_monotonic(-2 * gap, 1 << -exponent, zoom.down())
+  } else {
+    shift_of_sum(exponent, zoom.zeros)
+  }
+}
+
+pub proof fn unloading(zoom: Zoom, v: Point, n: Int, exact: Int, bits: Int) {
+  require 1 <= bits <= 52, zoom.suits(v), if v.x == 0 and v.y == 0 { exact == 0 }
+  require abs(n * fine * zoom.down() - exact * zoom.up())
+    <= allowance(zoom.size(v), bits) * zoom.down() + 2 * zoom.up()
+
+  claim is_good_coordinate(zoom.unload(n), exact, length(v), bits)
+
+  (found, reach, room) = (zoom.unload(n), max(length(v), fine), (zoom.size(v) - 3) * zoom.down())
+  loading(zoom, v)
+  length_is_right(v)
+  unload_rounds(zoom, n)
+  beyond_half = abs(found * fine - exact) - fine / 2
+  prove (beyond_half - 2) * zoom.up() <= room * ((fine >> bits) / 1000 * 998)
+  share_of_length(beyond_half - 2, zoom.up(), room, reach, bits)
+  prove (1000 * beyond_half) << bits <= 999 * length(v) by { cases bits }
+  unfold is_good_coordinate(found, exact, length(v), bits)
+}
+
+proof fn share_of_length(error: Int, up: Int, room: Int, reach: Int, bits: Int) {
+  require 1 <= bits <= 52, up > 0, room >= 0
+  require error * up <= room * ((fine >> bits) / 1000 * 998), room * fine <= reach * up
+
+  claim (1000 * error) << bits <= 998 * reach
+
+  prove ((1000 * error) << bits) * up <= 998 * reach * up by { cases bits }
+
+  scaling_keeps_order((1000 * error) << bits, 998 * reach, up)
+}
+
+pub proof fn too_large_is_near_limit(found: Int, exact: Int, length: Int, bits: Int) {
+  require 1 <= bits <= 52, length >= 0, is_good_coordinate(found, exact, length, bits)
+
+  claim if abs(found) > Int.max_value() { is_near_limit(exact, length, bits) } by { cases bits }
+
+  unfold is_good_coordinate(found, exact, length, bits)
+  unfold is_near_limit(exact, length, bits)
+}
