@@ -1,6 +1,7 @@
 // The package's laws, for every accuracy and every input. This file is only here for its proofs.
 import ./cordic { Angle, Cordic, Polar, SinCos, Vector }
-import ./proofs/promises { is_good_sine, ticks }
+import ./proofs/promises { is_good_sine, is_good_vector, may_not_fit, point, ticks }
+import ./proofs/rotated
 import ./proofs/sines
 import ./proofs/truth
 
@@ -26,6 +27,34 @@ pub proof fn no_sine_is_beyond_one(trig: Cordic, angle: Angle) {
   sines.truth_is_within_one(ticks(angle))
   sines.good_sine_is_within_one(trig.sin(angle), truth.sine(ticks(angle)), trig.bits())
   sines.good_sine_is_within_one(trig.cos(angle), truth.cosine(ticks(angle)), trig.bits())
+}
+
+// A vector is turned as accurately as promised, and only refused if it really might not fit.
+pub proof fn turned_vectors_are_accurate(trig: Cordic, vector: Vector, angle: Angle) {
+  spec exact = truth.turned(point(vector), ticks(angle))
+  spec length = truth.length(point(vector))
+
+  claim if trig.rotate(vector, angle) returns found {
+    is_good_vector(found, exact, length, trig.bits())
+  }
+
+  claim if trig.rotate(vector, angle) fails _ { may_not_fit(exact, length, trig.bits()) }
+
+  rotated.by_any_angle(trig, vector, angle)
+}
+
+pub proof fn vectors_from_polar_are_accurate(trig: Cordic, polar: Polar) {
+  spec along_axis = Vector { x: polar.length, y: 0 }
+  spec exact = truth.turned(point(along_axis), ticks(polar.angle))
+  spec length = truth.length(point(along_axis))
+
+  claim if trig.from_polar(polar) returns found {
+    is_good_vector(found, exact, length, trig.bits())
+  }
+
+  claim if trig.from_polar(polar) fails _ { may_not_fit(exact, length, trig.bits()) }
+
+  rotated.by_any_angle(trig, along_axis, polar.angle)
 }
 
 pub proof fn quarter_turns_are_exact(trig: Cordic) {

@@ -16,7 +16,7 @@ Overflow is Shown {
 pub type Scale { pub readonly zeros: Int, width: Width } where 0 <= zeros < 64
 
 pub inline fn Scale.new(larger: u64, width: Width) -> Scale {
-  claim result.fits(larger)
+  claim result.fits(larger) and max(larger, 1) << result.zeros >= 1 << 63
 
   Scale { zeros: (larger | 1).leading_zeros(), width }
 }

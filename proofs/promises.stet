@@ -8,6 +8,7 @@ import ./plane { Point, abs }
 import ./truth { fine }
 
 pub spec fn ticks(angle: Angle) -> Int { 4 * angle.units }
+pub spec fn point(vector: Vector) -> Point { Point { x: vector.x, y: vector.y } }
 
 // Whether a sine or a cosine is off by less than 2^-bits.
 pub spec fn is_good_sine(found: Int, exact: Int, bits: Int) -> Bool {
@@ -37,4 +38,15 @@ pub spec fn is_near_limit(exact: Int, length: Int, bits: Int) -> Bool {
   (Int.max_value() * fine - abs(exact)) << bits < length
 }
 
-pub spec fn point(vector: Vector) -> Point { Point { x: vector.x, y: vector.y } }
+pub spec fn is_good_vector(found: Vector, exact: Point, length: Int, bits: Int) -> Bool {
+  require 1 <= bits <= 52
+
+  is_good_coordinate(found.x, exact.x, length, bits)
+    and is_good_coordinate(found.y, exact.y, length, bits)
+}
+
+pub spec fn may_not_fit(exact: Point, length: Int, bits: Int) -> Bool {
+  require 1 <= bits <= 52
+
+  is_near_limit(exact.x, length, bits) or is_near_limit(exact.y, length, bits)
+}

@@ -1,10 +1,11 @@
 // What it costs to load a vector into the registers, take off the gain, and unload a result.
 import ../constants { excess_shifts }
-import ../plan { nearest }
+import ../plan { Plan, nearest }
 import ../rotations { excess_of }
+import ../vector { Scale, Vector, magnitude }
 import ./plane { Point, abs, limit_grows, scale_cancels, square_is_within, sum_is_within }
-import ./promises { is_good_coordinate, is_near_limit }
-import ./steps { both_off }
+import ./promises { is_good_coordinate, is_near_limit, point }
+import ./steps { Bound, both_off }
 import ./table { gain }
 import ./truth { fine, length }
 import ./turns { loosen, move_start, multiply, rescale, turns }
@@ -27,6 +28,17 @@ pub spec fn Zoom.down(self) -> Int {
 // Whether it makes the vector at least half fill the registers. The zero vector counts as 1 long.
 pub spec fn Zoom.suits(self, v: Point) -> Bool {
   max(max(abs(v.x), abs(v.y)), 1) * @up() >= 1 << 63
+}
+
+// The one that the package picks.
+pub spec fn zoom_for(plan: Plan, vector: Vector) -> Zoom {
+  claim result.suits(point(vector))
+
+  Zoom { zeros: scale_for(plan, vector).zeros, width: plan.width }
+}
+
+pub spec fn scale_for(plan: Plan, vector: Vector) -> Scale {
+  Scale.new(max(magnitude(vector.x), magnitude(vector.y)), plan.width)
 }
 
 pub spec fn Zoom.load(self, n: Int) -> Int {
@@ -157,10 +169,14 @@ pub proof fn shrinking_is_a_product(n: Int, width: Int) {
 }
 
 // The error once the gain is off. It includes the steps not having stretched by just that much.
-pub spec fn shrunk_error(error: Int, width: Int, size: Int, steps: Int) -> Int {
+pub spec fn shrunk_error(error: Bound, width: Int, steps: Int) -> Bound {
   require 0 <= steps <= 54
 
-  (error * shrink(width) + size * abs(gain(steps) * shrink(width) - fine * fine)) / fine + 1
+  gap = abs(gain(steps) * shrink(width) - fine * fine)
+  Bound {
+    fixed: ((error.fixed * shrink(width)) >> 120) + 1,
+    per_unit: ((error.per_unit * shrink(width) + gap) >> 120) + 1,
+  }
 }
 
 pub proof fn shrink_is_positive(width: Int) {
@@ -177,19 +193,25 @@ pub proof fn take_off_gain(
   steps: Int,
   ticks: Int,
   end: Point,
-  error: Int,
+  bound: Bound,
   width: Int,
 ) {
   require 0 <= steps <= 54, 1 <= width <= 61, start.is_within(size)
-  require turns(start.scaled(gain(steps)), ticks, end.scaled(fine), error)
+  require turns(start.scaled(gain(steps)), ticks, end.scaled(fine), bound.at(size))
 
-  spec total = shrunk_error(error, width, size, steps)
+  spec total = shrunk_error(bound, width, steps).at(size)
 
   claim turns(start.scaled(fine), ticks, end.scaled(shrink(width)), total)
 
   (factor, gap) = (shrink(width), gain(steps) * shrink(width) - fine * fine)
   (from, to) = (start.scaled(fine).scaled(fine), end.scaled(factor).scaled(fine))
-  stretched = start.scaled(gain(steps))
+  (stretched, error) = (start.scaled(gain(steps)), bound.at(size))
+  plane.coordinates_are_within(start, size)
+  mul_monotonic(
+    bound.per_unit * factor + abs(gap),
+    shrunk_error(bound, width, steps).per_unit * fine,
+    size,
+  )
   shrink_is_positive(width)
   rescale(stretched, ticks, end.scaled(fine), error, factor)
   plane.axis_is_within(gap, abs(gap))
@@ -203,7 +225,23 @@ pub proof fn take_off_gain(
 pub spec fn allowance(size: Int, bits: Int) -> Int {
   require 1 <= bits <= 52
 
-  (size - 3) * ((fine >> bits) / 1000 * 998)
+  (size - 3) * share(bits)
+}
+
+spec fn share(bits: Int) -> Int {
+  require 1 <= bits <= 52
+
+  (fine >> bits) / 1000 * 998
+}
+
+// Whether this error, the loading's and the gain's shifts all fit, however long the vector is.
+pub spec fn is_affordable(error: Bound, bits: Int, width: Int) -> Bool {
+  require 1 <= bits <= 52
+
+  if not (1 <= width <= 61) { return false }
+  shortest = (1 << (width - 1)) + 3
+  error.per_unit <= share(bits)
+    and error.at(shortest) + both_off + shift_noise(width) <= allowance(shortest, bits)
 }
 
 pub proof fn nearest_is_within_half(n: Int, count: Int) {
@@ -230,7 +268,7 @@ proof fn unload_rounds(zoom: Zoom, n: Int) {
   }
 }
 
-pub proof fn unloading(zoom: Zoom, v: Point, n: Int, exact: Int, bits: Int) {
+proof fn unloading(zoom: Zoom, v: Point, n: Int, exact: Int, bits: Int) {
   require 1 <= bits <= 52, zoom.suits(v), if v.x == 0 and v.y == 0 { exact == 0 }
   require abs(n * fine * zoom.down() - exact * zoom.up())
     <= allowance(zoom.size(v), bits) * zoom.down() + 2 * zoom.up()
@@ -242,7 +280,7 @@ pub proof fn unloading(zoom: Zoom, v: Point, n: Int, exact: Int, bits: Int) {
   length_is_right(v)
   unload_rounds(zoom, n)
   beyond_half = abs(found * fine - exact) - fine / 2
-  prove (beyond_half - 2) * zoom.up() <= room * ((fine >> bits) / 1000 * 998)
+  prove (beyond_half - 2) * zoom.up() <= room * share(bits)
   share_of_length(beyond_half - 2, zoom.up(), room, reach, bits)
   prove (1000 * beyond_half) << bits <= 999 * length(v) by { cases bits }
   unfold is_good_coordinate(found, exact, length(v), bits)
@@ -250,13 +288,35 @@ pub proof fn unloading(zoom: Zoom, v: Point, n: Int, exact: Int, bits: Int) {
 
 proof fn share_of_length(error: Int, up: Int, room: Int, reach: Int, bits: Int) {
   require 1 <= bits <= 52, up > 0, room >= 0
-  require error * up <= room * ((fine >> bits) / 1000 * 998), room * fine <= reach * up
+  require error * up <= room * share(bits), room * fine <= reach * up
 
   claim (1000 * error) << bits <= 998 * reach
 
   prove ((1000 * error) << bits) * up <= 998 * reach * up by { cases bits }
 
   scaling_keeps_order((1000 * error) << bits, 998 * reach, up)
+}
+
+// A register whose error is affordable gives a good coordinate, or a good length.
+pub proof fn result_is_good(zoom: Zoom, v: Point, n: Int, exact: Int, error: Bound, bits: Int) {
+  require 1 <= bits <= 52, zoom.suits(v), is_affordable(error, bits, zoom.width)
+  require if v.x == 0 and v.y == 0 { exact == 0 }
+  require abs(n * shrink(zoom.width) * zoom.down() - exact * zoom.up())
+    <= (error.at(zoom.size(v)) + both_off) * zoom.down() + 2 * zoom.up()
+
+  claim is_good_coordinate(zoom.unload(shrunk(n, zoom.width)), exact, length(v), bits)
+
+  (size, width) = (zoom.size(v), zoom.width)
+  loading(zoom, v)
+  mul_monotonic(error.per_unit, share(bits), size - 3 - (1 << (width - 1)))
+  total = error.at(size) + both_off + shift_noise(width)
+  mul_monotonic(total, allowance(size, bits), zoom.down())
+
+  shrinking_is_a_product(n, width)
+  dropped = shrunk(n, width) * fine - n * shrink(width)
+  mul_monotonic(dropped, shift_noise(width), zoom.down())
+  mul_monotonic(-dropped, shift_noise(width), zoom.down())
+  unloading(zoom, v, shrunk(n, width), exact, bits)
 }
 
 pub proof fn too_large_is_near_limit(found: Int, exact: Int, length: Int, bits: Int) {
@@ -266,4 +326,27 @@ pub proof fn too_large_is_near_limit(found: Int, exact: Int, length: Int, bits: 
 
   unfold is_good_coordinate(found, exact, length, bits)
   unfold is_near_limit(exact, length, bits)
+}
+
+// These two tie a Zoom to the code.
+pub proof fn what_load_does(plan: Plan, vector: Vector, n: Int) {
+  require abs(n) <= max(abs(vector.x), abs(vector.y))
+
+  spec (scale, zoom) = (scale_for(plan, vector), zoom_for(plan, vector))
+
+  claim scale.fits(abs(n))
+  claim if n >= 0 { scale.load_magnitude(u64(n)) == zoom.load(n) }
+  claim if n <= Int.max_value() { scale.load(n) == zoom.load(n) }
+
+  mul_monotonic(abs(n), max(abs(vector.x), abs(vector.y)), zoom.up())
+  unfold zoom.load(n)
+}
+
+pub proof fn what_unload_does(plan: Plan, vector: Vector, n: Int) {
+  spec (scale, zoom) = (scale_for(plan, vector), zoom_for(plan, vector))
+
+  claim if scale.unload(n) returns found { found == zoom.unload(n) }
+  claim if scale.unload(n) fails _ { abs(zoom.unload(n)) > Int.max_value() }
+
+  unfold zoom.unload(n)
 }

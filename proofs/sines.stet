@@ -24,7 +24,7 @@ spec fn worst_error(width: Int, steps: Int) -> Int {
   require 1 <= width <= 61, 1 <= steps <= 54
 
   start = start_length(width)
-  turning_error(width, start, steps) + abs(start * gain(steps) - (fine << width))
+  turning_error(width, steps).at(start) + abs(start * gain(steps) - (fine << width))
 }
 
 // Before it's rounded, a sine is off by at most this, which is 0.498 of its last bit.
@@ -66,7 +66,7 @@ proof fn before_rounding(plan: Plan, units: Int) {
   axis_is_within(size, size)
   turning_is_accurate(plan, on_axis(size), size, units)
   axis_is_within(gap, abs(gap))
-  move_start(from, 4 * units, to, turning_error(plan.width, size, plan.steps), one, abs(gap))
+  move_start(from, 4 * units, to, turning_error(plan.width, plan.steps).at(size), one, abs(gap))
 
   every_accuracy_is_within_budget()
   prove is_within_budget(plan.bits)

@@ -27,11 +27,24 @@ spec fn noise(width: Int, size: Int) -> Int {
   both_off + size * half_unit(width) * stretched_arc
 }
 
-// What the steps add up to. The quarter is for the later ones stretching the earlier ones' noise.
-pub spec fn drift(width: Int, size: Int, steps: Int) -> Int {
+// An error that has a fixed part, and a part that grows with the vector.
+pub spec data Bound { fixed: Int, per_unit: Int }
+
+pub spec fn Bound.at(self, size: Int) -> Int { @fixed + size * @per_unit }
+
+pub spec fn Bound.plus(self, fixed: Int, per_unit: Int) -> Bound {
+  Bound { fixed: @fixed + fixed, per_unit: @per_unit + per_unit }
+}
+
+// What the steps add up to. Later steps stretch the earlier ones' noise by a quarter of a step's.
+pub spec fn drift(width: Int, steps: Int) -> Bound {
   require 1 <= width <= 61
 
-  steps * noise(width, size) + noise(width, size) / 4
+  from_table = half_unit(width) * stretched_arc
+  Bound {
+    fixed: steps * both_off + both_off / 4 + 1,
+    per_unit: steps * from_table + from_table / 4 + 1,
+  }
 }
 
 // The same sum, a step at a time.
@@ -235,19 +248,21 @@ proof fn all_steps(plan: Plan, start: Point, size: Int, steps: Int, angle: Int, 
 
   spec (from, to) = (start.scaled(gain(steps)), now.scaled(fine))
 
-  claim turns(from, ticks_of(plan, angle), to, drift(plan.width, size, steps))
+  claim turns(from, ticks_of(plan, angle), to, drift(plan.width, steps).at(size))
 
   each_step = noise(plan.width, size)
   unfold has_turned(plan, start, size, steps, angle, now)
   plane.coordinates_are_within(start, size)
   mul_nonnegative(size, half_unit(plan.width))
   stretching_adds_a_quarter(each_step, steps)
+  from_table = half_unit(plan.width) * stretched_arc
+  mul_monotonic(from_table, 4 * (from_table / 4 + 1), size)
   loosen(
     from,
     ticks_of(plan, angle),
     to,
     stretched_sum(each_step, steps),
-    drift(plan.width, size, steps),
+    drift(plan.width, steps).at(size),
   )
 }
 
@@ -320,11 +335,11 @@ proof fn turning_closes_in(plan: Plan, start: Registers, steps: Int) {
 }
 
 // The most that `turn_by` can be off by. The last 2 half units are the wanted angle's low bits.
-pub spec fn turning_error(width: Int, size: Int, steps: Int) -> Int {
+pub spec fn turning_error(width: Int, steps: Int) -> Bound {
   require 1 <= width <= 61, 1 <= steps <= 54
 
   left = step_ticks(steps) + (steps + 2) * half_unit(width)
-  drift(width, size, steps) + size * left * stretched_arc
+  drift(width, steps).plus(0, left * stretched_arc)
 }
 
 // `turn_by` turns a vector by the wanted angle, and stretches it by the gain.
@@ -335,7 +350,7 @@ pub proof fn turning_is_accurate(plan: Plan, start: Point, size: Int, units: Int
   spec end = after_turning(plan, registers, plan.steps)
   spec (from, to) = (start.scaled(gain(plan.steps)), point_in(end).scaled(fine))
 
-  claim turns(from, 4 * units, to, turning_error(plan.width, size, plan.steps))
+  claim turns(from, 4 * units, to, turning_error(plan.width, plan.steps).at(size))
 
   (half, angle) = (half_unit(plan.width), registers.angle - end.angle)
   low_bits_are_under_a_unit(units, plan.width)
@@ -352,7 +367,7 @@ pub proof fn turning_is_accurate(plan: Plan, start: Point, size: Int, units: Int
     ticks_of(plan, angle),
     to,
     size * most * stretched_arc,
-    drift(plan.width, size, plan.steps),
+    drift(plan.width, plan.steps).at(size),
   )
 }
 

@@ -1,0 +1,171 @@
+// Why a turned vector is as accurate as promised.
+import ../angle { Angle, nearest_quarter }
+import ../cordic { Cordic }
+import ../plan { Plan, guard_bits_for }
+import ../rotations { Registers, after_turning }
+import ../vector { Vector }
+import ./plane { Point, abs }
+import ./promises { is_good_coordinate, is_good_vector, may_not_fit, point, ticks }
+import ./quarters { add_right_angles, quarter_turned }
+import ./scaling { Zoom, is_affordable, shrink, shrunk, shrunk_error, zoom_for }
+import ./steps { Bound, both_off, point_in, turning_error }
+import ./table { right_angle }
+import ./truth { fine, length, turned }
+import ./turns { chain, go_back, is_distance, rescale, turns }
+
+// The most that the registers can be off by, after the loop and the right angles.
+spec fn worst_error(width: Int, steps: Int) -> Bound {
+  require 1 <= width <= 61, 1 <= steps <= 54
+
+  shrunk_error(turning_error(width, steps), width, steps).plus(0, 8)
+}
+
+spec fn is_within_budget(bits: Int) -> Bool {
+  require 1 <= bits <= 52
+
+  width = bits + guard_bits_for(bits + 2)
+  width <= 61 and is_affordable(worst_error(width, bits + 2), bits, width)
+}
+
+proof fn every_accuracy_is_within_budget() {
+  claim every bits in 1..53 { is_within_budget(bits) }
+}
+
+// Where the loop leaves a vector.
+spec fn stretched(plan: Plan, zoom: Zoom, v: Point, quarters: Int, rest: Int) -> Point {
+  loaded = quarter_turned(zoom.loaded(v), quarters)
+  start = Registers { x: loaded.x, y: loaded.y, angle: rest >> (61 - plan.width) }
+  point_in(after_turning(plan, start, plan.steps))
+}
+
+proof fn only_right_angles(v: Point, size: Int, quarters: Int) {
+  require v.is_within(size), 0 <= quarters <= 4
+
+  spec to = quarter_turned(v, quarters).scaled(fine)
+
+  claim turns(v.scaled(fine), quarters * right_angle, to, 8 * size)
+  claim quarter_turned(v, quarters).is_within(size)
+
+  is_distance(v.scaled(fine), v.scaled(fine), 0)
+  add_right_angles(v, size, 0, v.scaled(fine), 0, quarters)
+}
+
+proof fn in_registers(plan: Plan, zoom: Zoom, v: Point, quarters: Int, rest: Int) {
+  require zoom.suits(v), 0 <= quarters <= 4, -(1 << 61) <= rest <= 1 << 61
+
+  spec to = stretched(plan, zoom, v, quarters, rest).scaled(shrink(plan.width))
+  spec error = worst_error(plan.width, plan.steps).at(zoom.size(v))
+
+  claim turns(zoom.loaded(v).scaled(fine), quarters * right_angle + 4 * rest, to, error)
+
+  (loaded, size) = (zoom.loaded(v), zoom.size(v))
+  (start, end) = (quarter_turned(loaded, quarters), stretched(plan, zoom, v, quarters, rest))
+  scaling.loading(zoom, v)
+  only_right_angles(loaded, size, quarters)
+  steps.turning_is_accurate(plan, start, size, rest)
+  in_loop = turning_error(plan.width, plan.steps)
+  scaling.take_off_gain(start, size, plan.steps, 4 * rest, end, in_loop, plan.width)
+  (from, middle) = (loaded.scaled(fine), start.scaled(fine))
+  chain(from, quarters * right_angle, middle, 4 * rest, to, 8 * size, error - 8 * size)
+}
+
+proof fn is_near_scaled_truth(v: Point, scale: Int, angle: Int, to: Point, error: Int) {
+  require scale > 0, turns(v.scaled(fine).scaled(scale), angle, to, error)
+
+  claim abs(to.x - turned(v, angle).x * scale) <= error + 2 * scale
+  claim abs(to.y - turned(v, angle).y * scale) <= error + 2 * scale
+
+  (from, exact) = (v.scaled(fine).scaled(scale), turned(v, angle).scaled(scale))
+  turns.truth_is_near(v, angle)
+  rescale(v.scaled(fine), angle, turned(v, angle), 2, scale)
+  go_back(from, angle, exact, 2 * scale)
+  chain(exact, -angle, from, angle, to, 2 * scale, error)
+  is_distance(exact, to, error + 2 * scale)
+  plane.coordinates_are_within(to.minus(exact), error + 2 * scale)
+}
+
+// The answer, whether or not it fits.
+spec fn answer(plan: Plan, vector: Vector, quarters: Int, rest: Int) -> Point {
+  if rest == 0 { return quarter_turned(point(vector), quarters) }
+  zoom = zoom_for(plan, vector)
+  end = stretched(plan, zoom, point(vector), quarters, rest)
+  Point { x: zoom.unload(shrunk(end.x, plan.width)), y: zoom.unload(shrunk(end.y, plan.width)) }
+}
+
+proof fn answer_is_good(plan: Plan, vector: Vector, quarters: Int, rest: Int) {
+  require 0 <= quarters <= 4, -(1 << 61) <= rest <= 1 << 61
+
+  spec (v, angle) = (point(vector), quarters * right_angle + 4 * rest)
+  spec found = answer(plan, vector, quarters, rest)
+
+  claim is_good_coordinate(found.x, turned(v, angle).x, length(v), plan.bits)
+  claim is_good_coordinate(found.y, turned(v, angle).y, length(v), plan.bits)
+
+  if rest == 0 {
+    plane.square_is_within(v, 1 << 63, 1 << 64)
+    only_right_angles(v, 1 << 64, quarters)
+    turns.is_near_truth(v, angle, found.scaled(fine), 8 << 64)
+    unfold is_good_coordinate(found.x, turned(v, angle).x, length(v), plan.bits)
+    unfold is_good_coordinate(found.y, turned(v, angle).y, length(v), plan.bits)
+  } else {
+    zoom = zoom_for(plan, vector)
+    end = stretched(plan, zoom, v, quarters, rest)
+    bound = worst_error(plan.width, plan.steps)
+    (to, error) = (end.scaled(shrink(plan.width)), bound.at(zoom.size(v)))
+    in_registers(plan, zoom, v, quarters, rest)
+    scaling.before_loading(zoom, v, angle, to, error)
+    is_near_scaled_truth(
+      v,
+      zoom.up(),
+      angle,
+      to.scaled(zoom.down()),
+      (error + both_off) * zoom.down(),
+    )
+    prove if v.x == 0 and v.y == 0 { turned(v, angle) == v } by { unfold turned(v, angle) }
+    every_accuracy_is_within_budget()
+    prove is_within_budget(plan.bits)
+    scaling.result_is_good(zoom, v, end.x, turned(v, angle).x, bound, plan.bits)
+    scaling.result_is_good(zoom, v, end.y, turned(v, angle).y, bound, plan.bits)
+  }
+}
+
+// This is what ties the rest to the code.
+proof fn what_rotate_does(trig: Cordic, vector: Vector, angle: Angle) {
+  spec exact = answer(trig.plan, vector, nearest_quarter(angle).0, nearest_quarter(angle).1)
+
+  claim if trig.rotate(vector, angle) returns found { point(found) == exact }
+  claim if trig.rotate(vector, angle) fails _ { max(abs(exact.x), abs(exact.y)) > Int.max_value() }
+
+  (plan, (quarters, rest)) = (trig.plan, nearest_quarter(angle))
+  if rest != 0 {
+    scaling.what_load_does(plan, vector, vector.x)
+    scaling.what_load_does(plan, vector, vector.y)
+    scale = scaling.scale_for(plan, vector)
+    start = Vector { x: scale.load(vector.x), y: scale.load(vector.y) }.turned_by_quarters(quarters)
+    prove point(start) == quarter_turned(zoom_for(plan, vector).loaded(point(vector)), quarters)
+    (x, y) = rotations.turn_by(plan, start.x, start.y, rest)
+    prove Point { x, y } == stretched(plan, zoom_for(plan, vector), point(vector), quarters, rest)
+    scaling.what_unload_does(plan, vector, rotations.without_gain(plan, x))
+    scaling.what_unload_does(plan, vector, rotations.without_gain(plan, y))
+  }
+}
+
+pub proof fn by_any_angle(trig: Cordic, vector: Vector, angle: Angle) {
+  spec (exact, size) = (turned(point(vector), ticks(angle)), length(point(vector)))
+
+  claim if trig.rotate(vector, angle) returns found {
+    is_good_vector(found, exact, size, trig.bits())
+  }
+
+  claim if trig.rotate(vector, angle) fails _ { may_not_fit(exact, size, trig.bits()) }
+
+  (nearest, rest) = nearest_quarter(angle)
+  quarters = if nearest == 0 and rest < 0 { 4 } else { nearest }
+  prove ticks(angle) == quarters * right_angle + 4 * rest
+  found = answer(trig.plan, vector, quarters, rest)
+  prove found == answer(trig.plan, vector, nearest, rest)
+  what_rotate_does(trig, vector, angle)
+  answer_is_good(trig.plan, vector, quarters, rest)
+  scaling.too_large_is_near_limit(found.x, exact.x, size, trig.bits())
+  scaling.too_large_is_near_limit(found.y, exact.y, size, trig.bits())
+}
