@@ -1,6 +1,8 @@
 // The package's laws, for every accuracy and every input. This file is only here for its proofs.
 import ./cordic { Angle, Cordic, Polar, SinCos, Vector }
-import ./proofs/promises { is_good_sine, is_good_vector, may_not_fit, point, ticks }
+import ./proofs/lengths
+import ./proofs/promises { is_good_coordinate, is_good_sine, is_good_vector, is_near_limit }
+import ./proofs/promises { may_not_fit, point, ticks }
 import ./proofs/rotated
 import ./proofs/sines
 import ./proofs/truth
@@ -55,6 +57,18 @@ pub proof fn vectors_from_polar_are_accurate(trig: Cordic, polar: Polar) {
   claim if trig.from_polar(polar) fails _ { may_not_fit(exact, length, trig.bits()) }
 
   rotated.by_any_angle(trig, along_axis, polar.angle)
+}
+
+pub proof fn lengths_are_accurate(trig: Cordic, vector: Vector) {
+  spec exact = truth.length(point(vector))
+
+  claim if trig.length(vector) returns found {
+    is_good_coordinate(found, exact, exact, trig.bits())
+  }
+
+  claim if trig.length(vector) fails _ { is_near_limit(exact, exact, trig.bits()) }
+
+  lengths.of_any_vector(trig, vector)
 }
 
 pub proof fn quarter_turns_are_exact(trig: Cordic) {

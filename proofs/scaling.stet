@@ -80,6 +80,16 @@ proof fn load_drops_under_a_unit(zoom: Zoom, n: Int) {
   unfold zoom.load(n)
 }
 
+pub proof fn load_keeps_order(zoom: Zoom, v: Point) {
+  require 0 <= v.y <= v.x
+
+  claim 0 <= zoom.load(v.y) <= zoom.load(v.x) by { cases zoom.width }
+
+  unfold zoom.load(v.x)
+  unfold zoom.load(v.y)
+  mul_monotonic(v.y, v.x, zoom.up())
+}
+
 pub proof fn loading(zoom: Zoom, v: Point) {
   require zoom.suits(v)
 
@@ -328,18 +338,28 @@ pub proof fn too_large_is_near_limit(found: Int, exact: Int, length: Int, bits: 
   unfold is_near_limit(exact, length, bits)
 }
 
-// These two tie a Zoom to the code.
-pub proof fn what_load_does(plan: Plan, vector: Vector, n: Int) {
-  require abs(n) <= max(abs(vector.x), abs(vector.y))
+// The rest ties a Zoom to the code.
+pub proof fn what_load_magnitude_does(plan: Plan, vector: Vector, n: u64) {
+  require n <= max(abs(vector.x), abs(vector.y))
 
   spec (scale, zoom) = (scale_for(plan, vector), zoom_for(plan, vector))
 
-  claim scale.fits(abs(n))
-  claim if n >= 0 { scale.load_magnitude(u64(n)) == zoom.load(n) }
-  claim if n <= Int.max_value() { scale.load(n) == zoom.load(n) }
+  claim scale.fits(n) and scale.load_magnitude(n) == zoom.load(n)
 
-  mul_monotonic(abs(n), max(abs(vector.x), abs(vector.y)), zoom.up())
+  mul_monotonic(n, max(abs(vector.x), abs(vector.y)), zoom.up())
   unfold zoom.load(n)
+}
+
+pub proof fn what_load_does(plan: Plan, vector: Vector, n: Int) {
+  require n == vector.x or n == vector.y
+
+  spec (scale, zoom) = (scale_for(plan, vector), zoom_for(plan, vector))
+
+  claim scale.fits(abs(n)) and scale.load(n) == zoom.load(n)
+
+  what_load_magnitude_does(plan, vector, magnitude(n))
+  unfold zoom.load(n)
+  unfold zoom.load(abs(n))
 }
 
 pub proof fn what_unload_does(plan: Plan, vector: Vector, n: Int) {

@@ -2,7 +2,7 @@
 // fraction bits, and `size` is at least the length of the vector that the loop starts with.
 import ../constants
 import ../plan { Plan, at_width }
-import ../rotations { Registers, after_turning }
+import ../rotations { Registers, after_descending, after_turning }
 import ./plane { Point, on_axis, square_is_within }
 import ./table { arc_is_longer_than_chord, gain, step_factor, step_ticks, stretched_arc, tick_arc }
 import ./truth { fine }
@@ -34,6 +34,21 @@ pub spec fn Bound.at(self, size: Int) -> Int { @fixed + size * @per_unit }
 
 pub spec fn Bound.plus(self, fixed: Int, per_unit: Int) -> Bound {
   Bound { fixed: @fixed + fixed, per_unit: @per_unit + per_unit }
+}
+
+// The bound that's left when this one is divided by 2^count, and rounded up.
+pub spec fn Bound.shifted(self, count: Int) -> Bound {
+  require 0 <= count
+
+  Bound { fixed: (@fixed >> count) + 1, per_unit: (@per_unit >> count) + 1 }
+}
+
+pub proof fn shifted_is_enough(bound: Bound, count: Int, size: Int) {
+  require 0 <= count, size >= 0
+
+  claim bound.at(size) <= bound.shifted(count).at(size) << count
+
+  mul_monotonic(bound.per_unit, bound.shifted(count).per_unit << count, size)
 }
 
 // What the steps add up to. Later steps stretch the earlier ones' noise by a quarter of a step's.
@@ -120,7 +135,7 @@ spec fn factor(i: Int, way: Int) -> Point {
   if way == 1 { step_factor(i) } else { step_factor(i).mirrored() }
 }
 
-spec fn ticks_of(plan: Plan, angle: Int) -> Int { angle * 2 * half_unit(plan.width) }
+pub spec fn ticks_of(plan: Plan, angle: Int) -> Int { angle * 2 * half_unit(plan.width) }
 
 // With no rounding in its shifts, a step turns a vector by about the angle in the plan's table.
 proof fn exact_step(plan: Plan, i: Int, way: Int, start: Point, size: Int) {
@@ -377,4 +392,55 @@ proof fn low_bits_are_under_a_unit(units: Int, width: Int) {
   spec kept = (units >> (61 - width)) * 2 * half_unit(width)
 
   claim 0 <= 4 * units - kept < 2 * half_unit(width) and kept >= -(1 << 63) by { cases width }
+}
+
+// Where `descend` leaves a vector after this many steps.
+pub spec fn descended(plan: Plan, start: Point, steps: Int) -> Registers {
+  require steps <= 54
+
+  after_descending(plan, Registers { x: start.x, y: start.y, angle: 0 }, 0, steps)
+}
+
+proof fn descending_keeps_track(plan: Plan, start: Point, size: Int, steps: Int) {
+  require 0 <= steps <= plan.steps, start.is_within(size)
+  decreases steps
+
+  spec now = descended(plan, start, steps)
+
+  claim has_turned(plan, start, size, steps, -now.angle, point_in(now))
+
+  if steps == 0 {
+    no_steps(plan, start, size)
+  } else {
+    before = descended(plan, start, steps - 1)
+    (way, extra) = if before.y >= 0 { (-1, 0) } else { (1, 1) }
+    descending_keeps_track(plan, start, size, steps - 1)
+    shifts_make_a_step(point_in(before), steps, extra)
+    step(plan, start, size, steps, -before.angle, point_in(before), way, point_in(now))
+  }
+}
+
+// `descend` turns a vector back by the angle that it reports, and stretches it by the gain.
+pub proof fn descending_is_accurate(plan: Plan, start: Point, size: Int, steps: Int) {
+  require 0 <= steps <= plan.steps, start.is_within(size)
+
+  spec end = descended(plan, start, steps)
+  spec (from, to) = (start.scaled(gain(steps)), point_in(end).scaled(fine))
+
+  claim turns(from, -ticks_of(plan, end.angle), to, drift(plan.width, steps).at(size))
+
+  descending_keeps_track(plan, start, size, steps)
+  all_steps(plan, start, size, steps, -end.angle, point_in(end))
+}
+
+// Each step halves the slope that's left, give or take a unit.
+pub proof fn descending_closes_in(plan: Plan, start: Point, steps: Int) {
+  require 0 <= steps <= plan.steps, 0 <= start.y <= start.x
+  decreases steps
+
+  spec now = descended(plan, start, steps)
+
+  claim now.x >= 0 and plane.abs(now.y) <= (now.x >> steps) + steps by { cases steps }
+
+  if steps > 0 { descending_closes_in(plan, start, steps - 1) }
 }

@@ -1,0 +1,86 @@
+// Where `descend` leaves a vector, once the gain is off. Lengths, bearings and inverses all use it.
+import ../plan { Plan, Steps }
+import ../rotations { Descent, descend }
+import ../vector { Vector }
+import ./plane { Point, abs }
+import ./scaling { scale_for, shrink, shrunk_error, zoom_for }
+import ./steps as loops { Bound, descended, drift, point_in, ticks_of }
+import ./truth { fine }
+import ./turns { turns }
+
+// A vector's image in the first eighth.
+pub spec fn folded(vector: Vector) -> Point {
+  Point { x: max(abs(vector.x), abs(vector.y)), y: min(abs(vector.x), abs(vector.y)) }
+}
+
+pub spec fn descent_error(width: Int, steps: Int) -> Bound {
+  require 1 <= width <= 61, 0 <= steps <= 54
+
+  shrunk_error(drift(width, steps), width, steps)
+}
+
+// The vector's place, with 120 fraction bits, and how many ticks it was turned back by.
+pub spec fn landing(plan: Plan, start: Point, steps: Int) -> Point {
+  require steps <= 54
+
+  point_in(descended(plan, start, steps)).scaled(shrink(plan.width))
+}
+
+pub spec fn swept(plan: Plan, start: Point, steps: Int) -> Int {
+  require steps <= 54
+
+  ticks_of(plan, descended(plan, start, steps).angle)
+}
+
+pub proof fn lands_near_axis(plan: Plan, start: Point, size: Int, steps: Int) {
+  require 0 <= steps <= plan.steps, 0 <= start.y <= start.x, start.is_within(size)
+
+  spec (end, error) = (landing(plan, start, steps), descent_error(plan.width, steps).at(size))
+
+  claim turns(start.scaled(fine), -swept(plan, start, steps), end, error)
+  claim 0 <= end.x <= size * fine + error
+  claim (abs(end.y) - steps * fine) << steps <= end.x
+
+  (registers, angle) = (point_in(descended(plan, start, steps)), -swept(plan, start, steps))
+  loops.descending_is_accurate(plan, start, size, steps)
+  scaling.take_off_gain(start, size, steps, angle, registers, drift(plan.width, steps), plan.width)
+
+  plane.scale_cancels(start, size, fine)
+  turns.keeps_length(start.scaled(fine), angle, end, error, size * fine)
+  plane.coordinates_are_within(end, size * fine + error)
+
+  loops.descending_closes_in(plan, start, steps)
+  scaling.shrink_is_positive(plan.width)
+  slope_survives_scaling(registers, steps, shrink(plan.width))
+}
+
+proof fn slope_survives_scaling(p: Point, steps: Int, factor: Int) {
+  require 0 <= steps <= 54, 0 < factor <= fine, p.x >= 0, abs(p.y) <= (p.x >> steps) + steps
+
+  claim p.x * factor >= 0
+  claim (abs(p.y * factor) - steps * fine) << steps <= p.x * factor by { cases steps }
+
+  prove (abs(p.y) - steps) << steps <= p.x by { cases steps }
+
+  mul_monotonic((abs(p.y) - steps) << steps, p.x, factor)
+  prove abs(p.y * factor) == abs(p.y) * factor
+}
+
+// The package's own descent of a vector, and what it comes to.
+pub spec fn code_descent(plan: Plan, vector: Vector, steps: Steps) -> Descent {
+  (v, scale) = (folded(vector), scale_for(plan, vector))
+  scaling.what_load_magnitude_does(plan, vector, u64(v.x))
+  scaling.what_load_magnitude_does(plan, vector, u64(v.y))
+  start = Descent { x: scale.load_magnitude(u64(v.x)), y: scale.load_magnitude(u64(v.y)) }
+  descend(plan, start, 0, steps)
+}
+
+pub proof fn what_descent_does(plan: Plan, vector: Vector, steps: Steps) {
+  spec v = folded(vector)
+
+  claim code_descent(plan, vector, steps).registers()
+    == descended(plan, zoom_for(plan, vector).loaded(v), steps)
+
+  scaling.what_load_magnitude_does(plan, vector, u64(v.x))
+  scaling.what_load_magnitude_does(plan, vector, u64(v.y))
+}
