@@ -5,7 +5,7 @@
 import ../angle { Angle }
 import ../vector { Vector }
 import ./plane { Point, abs }
-import ./truth { fine }
+import ./truth { fine, length, sine, turned }
 
 pub spec fn ticks(angle: Angle) -> Int { 4 * angle.units }
 pub spec fn point(vector: Vector) -> Point { Point { x: vector.x, y: vector.y } }
@@ -49,4 +49,16 @@ pub spec fn may_not_fit(exact: Point, length: Int, bits: Int) -> Bool {
   require 1 <= bits <= 52
 
   is_near_limit(exact.x, length, bits) or is_near_limit(exact.y, length, bits)
+}
+
+// Whether an angle is less than 2^-bits of a turn from a point's bearing, and at 1 bit less than a
+// quarter turn. Turning the point back by that angle leaves it at an angle that's just the error.
+pub spec fn is_good_bearing(found: Angle, target: Point, bits: Int) -> Bool {
+  opaque
+
+  require 1 <= bits <= 52
+
+  left = turned(target, -ticks(found))
+  last_bit = 1 << (66 - max(bits, 2))
+  left.x > 0 and 1000 * abs(left.y) * fine <= 999 * length(target) * sine(last_bit)
 }

@@ -1,8 +1,9 @@
 // Turning by whole right angles, which only swaps and negates coordinates.
+import ../octant { Octant }
 import ./plane { Point, abs, on_axis }
 import ./table { right_angle, ticks_make_a_right_angle }
 import ./truth { fine }
-import ./turns { chain, go_back, is_distance, multiply, turns }
+import ./turns { chain, is_distance, multiply, turns }
 
 pub spec fn quarter_turned(p: Point, quarters: Int) -> Point {
   match quarters.floor_mod(4) {
@@ -52,4 +53,23 @@ pub proof fn add_right_angles(p: Point, size: Int, ticks: Int, to: Point, error:
   prove axis_end.times(p) == middle and from.times(quarter_turned(on_axis(1), count)) == middle
   prove to.times(quarter_turned(on_axis(1), count)) == end
   chain(from, count * right_angle, middle, ticks, end, 8 * size, error)
+}
+
+pub proof fn only_right_angles(v: Point, size: Int, quarters: Int) {
+  require v.is_within(size), 0 <= quarters <= 4
+
+  spec to = quarter_turned(v, quarters).scaled(fine)
+
+  claim turns(v.scaled(fine), quarters * right_angle, to, 8 * size)
+  claim quarter_turned(v, quarters).is_within(size)
+
+  is_distance(v.scaled(fine), v.scaled(fine), 0)
+  add_right_angles(v, size, 0, v.scaled(fine), 0, quarters)
+}
+
+// Takes an angle in the first eighth back out through the package's mirrors.
+pub spec fn unfolded(in_eighth: Int, mirrors: Octant) -> Int {
+  in_quarter = if mirrors.swaps { right_angle - in_eighth } else { in_eighth }
+  in_half = if mirrors.flips_x { 2 * right_angle - in_quarter } else { in_quarter }
+  if mirrors.flips_y { 4 * right_angle - in_half } else { in_half }
 }

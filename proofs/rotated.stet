@@ -6,12 +6,12 @@ import ../rotations { Registers, after_turning }
 import ../vector { Vector }
 import ./plane { Point, abs }
 import ./promises { is_good_coordinate, is_good_vector, may_not_fit, point, ticks }
-import ./quarters { add_right_angles, quarter_turned }
+import ./quarters { only_right_angles, quarter_turned }
 import ./scaling { Zoom, is_affordable, shrink, shrunk, shrunk_error, zoom_for }
 import ./steps { Bound, both_off, point_in, turning_error }
 import ./table { right_angle }
 import ./truth { fine, length, turned }
-import ./turns { chain, go_back, is_distance, rescale, turns }
+import ./turns { chain, turns }
 
 // The most that the registers can be off by, after the loop and the right angles.
 spec fn worst_error(width: Int, steps: Int) -> Bound {
@@ -38,18 +38,6 @@ spec fn stretched(plan: Plan, zoom: Zoom, v: Point, quarters: Int, rest: Int) ->
   point_in(after_turning(plan, start, plan.steps))
 }
 
-proof fn only_right_angles(v: Point, size: Int, quarters: Int) {
-  require v.is_within(size), 0 <= quarters <= 4
-
-  spec to = quarter_turned(v, quarters).scaled(fine)
-
-  claim turns(v.scaled(fine), quarters * right_angle, to, 8 * size)
-  claim quarter_turned(v, quarters).is_within(size)
-
-  is_distance(v.scaled(fine), v.scaled(fine), 0)
-  add_right_angles(v, size, 0, v.scaled(fine), 0, quarters)
-}
-
 proof fn in_registers(plan: Plan, zoom: Zoom, v: Point, quarters: Int, rest: Int) {
   require zoom.suits(v), 0 <= quarters <= 4, -(1 << 61) <= rest <= 1 << 61
 
@@ -67,21 +55,6 @@ proof fn in_registers(plan: Plan, zoom: Zoom, v: Point, quarters: Int, rest: Int
   scaling.take_off_gain(start, size, plan.steps, 4 * rest, end, in_loop, plan.width)
   (from, middle) = (loaded.scaled(fine), start.scaled(fine))
   chain(from, quarters * right_angle, middle, 4 * rest, to, 8 * size, error - 8 * size)
-}
-
-proof fn is_near_scaled_truth(v: Point, scale: Int, angle: Int, to: Point, error: Int) {
-  require scale > 0, turns(v.scaled(fine).scaled(scale), angle, to, error)
-
-  claim abs(to.x - turned(v, angle).x * scale) <= error + 2 * scale
-  claim abs(to.y - turned(v, angle).y * scale) <= error + 2 * scale
-
-  (from, exact) = (v.scaled(fine).scaled(scale), turned(v, angle).scaled(scale))
-  turns.truth_is_near(v, angle)
-  rescale(v.scaled(fine), angle, turned(v, angle), 2, scale)
-  go_back(from, angle, exact, 2 * scale)
-  chain(exact, -angle, from, angle, to, 2 * scale, error)
-  is_distance(exact, to, error + 2 * scale)
-  plane.coordinates_are_within(to.minus(exact), error + 2 * scale)
 }
 
 // The answer, whether or not it fits.
@@ -114,7 +87,7 @@ proof fn answer_is_good(plan: Plan, vector: Vector, quarters: Int, rest: Int) {
     (to, error) = (end.scaled(shrink(plan.width)), bound.at(zoom.size(v)))
     in_registers(plan, zoom, v, quarters, rest)
     scaling.before_loading(zoom, v, angle, to, error)
-    is_near_scaled_truth(
+    turns.is_near_scaled_truth(
       v,
       zoom.up(),
       angle,

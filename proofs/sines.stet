@@ -7,7 +7,7 @@ import ../plan { Plan, at_width, guard_bits_for, nearest }
 import ../rotations { Registers, after_turning }
 import ./plane { Point, abs, axis_is_within, on_axis }
 import ./promises { is_good_sine, ticks }
-import ./quarters { add_right_angles, quarter_turned }
+import ./quarters { add_right_angles, quarter_turned, unfolded }
 import ./steps { point_in, turning_error, turning_is_accurate }
 import ./table { gain, right_angle }
 import ./truth { cosine, fine, sine, turned }
@@ -179,12 +179,6 @@ proof fn mirrors_keep_accuracy(cos: Int, sin: Int, in_eighth: Int, mirrors: Octa
   truth_is_symmetric(in_quarter, 2)
   truth_is_symmetric(in_half, 4)
   cases mirrors.swaps, mirrors.flips_x, mirrors.flips_y
-}
-
-spec fn unfolded(in_eighth: Int, mirrors: Octant) -> Int {
-  in_quarter = if mirrors.swaps { right_angle - in_eighth } else { in_eighth }
-  in_half = if mirrors.flips_x { 2 * right_angle - in_quarter } else { in_quarter }
-  if mirrors.flips_y { 4 * right_angle - in_half } else { in_half }
 }
 
 pub proof fn all_around(trig: Cordic, angle: Angle) {

@@ -111,6 +111,15 @@ pub proof fn ticks_make_a_right_angle() {
   confirm(fine, right_angle, Point { x: 0, y: fine }, 2)
 }
 
+// The length of (1, 1).
+pub spec fn diagonal() -> Int { estimate(1 << 63).x >> 391 }
+
+pub proof fn half_a_right_angle_is_diagonal() {
+  claim diagonal() > 0 and turns(on_axis(diagonal()), 1 << 63, Point { x: fine, y: fine }, 3)
+
+  confirm(diagonal(), 1 << 63, Point { x: fine, y: fine }, 3)
+}
+
 pub proof fn arc_is_longer_than_chord(ticks: Int) {
   decreases max(ticks, -ticks) * 2 + if ticks < 0 { 1 } else { 0 }
 
@@ -129,6 +138,27 @@ pub proof fn arc_is_longer_than_chord(ticks: Int) {
     arc_is_longer_than_chord(-ticks)
     turns.mirror(start, -ticks, start, -ticks * tick_arc)
   }
+}
+
+// A little less than the true sine.
+pub spec fn least_sine(ticks: Int) -> Int {
+  opaque
+
+  (estimate(ticks).y >> 392) - 3
+}
+
+pub proof fn least_sine_is_less(ticks: Int) {
+  require 1 <= ticks <= 1 << 66
+
+  claim least_sine(ticks) <= truth.sine(ticks)
+
+  unfold least_sine(ticks)
+  to = Point { x: estimate(ticks).x >> 392, y: estimate(ticks).y >> 392 }
+  gap = to.scaled(wide()).minus(estimate(ticks).scaled(fine))
+  square_is_within(gap, wide(), 2 * wide())
+  unfold gap.is_within(2 * wide())
+  confirm(fine, ticks, to, 3)
+  turns.is_near_truth(on_axis(1), ticks, to, 3)
 }
 
 // How much the first n steps stretch a vector, with 120 fraction bits. Step i stretches it by

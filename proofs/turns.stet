@@ -1,6 +1,6 @@
 // One relation, `turns`, and its laws. The proofs of accuracy are chains of these, and never have
 // to look at a ray.
-import ./plane { Point, coordinates_are_within, limit_grows, on_axis, product_is_within }
+import ./plane { Point, abs, coordinates_are_within, limit_grows, on_axis, product_is_within }
 import ./plane { lengths_multiply, powers_multiply, scale_cancels, square_is_within, sum_is_within }
 import ./truth { fine, ray, ray_length, tick, tick_length, turned }
 
@@ -250,6 +250,22 @@ pub proof fn truth_is_near(point: Point, ticks: Int) {
   unfold turned(point, ticks)
   scale = ray_length(ticks)
   square_is_within(miss(point.scaled(fine), ticks, turned(point, ticks)), scale, 2 * scale)
+}
+
+pub proof fn is_near_scaled_truth(v: Point, scale: Int, angle: Int, to: Point, error: Int) {
+  require scale > 0, turns(v.scaled(fine).scaled(scale), angle, to, error)
+
+  claim to.minus(turned(v, angle).scaled(scale)).is_within(error + 2 * scale)
+  claim abs(to.x - turned(v, angle).x * scale) <= error + 2 * scale
+  claim abs(to.y - turned(v, angle).y * scale) <= error + 2 * scale
+
+  (from, exact) = (v.scaled(fine).scaled(scale), turned(v, angle).scaled(scale))
+  truth_is_near(v, angle)
+  rescale(v.scaled(fine), angle, turned(v, angle), 2, scale)
+  go_back(from, angle, exact, 2 * scale)
+  chain(exact, -angle, from, angle, to, 2 * scale, error)
+  is_distance(exact, to, error + 2 * scale)
+  coordinates_are_within(to.minus(exact), error + 2 * scale)
 }
 
 proof fn quotient_is_between(n: Int, divisor: Int, low: Int, high: Int) {
