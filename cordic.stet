@@ -194,6 +194,6 @@ inline fn Cordic.bearing_after(self, folded: Folded, descent: Descent) -> Angle 
 }
 
 // Rounds an angle in the plan's units to the good bits of a turn, which has 3 more than an eighth.
-inline fn Cordic.rounded_angle(self, turned: Int) -> Angle {
+internal inline fn Cordic.rounded_angle(self, turned: Int) -> Angle {
   Angle { units: u64.wrap(shift_rounded(turned, @guard_bits() + 3)) <<% (64 - @bits()) }
 }

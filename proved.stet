@@ -1,8 +1,9 @@
 // The package's laws, for every accuracy and every input. This file is only here for its proofs.
 import ./cordic { Angle, Cordic, Polar, SinCos, Vector }
+import ./proofs/bearings
 import ./proofs/lengths
 import ./proofs/promises { is_good_coordinate, is_good_sine, is_good_vector, is_near_limit }
-import ./proofs/promises { may_not_fit, point, ticks }
+import ./proofs/promises { is_good_bearing, may_not_fit, point, ticks }
 import ./proofs/rotated
 import ./proofs/sines
 import ./proofs/truth
@@ -69,6 +70,34 @@ pub proof fn lengths_are_accurate(trig: Cordic, vector: Vector) {
   claim if trig.length(vector) fails _ { is_near_limit(exact, exact, trig.bits()) }
 
   lengths.of_any_vector(trig, vector)
+}
+
+pub proof fn bearings_are_accurate(trig: Cordic, x: Int, y: Int) {
+  claim if x == 0 and y == 0 {
+    trig.atan2(y, x) == eighths(0)
+  } else {
+    is_good_bearing(trig.atan2(y, x), point(Vector { x, y }), trig.bits())
+  }
+
+  if x != 0 or y != 0 { bearings.of_any_vector(trig, Vector { x, y }) }
+}
+
+pub proof fn arctangents_are_accurate(trig: Cordic, tangent: Int) {
+  spec target = Vector { x: 1 << trig.bits(), y: tangent }
+
+  claim is_good_bearing(trig.atan(tangent), point(target), trig.bits())
+
+  bearings.of_any_vector(trig, target)
+}
+
+// So it's as accurate as they are.
+pub proof fn to_polar_gives_length_and_bearing(trig: Cordic, vector: Vector) {
+  claim (trig.to_polar(vector) fails _) == (trig.length(vector) fails _)
+  claim if trig.to_polar(vector) returns found {
+    found == Polar { length: trig.length(vector), angle: trig.atan2(vector.y, vector.x) }
+  }
+
+  bearings.pausing_changes_nothing(trig.plan, vector)
 }
 
 pub proof fn quarter_turns_are_exact(trig: Cordic) {

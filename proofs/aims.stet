@@ -3,7 +3,7 @@ import ../angle { Angle }
 import ../octant { Octant }
 import ./plane { Point, abs, on_axis, scale_cancels, squares_keep_order }
 import ./promises { is_good_bearing, ticks }
-import ./quarters { add_right_angles, only_right_angles, quarter_turned, unfolded }
+import ./quarters { only_right_angles, quarter_turned, unfolded }
 import ./table { least_sine, right_angle, tick_arc }
 import ./truth { fine, length, root, sine, turned }
 import ./turns { chain, go_back, keeps_length, loosen, turns }
@@ -151,11 +151,12 @@ pub proof fn aim_unfolded(p: Point, angle: Int, along: Int, share: Int, mirrors:
   }
 }
 
-// The largest share that's sure to be a good bearing, with room for the mirrors' tiny errors.
+// A share that's sure to be a good bearing. It's a little under the sine of the angle's last bit.
 pub spec fn tolerance(bits: Int) -> Int {
   require 1 <= bits <= 52
 
-  least_sine(1 << (66 - max(bits, 2))) / 1000 * 998
+  if bits <= 2 { return fine / 1000 * 997 }
+  (tick_arc << (66 - bits)) / 1000 * if bits == 3 { 898 } else { 970 }
 }
 
 // Whether an Angle is this many ticks, give or take a whole turn.
@@ -164,7 +165,7 @@ pub spec fn is_same_angle(found: Angle, angle: Int) -> Bool {
   gap == 0 or abs(gap) == 4 * right_angle
 }
 
-proof fn tolerance_is_under_the_sine(bits: Int) {
+pub proof fn tolerance_is_under_the_sine(bits: Int) {
   require 1 <= bits <= 52
 
   claim 1 << 70 <= tolerance(bits) <= fine / 1000 * 999
@@ -172,7 +173,25 @@ proof fn tolerance_is_under_the_sine(bits: Int) {
 
   prove every each in 1..53 { 1 << 70 <= tolerance(each) <= fine / 1000 * 999 }
 
+  prove every each in 1..53 {
+    1000 * tolerance(each) <= 998 * least_sine(1 << (66 - max(each, 2)))
+  }
+
   table.least_sine_is_less(1 << (66 - max(bits, 2)))
+}
+
+proof fn aim_wraps(v: Point, factor: Int, found: Angle, angle: Int, along: Int, share: Int) {
+  require aims(v.scaled(factor), angle, along, share), is_same_angle(found, angle)
+
+  spec (from, size) = (v.scaled(fine).scaled(factor), bulk(v.scaled(factor)))
+
+  claim along >= 0 and turns(from, -ticks(found), on_axis(along), size * (share + 8))
+
+  p = v.scaled(factor)
+  unfold aims(p, angle, along, share)
+  bulk_is_enough(p)
+  quarters.wrap(p, size, -angle, on_axis(along), size * share, -ticks(found))
+  prove p.scaled(fine) == from
 }
 
 // This is the way back from `aims` to the promise. The point was scaled up by `factor`.
@@ -183,13 +202,7 @@ pub proof fn aim_is_good(v: Point, factor: Int, found: Angle, angle: Int, along:
   claim is_good_bearing(found, v, bits)
 
   (p, share) = (v.scaled(factor), tolerance(bits) + 100)
-  unfold aims(p, angle, along, share)
-  bulk_is_enough(p)
-  count = (angle - ticks(found)) / right_angle
-  prove -angle + count * right_angle == -ticks(found)
-  prove quarter_turned(on_axis(along), count) == on_axis(along)
-  add_right_angles(p, bulk(p), -angle, on_axis(along), bulk(p) * share, count)
-  prove p.scaled(fine) == v.scaled(fine).scaled(factor)
+  aim_wraps(v, factor, found, angle, along, share)
   (error, left) = (bulk(p) * (share + 8), turned(v, -ticks(found)))
   turns.is_near_scaled_truth(v, factor, -ticks(found), on_axis(along), error)
 

@@ -1,10 +1,13 @@
 // Where `descend` leaves a vector, once the gain is off. Lengths, bearings and inverses all use it.
-import ../plan { Plan, Steps }
+import ../cordic { Cordic }
+import ../plan { Plan, Steps, nearest }
 import ../rotations { Descent, descend }
 import ../vector { Vector }
-import ./plane { Point, abs }
+import ./plane { Point, abs, on_axis }
+import ./promises { ticks }
 import ./scaling { scale_for, shrink, shrunk_error, zoom_for }
 import ./steps as loops { Bound, descended, drift, point_in, ticks_of }
+import ./table { right_angle }
 import ./truth { fine }
 import ./turns { turns }
 
@@ -66,6 +69,80 @@ proof fn slope_survives_scaling(p: Point, steps: Int, factor: Int) {
   prove abs(p.y * factor) == abs(p.y) * factor
 }
 
+// The same error, and how far from the axis the vector is left.
+pub spec fn axis_error(width: Int, steps: Int) -> Bound {
+  require 1 <= width <= 61, 0 <= steps <= 54
+
+  rise = descent_error(width, steps).plus(0, fine).shifted(steps)
+  descent_error(width, steps).plus(rise.fixed + steps * fine, rise.per_unit)
+}
+
+pub proof fn lands_on_axis(plan: Plan, start: Point, size: Int, steps: Int) {
+  require 0 <= steps <= plan.steps, 0 <= start.y <= start.x, start.is_within(size)
+
+  spec (along, error) = (landing(plan, start, steps).x, axis_error(plan.width, steps).at(size))
+
+  claim along >= 0 and turns(start.scaled(fine), -swept(plan, start, steps), on_axis(along), error)
+
+  (end, bound) = (landing(plan, start, steps), descent_error(plan.width, steps))
+  rise = bound.plus(0, fine).shifted(steps).at(size)
+  lands_near_axis(plan, start, size, steps)
+  plane.coordinates_are_within(start, size)
+  loops.shifted_is_enough(bound.plus(0, fine), steps, size)
+  scaling_keeps_order(abs(end.y) - steps * fine, rise, 1 << steps)
+  plane.axis_is_within(-end.y, rise + steps * fine)
+  angle = -swept(plan, start, steps)
+  turns.move_end(
+    start.scaled(fine),
+    angle,
+    end,
+    bound.at(size),
+    on_axis(along),
+    rise + steps * fine,
+  )
+}
+
+// All the steps together turn by less than 0.64 of a right angle, and their rounding adds little.
+pub proof fn sweep_is_limited(plan: Plan, start: Point, steps: Int) {
+  require 0 <= steps <= plan.steps
+  decreases steps
+
+  spec most = right_angle / 100 * 64
+
+  claim abs(swept(plan, start, steps)) <= most - (most >> steps) + (steps << 55) by { cases steps }
+
+  if steps > 0 {
+    sweep_is_limited(plan, start, steps - 1)
+    loops.table_is_rounded(plan, steps)
+    prove loops.half_unit(plan.width) <= 1 << 55
+    turn = ticks_of(plan, plan.step_angles[steps])
+    prove abs(swept(plan, start, steps) - swept(plan, start, steps - 1)) == abs(turn)
+  }
+}
+
+// An angle register's value in ticks, once it's rounded to the good bits of a turn.
+pub spec fn rounded(plan: Plan, angle: Int) -> Int {
+  opaque
+
+  nearest(angle, plan.width - plan.bits + 3) << (66 - plan.bits)
+}
+
+pub proof fn rounding_adds_a_half(plan: Plan, angle: Int) {
+  spec half = 1 << (65 - plan.bits)
+
+  claim abs(rounded(plan, angle) - ticks_of(plan, angle)) <= half
+
+  unfold rounded(plan, angle)
+  (count, unit) = (plan.width - plan.bits + 3, 2 * loops.half_unit(plan.width))
+  scaling.nearest_is_within_half(angle, count)
+  shift_of_sum(count, 63 - plan.width)
+  prove (1 << count) * unit == 2 * half
+  gap = (nearest(angle, count) << count) - angle
+  prove rounded(plan, angle) - ticks_of(plan, angle) == gap * unit
+  mul_monotonic(2 * gap, 1 << count, unit)
+  mul_monotonic(-2 * gap, 1 << count, unit)
+}
+
 // The package's own descent of a vector, and what it comes to.
 pub spec fn code_descent(plan: Plan, vector: Vector, steps: Steps) -> Descent {
   (v, scale) = (folded(vector), scale_for(plan, vector))
@@ -83,4 +160,12 @@ pub proof fn what_descent_does(plan: Plan, vector: Vector, steps: Steps) {
 
   scaling.what_load_magnitude_does(plan, vector, u64(v.x))
   scaling.what_load_magnitude_does(plan, vector, u64(v.y))
+}
+
+pub proof fn what_rounding_does(trig: Cordic, angle: Int) {
+  claim (ticks(trig.rounded_angle(angle)) - rounded(trig.plan, angle)) % (4 * right_angle) == 0 by {
+    cases trig.plan.bits
+  }
+
+  unfold rounded(trig.plan, angle)
 }

@@ -55,6 +55,17 @@ pub proof fn add_right_angles(p: Point, size: Int, ticks: Int, to: Point, error:
   chain(from, count * right_angle, middle, ticks, end, 8 * size, error)
 }
 
+pub proof fn wrap(p: Point, size: Int, ticks: Int, to: Point, error: Int, same: Int) {
+  require p.is_within(size), turns(p.scaled(fine), ticks, to, error)
+  require same == ticks or abs(same - ticks) == 4 * right_angle
+
+  claim turns(p.scaled(fine), same, to, error + 8 * size)
+
+  if same == ticks { add_right_angles(p, size, ticks, to, error, 0) }
+  if same > ticks { add_right_angles(p, size, ticks, to, error, 4) }
+  if same < ticks { add_right_angles(p, size, ticks, to, error, -4) }
+}
+
 pub proof fn only_right_angles(v: Point, size: Int, quarters: Int) {
   require v.is_within(size), 0 <= quarters <= 4
 
