@@ -157,7 +157,7 @@ pub fn Cordic.asin(self, sine: Int) -> Angle fails OutOfRange {
 
 // Half of acos(c) is the bearing of (sqrt(1 + c), sqrt(1 - c)). That needs no multiplication, and
 // stays accurate next to 1, where the cosine is too flat for a search to find the angle.
-inline fn Cordic.acute_acos(self, cosine: Int) -> Angle {
+internal inline fn Cordic.acute_acos(self, cosine: Int) -> Angle {
   require 0 < cosine <= @one()
 
   if cosine == @one() { return zero_angle }

@@ -1,6 +1,7 @@
 // The package's laws, for every accuracy and every input. This file is only here for its proofs.
 import ./cordic { Angle, Cordic, Polar, SinCos, Vector }
 import ./proofs/bearings
+import ./proofs/inverses
 import ./proofs/lengths
 import ./proofs/promises { is_good_coordinate, is_good_sine, is_good_vector, is_near_limit }
 import ./proofs/promises { is_good_bearing, may_not_fit, point, ticks }
@@ -98,6 +99,17 @@ pub proof fn to_polar_gives_length_and_bearing(trig: Cordic, vector: Vector) {
   }
 
   bearings.pausing_changes_nothing(trig.plan, vector)
+}
+
+pub proof fn inverses_are_accurate(trig: Cordic, value: Int) {
+  require -trig.one() <= value <= trig.one()
+
+  spec target = truth.on_circle(value, 1 << trig.bits())
+
+  claim is_good_bearing(trig.acos(value), target, trig.bits())
+  claim is_good_bearing(trig.asin(value), truth.swapped(target), trig.bits())
+
+  inverses.of_any_value(trig, value)
 }
 
 pub proof fn quarter_turns_are_exact(trig: Cordic) {

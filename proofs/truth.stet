@@ -58,3 +58,12 @@ pub spec fn root(n: Int) -> Int {
   below = root(n - 1)
   if (below + 1) * (below + 1) <= n { below + 1 } else { below }
 }
+
+// The point whose bearing is acos(x / radius). It's on the upper half of the circle of that radius,
+// and has 120 fraction bits.
+pub spec fn on_circle(x: Int, radius: Int) -> Point {
+  Point { x: x * fine, y: root((radius * radius - x * x) * fine * fine) }
+}
+
+// A point's image in the diagonal, which exchanges its cosine and its sine.
+pub spec fn swapped(point: Point) -> Point { Point { x: point.y, y: point.x } }
