@@ -195,5 +195,7 @@ inline fn Cordic.bearing_after(self, folded: Folded, descent: Descent) -> Angle 
 
 // Rounds an angle in the plan's units to the good bits of a turn, which has 3 more than an eighth.
 internal inline fn Cordic.rounded_angle(self, turned: Int) -> Angle {
+  claim result.units % (1 << (64 - @bits())) == 0 by { cases @bits() }
+
   Angle { units: u64.wrap(shift_rounded(turned, @guard_bits() + 3)) <<% (64 - @bits()) }
 }

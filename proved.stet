@@ -112,6 +112,24 @@ pub proof fn inverses_are_accurate(trig: Cordic, value: Int) {
   inverses.of_any_value(trig, value)
 }
 
+// An angle has no bits beyond the good ones, so shifting it into a narrower word loses nothing. At
+// 1 or 2 bits, the axes and the diagonals stay exact.
+pub proof fn bearings_have_only_good_bits(trig: Cordic, x: Int, y: Int) {
+  spec last_bit = 1 << (64 - max(trig.bits(), 3))
+
+  claim trig.atan2(y, x).units % last_bit == 0 by { cases trig.bits() }
+  claim trig.atan(y).units % last_bit == 0 by { cases trig.bits() }
+}
+
+pub proof fn inverses_have_only_good_bits(trig: Cordic, value: Int) {
+  require -trig.one() <= value <= trig.one()
+
+  spec last_bit = 1 << (64 - max(trig.bits(), 2))
+
+  claim trig.acos(value).units % last_bit == 0 by { cases trig.bits() }
+  claim trig.asin(value).units % last_bit == 0 by { cases trig.bits() }
+}
+
 pub proof fn quarter_turns_are_exact(trig: Cordic) {
   spec one = 1 << trig.bits()
 
