@@ -164,6 +164,38 @@ pub proof fn a_whole_turn_changes_nothing(count: Int, per_turn: Int) {
   claim Angle.from_count(count + per_turn, per_turn) == Angle.from_count(count, per_turn)
 }
 
+// The gap is in units of 1 / per_turn of an Angle's unit.
+pub proof fn a_count_gives_the_nearest_angle(count: Int, per_turn: Int) {
+  require per_turn > 0
+
+  spec gap = Angle.from_count(count, per_turn).units * per_turn - (count.floor_mod(per_turn) << 64)
+
+  claim -per_turn <= 2 * gap <= per_turn
+  claim Angle.from_degrees(count) == Angle.from_count(count, 360)
+}
+
+// The gap is in units of 2^-64 of a mark, and a tie goes counterclockwise.
+pub proof fn an_angle_gives_the_nearest_count(angle: Angle, per_turn: Int) {
+  require per_turn > 0
+
+  spec count = angle.to_count(per_turn)
+  spec mark = if count == 0 and angle.units >= 1 << 63 { per_turn } else { count }
+  spec gap = (mark << 64) - angle.units * per_turn
+
+  claim -(1 << 63) < gap <= 1 << 63
+
+  mul_monotonic(angle.units, 1 << 64, per_turn)
+  scaling_keeps_order(angle.units, 1 << 63, per_turn)
+}
+
+pub proof fn a_count_comes_back(count: Int, per_turn: Int) {
+  require per_turn > 0
+
+  claim Angle.from_count(count, per_turn).to_count(per_turn) == count.floor_mod(per_turn)
+
+  a_count_gives_the_nearest_angle(count, per_turn)
+}
+
 pub proof fn axes_and_diagonals_have_exact_bearings(trig: Cordic, n: Int) {
   require n > 0
 
