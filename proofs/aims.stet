@@ -4,7 +4,7 @@ import ../octant { Octant }
 import ./plane { Point, abs, on_axis, scale_cancels, squares_keep_order }
 import ./promises { is_good_bearing, ticks }
 import ./quarters { only_right_angles, quarter_turned, unfolded }
-import ./table { least_sine, right_angle, tick_arc }
+import ./table { estimated, right_angle, tick_arc }
 import ./truth { fine, length, root, sine, turned }
 import ./turns { chain, go_back, keeps_length, loosen, turns }
 import ./steps
@@ -174,10 +174,10 @@ pub proof fn tolerance_is_under_the_sine(bits: Int) {
   prove every each in 1..53 { 1 << 70 <= tolerance(each) <= fine / 1000 * 999 }
 
   prove every each in 1..53 {
-    1000 * tolerance(each) <= 998 * least_sine(1 << (66 - max(each, 2)))
+    1000 * tolerance(each) <= 998 * (estimated(1 << (66 - max(each, 2))).y - 3)
   }
 
-  table.least_sine_is_less(1 << (66 - max(bits, 2)))
+  table.is_near_estimate(1 << (66 - max(bits, 2)))
 }
 
 proof fn aim_wraps(v: Point, factor: Int, found: Angle, angle: Int, along: Int, share: Int) {

@@ -1,8 +1,8 @@
 // Facts about particular angles, which the prover works out by squaring and multiplying. They tie
 // the package's constants, and the truth's own π, to the geometry.
 import ../constants
-import ./plane { Point, axis_is_within, on_axis, square_is_within }
-import ./truth { fine, tick, tick_length }
+import ./plane { Point, abs, axis_is_within, on_axis, square_is_within }
+import ./truth { cosine, fine, sine, tick, tick_length }
 import ./turns { chain, is_distance, keeps_length, loosen, multiply, rescale, turns }
 
 pub const right_angle = i128(1) << 64
@@ -140,25 +140,29 @@ pub proof fn arc_is_longer_than_chord(ticks: Int) {
   }
 }
 
-// A little less than the true sine.
-pub spec fn least_sine(ticks: Int) -> Int {
+// The cosine and the sine, as numbers that the prover can work out.
+pub spec fn estimated(ticks: Int) -> Point {
   opaque
 
-  (estimate(ticks).y >> 392) - 3
+  Point { x: estimate(ticks).x >> 392, y: estimate(ticks).y >> 392 }
 }
 
-pub proof fn least_sine_is_less(ticks: Int) {
+pub proof fn is_near_estimate(ticks: Int) {
   require 1 <= ticks <= 1 << 66
 
-  claim least_sine(ticks) <= truth.sine(ticks)
+  spec to = estimated(ticks)
 
-  unfold least_sine(ticks)
-  to = Point { x: estimate(ticks).x >> 392, y: estimate(ticks).y >> 392 }
+  claim abs(cosine(ticks) - to.x) <= 3 and abs(sine(ticks) - to.y) <= 3
+  claim abs(cosine(-ticks) - to.x) <= 3 and abs(sine(-ticks) + to.y) <= 3
+
+  unfold estimated(ticks)
   gap = to.scaled(wide()).minus(estimate(ticks).scaled(fine))
   square_is_within(gap, wide(), 2 * wide())
   unfold gap.is_within(2 * wide())
   confirm(fine, ticks, to, 3)
   turns.is_near_truth(on_axis(1), ticks, to, 3)
+  turns.mirror(on_axis(fine), ticks, to, 3)
+  turns.is_near_truth(on_axis(1), -ticks, to.mirrored(), 3)
 }
 
 // How much the first n steps stretch a vector, with 120 fraction bits. Step i stretches it by
