@@ -48,8 +48,6 @@ pub fn Plan.new(bits: Bits) -> Plan {
   dropped = constants.fraction_bits - width
   var step_angles = [0; max_steps + 1]
   for i in 1..steps + 1 {
-    invariant every k in 1..i { step_angles[k] == at_width(constants.step_angles[k], width) }
-
     step_angles[i] = shift_rounded(constants.step_angles[i], dropped)
   }
 

@@ -126,8 +126,8 @@ pub proof fn inverses_have_only_good_bits(trig: Cordic, value: Int) {
 
   spec last_bit = 1 << (64 - max(trig.bits(), 2))
 
-  claim trig.acos(value).units % last_bit == 0 by { cases trig.bits() }
-  claim trig.asin(value).units % last_bit == 0 by { cases trig.bits() }
+  claim trig.acos(value).units % last_bit == 0
+  claim trig.asin(value).units % last_bit == 0
 }
 
 pub proof fn quarter_turns_are_exact(trig: Cordic) {
@@ -183,17 +183,12 @@ pub proof fn an_angle_gives_the_nearest_count(angle: Angle, per_turn: Int) {
   spec gap = (mark << 64) - angle.units * per_turn
 
   claim -(1 << 63) < gap <= 1 << 63
-
-  mul_monotonic(angle.units, 1 << 64, per_turn)
-  scaling_keeps_order(angle.units, 1 << 63, per_turn)
 }
 
 pub proof fn a_count_comes_back(count: Int, per_turn: Int) {
   require per_turn > 0
 
   claim Angle.from_count(count, per_turn).to_count(per_turn) == count.floor_mod(per_turn)
-
-  a_count_gives_the_nearest_angle(count, per_turn)
 }
 
 pub proof fn axes_and_diagonals_have_exact_bearings(trig: Cordic, n: Int) {

@@ -50,6 +50,8 @@ pub inline fn descend(plan: Plan, start: Descent, done: Steps, last: Steps) -> D
   var x = start.x, y = start.y, turned = start.turned
   for i in done + 1..last + 1 {
     invariant is_within(x, reach(i)) and is_within(y, reach(i)) and is_within(turned, sweep(i))
+
+    // The steps so far are the textbook's.
     invariant Registers { x, y, angle: turned }
       == after_descending(plan, start.registers(), done, i - 1)
 

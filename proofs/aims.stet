@@ -25,12 +25,6 @@ pub spec fn aims(p: Point, angle: Int, along: Int, share: Int) -> Bool {
   along >= 0 and turns(p.scaled(fine), -angle, on_axis(along), bulk(p) * share)
 }
 
-pub proof fn bulk_is_enough(p: Point) {
-  claim p.is_within(bulk(p))
-
-  unfold p.is_within(bulk(p))
-}
-
 pub proof fn bulk_of_scaled(p: Point, factor: Int) {
   require factor > 0
 
@@ -51,7 +45,6 @@ pub proof fn aim_of(p: Point, angle: Int, along: Int, error: Int, share: Int) {
 
   claim aims(p, angle, along, share)
 
-  unfold aims(p, angle, along, share)
   loosen(p.scaled(fine), -angle, on_axis(along), error, bulk(p) * share)
 }
 
@@ -60,8 +53,6 @@ pub proof fn aim_along_axis(p: Point, share: Int) {
 
   claim aims(p, 0, p.x * fine, share)
 
-  plane.axis_is_within(-p.y * fine, abs(p.y) * fine)
-  turns.is_distance(p.scaled(fine), on_axis(p.x * fine), abs(p.y) * fine)
   aim_of(p, 0, p.x * fine, abs(p.y) * fine, share)
 }
 
@@ -71,9 +62,6 @@ pub proof fn aim_nearby(p: Point, angle: Int, along: Int, share: Int, moved: Int
 
   claim aims(p, moved, along, share + most * tick_arc)
 
-  unfold aims(p, angle, along, share)
-  unfold aims(p, moved, along, share + most * tick_arc)
-  bulk_is_enough(p)
   steps.small_turn(p, bulk(p), angle - moved, most)
   (from, arc) = (p.scaled(fine), bulk(p) * most * tick_arc)
   chain(from, angle - moved, from, -angle, on_axis(along), arc, bulk(p) * share)
@@ -87,9 +75,7 @@ pub proof fn aim_in_mirror(p: Point, angle: Int, along: Int, share: Int, quarter
 
   claim aims(image, quarters * right_angle - angle, along, share + 8)
 
-  unfold aims(p, angle, along, share)
   (size, middle) = (bulk(p), p.mirrored().scaled(fine))
-  prove image.length_squared() == p.length_squared() and p.mirrored().is_within(size)
   turns.mirror(p.scaled(fine), -angle, on_axis(along), size * share)
   only_right_angles(p.mirrored(), size, quarters)
   go_back(middle, quarters * right_angle, image.scaled(fine), 8 * size)
@@ -102,7 +88,6 @@ pub proof fn aim_in_mirror(p: Point, angle: Int, along: Int, share: Int, quarter
     8 * size,
     size * share,
   )
-  aim_of(image, quarters * right_angle - angle, along, size * (share + 8), share + 8)
 }
 
 pub proof fn aim_more_loosely(p: Point, angle: Int, along: Int, share: Int, larger: Int) {
@@ -110,8 +95,6 @@ pub proof fn aim_more_loosely(p: Point, angle: Int, along: Int, share: Int, larg
 
   claim aims(p, angle, along, larger)
 
-  unfold aims(p, angle, along, share)
-  mul_monotonic(share, larger, bulk(p))
   aim_of(p, angle, along, bulk(p) * share, larger)
 }
 
@@ -171,8 +154,6 @@ pub proof fn tolerance_is_under_the_sine(bits: Int) {
   claim 1 << 70 <= tolerance(bits) <= fine / 1000 * 999
   claim 1000 * tolerance(bits) <= 998 * sine(1 << (66 - max(bits, 2)))
 
-  prove every each in 1..53 { 1 << 70 <= tolerance(each) <= fine / 1000 * 999 }
-
   prove every each in 1..53 {
     1000 * tolerance(each) <= 998 * (estimated(1 << (66 - max(each, 2))).y - 3)
   }
@@ -188,8 +169,6 @@ proof fn aim_wraps(v: Point, factor: Int, found: Angle, angle: Int, along: Int, 
   claim along >= 0 and turns(from, -ticks(found), on_axis(along), size * (share + 8))
 
   p = v.scaled(factor)
-  unfold aims(p, angle, along, share)
-  bulk_is_enough(p)
   quarters.wrap(p, size, -angle, on_axis(along), size * share, -ticks(found))
   prove p.scaled(fine) == from
 }
@@ -211,7 +190,6 @@ pub proof fn aim_is_good(v: Point, factor: Int, found: Angle, angle: Int, along:
   error_is_a_share(bulk(p), length(v), factor, tolerance(bits))
   is_ahead(v, factor, -ticks(found), along, error + 2 * factor)
   is_beside(abs(left.y), length(v), factor, tolerance(bits), sine(1 << (66 - max(bits, 2))))
-  unfold is_good_bearing(found, v, bits)
 }
 
 proof fn error_is_a_share(size: Int, exact: Int, factor: Int, share: Int) {
@@ -222,12 +200,6 @@ proof fn error_is_a_share(size: Int, exact: Int, factor: Int, share: Int) {
 
   claim 10_000 * error * fine <= 10_001 * exact * factor * share
   claim error + 3 * factor <= exact * factor
-
-  mul_monotonic(fine, exact, factor)
-  prove 100_000 * size * fine <= 100_001 * exact * factor
-  mul_monotonic(100_000 * size * fine, 100_001 * exact * factor, share + 108)
-  mul_monotonic(1 << 70, share, exact * factor)
-  mul_monotonic(share, fine / 1000 * 999, exact * factor)
 }
 
 // A point that's nearer to the positive x axis than to the origin has a positive x.
@@ -239,16 +211,11 @@ proof fn is_ahead(v: Point, factor: Int, angle: Int, along: Int, error: Int) {
 
   left = turned(v, angle)
   if left.x <= 0 {
-    unfold on_axis(along).minus(left.scaled(factor)).is_within(error)
-    mul_nonnegative(-left.x, factor)
-    mul_nonnegative(-left.x * factor, along)
     prove left.scaled(factor).is_within(error)
-    plane.limit_grows(left.scaled(factor), error, (length(v) - 3) * factor)
     scale_cancels(left, length(v) - 3, factor)
     turns.truth_is_near(v, angle)
     go_back(v.scaled(fine), angle, left, 2)
     keeps_length(left, -angle, v.scaled(fine), 2, length(v) - 3)
-    scaling.length_is_right(v)
   }
 }
 
@@ -257,8 +224,4 @@ proof fn is_beside(rise: Int, exact: Int, factor: Int, share: Int, limit: Int) {
   require 10_000 * rise * factor * fine <= 10_001 * exact * factor * share
 
   claim 1000 * rise * fine <= 999 * exact * limit
-
-  scaling_keeps_order(10_000 * rise * fine, 10_001 * exact * share, factor)
-  mul_monotonic(1000 * share, 998 * limit, exact)
-  mul_nonnegative(exact, share)
 }

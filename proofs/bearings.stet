@@ -4,7 +4,7 @@ import ../octant { fold_vector }
 import ../plan { Plan, guard_bits_for }
 import ../rotations { Registers, after_descending, descend }
 import ../vector { Vector }
-import ./aims { aim_of, aims, bulk, is_same_angle, tolerance, unfolded_point }
+import ./aims { aim_of, aims, bulk, is_same_angle, tolerance }
 import ./descent { axis_error, code_descent, folded, landing, rounded, swept }
 import ./plane { Point, abs, on_axis }
 import ./promises { is_good_bearing, point }
@@ -12,7 +12,7 @@ import ./quarters { unfolded }
 import ./scaling { Zoom, zoom_for }
 import ./steps { Bound, both_off, descended }
 import ./table { diagonal, right_angle, tick_arc }
-import ./truth { fine, length }
+import ./truth { fine }
 import ./turns
 
 // The most that an error can be as a share of the vector's length, since that half fills a
@@ -49,9 +49,7 @@ proof fn share_is_enough(error: Bound, width: Int, size: Int, down: Int, bulk: I
   claim (error.at(size) + both_off) * down <= bulk * share_of(error, width)
 
   share = share_of(error, width)
-  mul_monotonic(1 << (width - 1), size - 3, share - error.per_unit)
   mul_monotonic(error.at(size) + both_off, (size - 3) * share, down)
-  mul_monotonic((size - 3) * down, bulk, share)
 }
 
 // The answer for a vector in the first eighth, in ticks, and a place on the axis that it leads to.
@@ -90,7 +88,6 @@ proof fn between_the_mirrors(plan: Plan, zoom: Zoom, v: Point) {
   )
   aims.bulk_of_scaled(v, zoom.up())
   share_is_enough(error, plan.width, size, zoom.down(), bulk(p))
-  prove p.scaled(fine) == v.scaled(fine).scaled(zoom.up())
   aim_of(p, angle, along, (error.at(size) + both_off) * zoom.down(), share)
 
   (found, half) = (answer(plan, zoom, v), 1 << (65 - plan.bits))
@@ -109,10 +106,6 @@ proof fn on_the_diagonal(n: Int, share: Int) {
   table.half_a_right_angle_is_diagonal()
   turns.rescale(on_axis(diagonal()), 1 << 63, Point { x: fine, y: fine }, 3, n)
   turns.go_back(on_axis(diagonal() * n), 1 << 63, p.scaled(fine), 3 * n)
-  aims.bulk_is_enough(p)
-  plane.coordinates_are_within(p, bulk(p))
-  product_grows(n, 3, bulk(p), share)
-  aim_of(p, 1 << 63, diagonal() * n, 3 * n, share)
 }
 
 proof fn eighth_is_near_zero(p: Point, share: Int) {
@@ -133,12 +126,6 @@ proof fn answer_is_small(plan: Plan, zoom: Zoom, v: Point) {
   angle = descended(plan, zoom.loaded(v), plan.bits).angle
   descent.sweep_is_limited(plan, zoom.loaded(v), plan.bits)
   descent.rounding_adds_a_half(plan, angle)
-  if plan.bits <= 2 {
-    prove rounded(plan, angle) == 0 by {
-      unfold rounded(plan, angle)
-      cases plan.bits
-    }
-  }
 }
 
 proof fn in_first_eighth(plan: Plan, zoom: Zoom, v: Point) {
@@ -146,15 +133,11 @@ proof fn in_first_eighth(plan: Plan, zoom: Zoom, v: Point) {
 
   claim aims(v.scaled(zoom.up()), answer(plan, zoom, v), place(plan, zoom, v), tolerance(plan.bits))
 
-  every_accuracy_is_within_budget()
-  prove is_within_budget(plan.bits)
-  aims.tolerance_is_under_the_sine(plan.bits)
   if v.y == v.x {
     on_the_diagonal(v.x * zoom.up(), tolerance(plan.bits))
   } else {
     if v.y == 0 or plan.bits <= 2 {
       answer_is_small(plan, zoom, v)
-      mul_monotonic(v.y, v.x, zoom.up())
       eighth_is_near_zero(v.scaled(zoom.up()), tolerance(plan.bits))
     } else {
       between_the_mirrors(plan, zoom, v)
@@ -190,12 +173,10 @@ pub proof fn of_any_vector(trig: Cordic, vector: Vector) {
   (whole, angle) = (point(vector).scaled(zoom.up()), unfolded(in_eighth, mirrors))
   in_first_eighth(plan, zoom, v)
   aims.aim_unfolded(v.scaled(zoom.up()), in_eighth, along, share, mirrors)
-  prove unfolded_point(v.scaled(zoom.up()), mirrors) == whole
   aims.aim_more_loosely(whole, angle, along, share + 24, share + 100)
 
   what_atan2_does(trig, vector)
   scaling.length_is_right(point(vector))
-  aims.bulk_is_enough(whole)
   plane.coordinates_are_within(whole, bulk(whole))
   aims.aim_is_good(
     point(vector),

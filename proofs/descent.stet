@@ -48,12 +48,10 @@ pub proof fn lands_near_axis(plan: Plan, start: Point, size: Int, steps: Int) {
   loops.descending_is_accurate(plan, start, size, steps)
   scaling.take_off_gain(start, size, steps, angle, registers, drift(plan.width, steps), plan.width)
 
-  plane.scale_cancels(start, size, fine)
   turns.keeps_length(start.scaled(fine), angle, end, error, size * fine)
   plane.coordinates_are_within(end, size * fine + error)
 
   loops.descending_closes_in(plan, start, steps)
-  scaling.shrink_is_positive(plan.width)
   slope_survives_scaling(registers, steps, shrink(plan.width))
 }
 
@@ -61,9 +59,7 @@ proof fn slope_survives_scaling(p: Point, steps: Int, factor: Int) {
   require 0 <= steps <= 54, 0 < factor <= fine, p.x >= 0, abs(p.y) <= (p.x >> steps) + steps
 
   claim p.x * factor >= 0
-  claim (abs(p.y * factor) - steps * fine) << steps <= p.x * factor by { cases steps }
-
-  prove (abs(p.y) - steps) << steps <= p.x by { cases steps }
+  claim (abs(p.y * factor) - steps * fine) << steps <= p.x * factor
 
   mul_monotonic((abs(p.y) - steps) << steps, p.x, factor)
   prove abs(p.y * factor) == abs(p.y) * factor
@@ -87,7 +83,6 @@ pub proof fn lands_on_axis(plan: Plan, start: Point, size: Int, steps: Int) {
   (end, bound) = (landing(plan, start, steps), descent_error(plan.width, steps))
   rise = bound.plus(0, fine).shifted(steps).at(size)
   lands_near_axis(plan, start, size, steps)
-  plane.coordinates_are_within(start, size)
   loops.shifted_is_enough(bound.plus(0, fine), steps, size)
   scaling_keeps_order(abs(end.y) - steps * fine, rise, 1 << steps)
   plane.axis_is_within(-end.y, rise + steps * fine)
@@ -109,7 +104,7 @@ pub proof fn sweep_is_limited(plan: Plan, start: Point, steps: Int) {
 
   spec most = right_angle / 100 * 64
 
-  claim abs(swept(plan, start, steps)) <= most - (most >> steps) + (steps << 55) by { cases steps }
+  claim abs(swept(plan, start, steps)) <= most - (most >> steps) + (steps << 55)
 
   if steps > 0 {
     sweep_is_limited(plan, start, steps - 1)
@@ -136,11 +131,8 @@ pub proof fn rounding_adds_a_half(plan: Plan, angle: Int) {
   (count, unit) = (plan.width - plan.bits + 3, 2 * loops.half_unit(plan.width))
   scaling.nearest_is_within_half(angle, count)
   shift_of_sum(count, 63 - plan.width)
-  prove (1 << count) * unit == 2 * half
   gap = (nearest(angle, count) << count) - angle
   prove rounded(plan, angle) - ticks_of(plan, angle) == gap * unit
-  mul_monotonic(2 * gap, 1 << count, unit)
-  mul_monotonic(-2 * gap, 1 << count, unit)
 }
 
 // The package's own descent of a vector, and what it comes to.
@@ -166,6 +158,4 @@ pub proof fn what_rounding_does(trig: Cordic, angle: Int) {
   claim (ticks(trig.rounded_angle(angle)) - rounded(trig.plan, angle)) % (4 * right_angle) == 0 by {
     cases trig.plan.bits
   }
-
-  unfold rounded(trig.plan, angle)
 }

@@ -23,11 +23,6 @@ pub proof fn true_sines_are_right() {
 pub proof fn three_four_five() {
   claim length(Point { x: -3, y: 4 }) == 5 * fine
   claim on_circle(-3, 5) == Point { x: -3 * fine, y: 4 * fine }
-
-  plane.squares_keep_order(length(Point { x: -3, y: 4 }), 5 * fine)
-  plane.squares_keep_order(length(Point { x: -3, y: 4 }) + 1, 5 * fine)
-  plane.squares_keep_order(on_circle(-3, 5).y, 4 * fine)
-  plane.squares_keep_order(on_circle(-3, 5).y + 1, 4 * fine)
 }
 
 // An answer that's off by the whole of the promised error is a bad one.

@@ -29,11 +29,7 @@ proof fn roots_are_small(roots: Point, c: Int, one: Int) {
   claim roots.length_squared() <= 8 * one * one
   claim roots.y <= roots.x <= 3 * one and roots.x + roots.y <= 4 * one
 
-  mul_nonnegative(one, c)
   squares_keep_order(roots.x + 1, roots.y)
-  squares_keep_order(roots.x, 3 * one)
-  prove (roots.x - roots.y) * (roots.x - roots.y) >= 0
-  squares_keep_order(roots.x + roots.y, 4 * one)
 }
 
 proof fn product_of_roots(roots: Point, c: Int, one: Int) {
@@ -49,7 +45,6 @@ proof fn product_of_roots(roots: Point, c: Int, one: Int) {
   product_grows(a * a, b * b, above, below)
   product_grows(above, below, (a + 1) * (a + 1), (b + 1) * (b + 1))
   mul_monotonic(height * height, square, one * one)
-  mul_monotonic(square, (height + 1) * (height + 1), one * one)
   squares_keep_order(a * b * fine, 4 * one * (height + 1))
   squares_keep_order(4 * one * height, (a + 1) * (b + 1) * fine)
 }
@@ -63,11 +58,8 @@ proof fn square_is_near_target(roots: Point, c: Int, one: Int) {
 
   roots_are_small(roots, c, one)
   product_of_roots(roots, c, one)
-  prove abs(gap.x) <= 6 * one * fine
-  prove abs(gap.y) <= (8 * one + 2) * fine
   squares_keep_order(gap.x, 6 * one * fine)
   squares_keep_order(gap.y, (8 * one + 2) * fine)
-  unfold gap.is_within((10 * one + 2) * fine)
 }
 
 proof fn squaring_doubles(from: Point, size: Int, angle: Int, along: Int, error: Int, most: Int) {
@@ -78,11 +70,7 @@ proof fn squaring_doubles(from: Point, size: Int, angle: Int, along: Int, error:
   (to, middle) = (on_axis(along), from.scaled(along))
   turns.keeps_length(from, angle, to, error, size)
   multiply(from, angle, to, error, from, size)
-  plane.limit_grows(to, size + error, size + most)
   multiply(from, angle, to, error, to, size + most)
-  prove to.times(from) == middle
-    and from.times(to) == middle
-    and to.times(to) == on_axis(along * along)
   chain(from.times(from), angle, middle, angle, to.times(to), error * size, error * (size + most))
 }
 
@@ -92,7 +80,6 @@ proof fn target_is_on_circle(c: Int, one: Int, factor: Int) {
   claim bulk(on_circle(c, one).scaled(factor)) >= (one * fine - 2) * factor
 
   (target, radius) = (on_circle(c, one), one * fine)
-  squares_keep_order(c, one)
   squares_keep_order(target.y, radius)
   mul_monotonic((radius - 2) * (radius - 2), target.length_squared(), factor * factor)
   squares_keep_order((radius - 2) * factor, bulk(target.scaled(factor)))
@@ -183,15 +170,10 @@ proof fn start_fits(plan: Plan, c: Int) {
   claim 0 <= start.y <= start.x and start.is_within(size_at(plan.width))
 
   (roots, one, factor) = (roots_of(plan, c), 1 << plan.bits, spare(plan.bits, plan.width))
-  mul_nonnegative(one, one + c)
-  mul_nonnegative(one, one - c)
-  roots_are_small(roots, c, one)
   mul_monotonic(roots.y, roots.x, factor)
   mul_monotonic(roots.length_squared(), 8 * one * one, factor * factor)
   shift_of_sum(plan.width - plan.bits - 2, plan.bits + 1)
-  prove 2 * one * factor == 1 << (plan.width - 1)
   squares_keep_order(2830 * one * factor, 1000 * size_at(plan.width))
-  unfold start.is_within(size_at(plan.width))
 }
 
 proof fn before_rounding(plan: Plan, c: Int) {
@@ -251,7 +233,6 @@ proof fn between_the_axes(plan: Plan, c: Int) {
   (start, target, share) = (start_for(plan, c), target_for(plan, c), allowance(plan.bits))
   (angle, factor) = (2 * swept(plan, start, plan.steps), zoom(plan.bits, plan.width))
   every_accuracy_is_within_budget()
-  prove is_within_budget(plan.bits)
   before_rounding(plan, c)
   target_is_on_circle(c, 1 << plan.bits, factor)
   mul_monotonic(((fine << plan.bits) - 2) * factor, bulk(target), share)
@@ -264,10 +245,9 @@ proof fn between_the_axes(plan: Plan, c: Int) {
 proof fn coarse_answers(plan: Plan, c: Int) {
   require 0 < c < 1 << plan.bits, plan.bits <= 2
 
-  claim answer(plan, c) == 0 or answer(plan, c) == right_angle by { cases plan.bits, c }
+  claim answer(plan, c) == 0 or answer(plan, c) == right_angle
 
   start_fits(plan, c)
-  unfold rounded(plan, 2 * descended(plan, start_for(plan, c), plan.steps).angle)
 }
 
 // Whether both coordinates of the target are small enough for either axis to be a good bearing.
@@ -275,7 +255,7 @@ proof fn coarse_targets(c: Int, one: Int) {
   require 0 < c < one <= 4
 
   claim 100 * on_circle(c, one).x <= 97 * (one * fine - 2)
-  claim 100 * on_circle(c, one).y <= 97 * (one * fine - 2) by { cases one, c }
+  claim 100 * on_circle(c, one).y <= 97 * (one * fine - 2)
 
   squares_keep_order(100 * on_circle(c, one).y, 97 * (one * fine - 2))
 }
@@ -295,8 +275,6 @@ proof fn near_an_axis(plan: Plan, c: Int) {
     coarse_targets(c, one)
     target_is_on_circle(c, one, factor)
     mul_monotonic(100 * rise, 97 * (one * fine - 2), factor)
-  } else {
-    prove rise == 0
   }
 
   aims.aim_along_axis(flat, share)
@@ -311,9 +289,6 @@ proof fn roots_are_unique(found: Int, n: Int) {
   require found >= 0, is_whole_root(found, n)
 
   claim found == root(n)
-
-  squares_keep_order(found + 1, root(n))
-  squares_keep_order(root(n) + 1, found)
 }
 
 // The rest of this file ties all that to the code.
@@ -385,17 +360,9 @@ proof fn any_value_aims(plan: Plan, value: Int) {
   claim aims(swapped(target), right_angle - angle, along, tolerance(plan.bits) + 100)
 
   (c, share) = (abs(value), tolerance(plan.bits))
-  if is_coarse(plan, c) {
-    near_an_axis(plan, c)
-  } else {
-    between_the_axes(plan, c)
-    aim_more_loosely(target_for(plan, c), answer(plan, c), along, share, share + 8)
-  }
+  if is_coarse(plan, c) { near_an_axis(plan, c) } else { between_the_axes(plan, c) }
 
   aims.aim_unfolded(target_for(plan, c), answer(plan, c), along, share + 8, mirrors_for(value))
-  prove c * c == value * value
-  prove aims.unfolded_point(target_for(plan, c), mirrors_for(value)) == target
-  aim_more_loosely(target, angle, along, share + 32, share + 100)
   aim_in_mirror(target, angle, along, share + 32, 1)
   aim_more_loosely(swapped(target), right_angle - angle, along, share + 40, share + 100)
 }
@@ -408,14 +375,8 @@ proof fn target_is_long(value: Int, one: Int, factor: Int) {
   claim length(target) >= fine and bulk(target.scaled(factor)) >= 1 << 60
   claim length(swapped(target)) >= fine and bulk(swapped(target).scaled(factor)) >= 1 << 60
 
-  prove abs(value) * abs(value) == value * value
   target_is_on_circle(abs(value), one, factor)
-  prove target.scaled(factor).length_squared()
-    == on_circle(abs(value), one).scaled(factor).length_squared()
-  prove swapped(target).scaled(factor).length_squared() == target.scaled(factor).length_squared()
-  mul_monotonic(1, factor, one * fine - 2)
   scaling.length_is_right(target)
-  scaling.length_is_right(swapped(target))
 }
 
 pub proof fn of_any_value(trig: Cordic, value: Int) {

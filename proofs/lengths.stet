@@ -46,8 +46,6 @@ proof fn flat_point_is_short(p: Point, run: Int, slack: Int, extra: Int) {
   scaling_keeps_order(extra, 0, run * run)
   plane.squares_keep_order(rise * run, p.x)
   mul_monotonic(p.x, 2 * extra * run * run, p.x)
-  scaling_keeps_order(rise * rise, 2 * extra * p.x, run * run)
-  unfold flat.is_within(p.x + extra)
   plane.axis_is_within(p.y - flat.y, slack)
   plane.sum_is_within(flat, p.minus(flat), p.x + extra, slack)
 }
@@ -67,14 +65,12 @@ proof fn x_is_the_length(plan: Plan, zoom: Zoom, v: Point, steps: Int) {
   descent.lands_near_axis(plan, start, size, steps)
   loops.shifted_is_enough(descent_error(plan.width, steps).plus(0, fine), 2 * steps + 1, size)
   shift_of_sum(steps, steps)
-  shift_of_sum(2 * steps, 1)
   flat_point_is_short(end, 1 << steps, steps * fine, extra)
 
   (angle, total) = (-swept(plan, start, steps), (error + both_off) * down)
   scaling.before_loading(zoom, v, angle, end, error)
   plane.scale_cancels(end, end.x + extra + steps * fine, down)
   lengths_match(v, up, angle, end.scaled(down), total, (end.x + extra + steps * fine) * down)
-  mul_nonnegative(extra + steps * fine, down)
 }
 
 // A turn keeps a vector's length, so that's between the end's x and any limit on the end's length.
@@ -84,13 +80,9 @@ proof fn lengths_match(v: Point, up: Int, angle: Int, end: Point, error: Int, li
   claim end.x - error - up <= length(v) * up <= limit + error + up
 
   from = v.scaled(fine).scaled(up)
-  scaling.length_is_right(v)
-  plane.scale_cancels(v.scaled(fine), length(v) + 1, up)
   keeps_length(from, angle, end, error, (length(v) + 1) * up)
-  plane.coordinates_are_within(end, (length(v) + 1) * up + error)
 
   go_back(from, angle, end, error)
-  keeps_length(end, -angle, from, error, limit)
   plane.scale_cancels(v.scaled(fine), length(v) - 1, up)
   if limit + error <= (length(v) - 1) * up {
     plane.limit_grows(from, limit + error, (length(v) - 1) * up)
@@ -113,11 +105,9 @@ proof fn answer_is_good(plan: Plan, vector: Vector) {
   if v.y == 0 {
     scaling.length_is_right(v)
     plane.squares_keep_order(exact, v.x * fine)
-    unfold is_good_coordinate(v.x, exact, exact, plan.bits)
   } else {
     x_is_the_length(plan, zoom, v, steps)
     every_accuracy_is_within_budget()
-    prove is_within_budget(plan.bits)
     x = descended(plan, zoom.loaded(v), steps).x
     scaling.result_is_good(zoom, v, x, exact, worst_error(plan.width, steps), plan.bits)
   }
@@ -142,8 +132,6 @@ pub proof fn of_any_vector(trig: Cordic, vector: Vector) {
 
   claim if trig.length(vector) fails _ { is_near_limit(exact, exact, trig.bits()) }
 
-  prove folded(vector).length_squared() == point(vector).length_squared()
-  prove length(folded(vector)) == exact
   what_length_does(trig, vector)
   answer_is_good(trig.plan, vector)
   scaling.too_large_is_near_limit(answer(trig.plan, vector), exact, exact, trig.bits())

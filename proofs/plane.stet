@@ -38,14 +38,7 @@ pub proof fn powers_multiply(p: Point, m: Int, n: Int) {
 
   claim p.power(m + n) == p.power(m).times(p.power(n))
 
-  if n > 0 {
-    powers_multiply(p, m, n - 1)
-    products_regroup(p.power(m), p.power(n - 1), p)
-  }
-}
-
-pub proof fn products_regroup(p: Point, q: Point, r: Point) {
-  claim p.times(q).times(r) == p.times(q.times(r))
+  if n > 0 { powers_multiply(p, m, n - 1) }
 }
 
 pub proof fn lengths_multiply(p: Point, q: Point) {
@@ -62,10 +55,6 @@ pub proof fn coordinates_are_within(p: Point, limit: Int) {
   require p.is_within(limit)
 
   claim -limit <= p.x <= limit and -limit <= p.y <= limit
-
-  unfold p.is_within(limit)
-  squares_keep_order(p.x, limit)
-  squares_keep_order(p.y, limit)
 }
 
 // A square's corner is less than 1.415 times as far as its side.
@@ -73,28 +62,18 @@ pub proof fn square_is_within(p: Point, side: Int, limit: Int) {
   require -side <= p.x <= side, -side <= p.y <= side, 1415 * side <= 1000 * limit
 
   claim p.is_within(limit)
-
-  unfold p.is_within(limit)
-  squares_keep_order(p.x, side)
-  squares_keep_order(p.y, side)
-  squares_keep_order(1415 * side, 1000 * limit)
 }
 
 pub proof fn axis_is_within(n: Int, limit: Int) {
   require -limit <= n <= limit
 
   claim on_axis(n).is_within(limit) and Point { x: 0, y: n }.is_within(limit)
-
-  squares_keep_order(n, limit)
 }
 
 pub proof fn limit_grows(p: Point, limit: Int, larger: Int) {
   require p.is_within(limit), limit <= larger
 
   claim p.is_within(larger)
-
-  unfold p.is_within(limit)
-  squares_keep_order(limit, larger)
 }
 
 pub proof fn product_is_within(p: Point, q: Point, p_limit: Int, q_limit: Int) {
@@ -102,11 +81,7 @@ pub proof fn product_is_within(p: Point, q: Point, p_limit: Int, q_limit: Int) {
 
   claim p.times(q).is_within(p_limit * q_limit)
 
-  unfold p.is_within(p_limit)
-  unfold q.is_within(q_limit)
-  unfold p.times(q).is_within(p_limit * q_limit)
   lengths_multiply(p, q)
-  product_grows(p.length_squared(), q.length_squared(), p_limit * p_limit, q_limit * q_limit)
 }
 
 // The triangle inequality.
@@ -115,9 +90,6 @@ pub proof fn sum_is_within(p: Point, q: Point, p_limit: Int, q_limit: Int) {
 
   claim p.plus(q).is_within(p_limit + q_limit)
 
-  unfold p.is_within(p_limit)
-  unfold q.is_within(q_limit)
-  unfold p.plus(q).is_within(p_limit + q_limit)
   product_is_within(p, q.mirrored(), p_limit, q_limit)
   coordinates_are_within(p.times(q.mirrored()), p_limit * q_limit)
 }
@@ -126,9 +98,4 @@ pub proof fn scale_cancels(p: Point, limit: Int, factor: Int) {
   require factor > 0
 
   claim p.scaled(factor).is_within(limit * factor) == p.is_within(limit)
-
-  unfold p.is_within(limit)
-  unfold p.scaled(factor).is_within(limit * factor)
-  scaling_keeps_order(0, limit, factor)
-  scaling_keeps_order(p.length_squared(), limit * limit, factor * factor)
 }

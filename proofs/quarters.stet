@@ -3,7 +3,7 @@ import ../octant { Octant }
 import ./plane { Point, abs, on_axis }
 import ./table { right_angle, ticks_make_a_right_angle }
 import ./truth { fine }
-import ./turns { chain, is_distance, multiply, turns }
+import ./turns { chain, multiply, turns }
 
 pub spec fn quarter_turned(p: Point, quarters: Int) -> Point {
   match quarters.floor_mod(4) {
@@ -21,7 +21,6 @@ proof fn right_angles(quarters: Int) {
 
   claim turns(from, quarters * right_angle, to, 2 * abs(quarters))
 
-  if quarters == 0 { is_distance(from, from, 0) }
   if quarters > 0 {
     done = quarters - 1
     right_angles(done)
@@ -47,7 +46,6 @@ pub proof fn add_right_angles(p: Point, size: Int, ticks: Int, to: Point, error:
   (from, middle) = (p.scaled(fine), quarter_turned(p.scaled(fine), count))
   right_angles(count)
   axis_end = quarter_turned(on_axis(fine), count)
-  turns.loosen(on_axis(fine), count * right_angle, axis_end, 2 * abs(count), 8)
   multiply(on_axis(fine), count * right_angle, axis_end, 8, p, size)
   multiply(from, ticks, to, error, quarter_turned(on_axis(1), count), 1)
   prove axis_end.times(p) == middle and from.times(quarter_turned(on_axis(1), count)) == middle
@@ -61,7 +59,6 @@ pub proof fn wrap(p: Point, size: Int, ticks: Int, to: Point, error: Int, same: 
 
   claim turns(p.scaled(fine), same, to, error + 8 * size)
 
-  if same == ticks { add_right_angles(p, size, ticks, to, error, 0) }
   if same > ticks { add_right_angles(p, size, ticks, to, error, 4) }
   if same < ticks { add_right_angles(p, size, ticks, to, error, -4) }
 }
@@ -74,7 +71,6 @@ pub proof fn only_right_angles(v: Point, size: Int, quarters: Int) {
   claim turns(v.scaled(fine), quarters * right_angle, to, 8 * size)
   claim quarter_turned(v, quarters).is_within(size)
 
-  is_distance(v.scaled(fine), v.scaled(fine), 0)
   add_right_angles(v, size, 0, v.scaled(fine), 0, quarters)
 }
 

@@ -75,11 +75,8 @@ proof fn answer_is_good(plan: Plan, vector: Vector, quarters: Int, rest: Int) {
   claim is_good_coordinate(found.y, turned(v, angle).y, length(v), plan.bits)
 
   if rest == 0 {
-    plane.square_is_within(v, 1 << 63, 1 << 64)
     only_right_angles(v, 1 << 64, quarters)
     turns.is_near_truth(v, angle, found.scaled(fine), 8 << 64)
-    unfold is_good_coordinate(found.x, turned(v, angle).x, length(v), plan.bits)
-    unfold is_good_coordinate(found.y, turned(v, angle).y, length(v), plan.bits)
   } else {
     zoom = zoom_for(plan, vector)
     end = stretched(plan, zoom, v, quarters, rest)
@@ -94,9 +91,8 @@ proof fn answer_is_good(plan: Plan, vector: Vector, quarters: Int, rest: Int) {
       to.scaled(zoom.down()),
       (error + both_off) * zoom.down(),
     )
-    prove if v.x == 0 and v.y == 0 { turned(v, angle) == v } by { unfold turned(v, angle) }
+    prove if v.x == 0 and v.y == 0 { turned(v, angle) == v }
     every_accuracy_is_within_budget()
-    prove is_within_budget(plan.bits)
     scaling.result_is_good(zoom, v, end.x, turned(v, angle).x, bound, plan.bits)
     scaling.result_is_good(zoom, v, end.y, turned(v, angle).y, bound, plan.bits)
   }
@@ -115,7 +111,6 @@ proof fn what_rotate_does(trig: Cordic, vector: Vector, angle: Angle) {
     scaling.what_load_does(plan, vector, vector.y)
     scale = scaling.scale_for(plan, vector)
     start = Vector { x: scale.load(vector.x), y: scale.load(vector.y) }.turned_by_quarters(quarters)
-    prove point(start) == quarter_turned(zoom_for(plan, vector).loaded(point(vector)), quarters)
     (x, y) = rotations.turn_by(plan, start.x, start.y, rest)
     prove Point { x, y } == stretched(plan, zoom_for(plan, vector), point(vector), quarters, rest)
     scaling.what_unload_does(plan, vector, rotations.without_gain(plan, x))

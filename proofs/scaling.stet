@@ -8,7 +8,7 @@ import ./promises { is_good_coordinate, is_near_limit, point }
 import ./steps { Bound, both_off }
 import ./table { gain }
 import ./truth { fine, length }
-import ./turns { loosen, move_start, multiply, rescale, turns }
+import ./turns { loosen, move_start, rescale, turns }
 
 // Loading multiplies by `up` and divides by `down`.
 pub spec data Zoom { zeros: Int, width: Int } where 0 <= zeros < 64 and 7 <= width <= 61
@@ -68,26 +68,18 @@ pub proof fn length_is_right(v: Point) {
   claim length(v) >= abs(v.x) * fine and length(v) >= abs(v.y) * fine
   claim if v.x == 0 and v.y == 0 { length(v) == 0 }
 
-  unfold v.scaled(fine).is_within(length(v) + 1)
-  unfold v.scaled(fine).is_within(length(v) - 1)
   plane.squares_keep_order(length(v) + 1, abs(v.x) * fine)
   plane.squares_keep_order(length(v) + 1, abs(v.y) * fine)
 }
 
 proof fn load_drops_under_a_unit(zoom: Zoom, n: Int) {
   claim abs(zoom.load(n) * zoom.down() - n * zoom.up()) <= zoom.down() by { cases zoom.width }
-
-  unfold zoom.load(n)
 }
 
 pub proof fn load_keeps_order(zoom: Zoom, v: Point) {
   require 0 <= v.y <= v.x
 
-  claim 0 <= zoom.load(v.y) <= zoom.load(v.x) by { cases zoom.width }
-
-  unfold zoom.load(v.x)
-  unfold zoom.load(v.y)
-  mul_monotonic(v.y, v.x, zoom.up())
+  claim 0 <= zoom.load(v.y) <= zoom.load(v.x)
 }
 
 pub proof fn loading(zoom: Zoom, v: Point) {
@@ -105,14 +97,10 @@ pub proof fn loading(zoom: Zoom, v: Point) {
   load_drops_under_a_unit(zoom, v.y)
   square_is_within(gap, fine * down, both_off * down)
 
-  unfold zoom.size(v)
   length_is_right(v)
-  prove (size - 3) * down * fine <= reach * up < (size - 2) * down * fine
   mul_monotonic(max(max(abs(v.x), abs(v.y)), 1) * fine, reach, up)
   scaling_keeps_order(size - 2, 1 << (zoom.width - 1), down)
 
-  limit_grows(v.scaled(fine), length(v) + 1, reach + 1)
-  scale_cancels(v.scaled(fine), reach + 1, up)
   sum_is_within(v.scaled(fine).scaled(up), gap, (reach + 1) * up, both_off * down)
   limit_grows(loaded.scaled(fine * down), (reach + 1) * up + both_off * down, size * fine * down)
   scale_cancels(loaded, size, fine * down)
@@ -164,7 +152,7 @@ proof fn each_shift_drops_under_a_unit(n: Int, width: Int, count: Int) {
   if count > 0 {
     each_shift_drops_under_a_unit(n, width, count - 1)
     shift = excess_shifts[count - 1]
-    prove 0 <= n * (fine >> shift) - (n >> shift) * fine <= fine by { cases count }
+    prove 0 <= n * (fine >> shift) - (n >> shift) * fine <= fine
   }
 }
 
@@ -173,8 +161,6 @@ pub spec fn shrunk(n: Int, width: Int) -> Int { n - excess_of(n, width, excess_s
 pub proof fn shrinking_is_a_product(n: Int, width: Int) {
   claim abs(shrunk(n, width) * fine - n * shrink(width)) <= shift_noise(width)
 
-  unfold shrink(width)
-  unfold shift_noise(width)
   each_shift_drops_under_a_unit(n, width, excess_shifts.size)
 }
 
@@ -187,14 +173,6 @@ pub spec fn shrunk_error(error: Bound, width: Int, steps: Int) -> Bound {
     fixed: ((error.fixed * shrink(width)) >> 120) + 1,
     per_unit: ((error.per_unit * shrink(width) + gap) >> 120) + 1,
   }
-}
-
-pub proof fn shrink_is_positive(width: Int) {
-  require 1 <= width <= 61
-
-  claim 0 < shrink(width) <= fine
-
-  prove every each in 1..62 { 0 < shrink(each) <= fine }
 }
 
 pub proof fn take_off_gain(
@@ -222,9 +200,7 @@ pub proof fn take_off_gain(
     shrunk_error(bound, width, steps).per_unit * fine,
     size,
   )
-  shrink_is_positive(width)
   rescale(stretched, ticks, end.scaled(fine), error, factor)
-  plane.axis_is_within(gap, abs(gap))
   plane.product_is_within(start, plane.on_axis(gap), size, abs(gap))
   move_start(stretched.scaled(factor), ticks, to, error * factor, from, size * abs(gap))
   loosen(from, ticks, to, error * factor + size * abs(gap), total * fine)
@@ -257,9 +233,7 @@ pub spec fn is_affordable(error: Bound, bits: Int, width: Int) -> Bool {
 pub proof fn nearest_is_within_half(n: Int, count: Int) {
   require 1 <= count <= 63
 
-  claim 2 * abs((nearest(n, count) << count) - n) <= 1 << count by { cases count }
-
-  unfold nearest(n, count)
+  claim 2 * abs((nearest(n, count) << count) - n) <= 1 << count
 }
 
 proof fn unload_rounds(zoom: Zoom, n: Int) {
@@ -272,7 +246,6 @@ proof fn unload_rounds(zoom: Zoom, n: Int) {
     nearest_is_within_half(n, -exponent)
     gap = (nearest(n, -exponent) << -exponent) - n
     mul_monotonic(2 * gap, 1 << -exponent, zoom.down())
-    mul_monotonic(-2 * gap, 1 << -exponent, zoom.down())
   } else {
     shift_of_sum(exponent, zoom.zeros)
   }
@@ -286,14 +259,12 @@ proof fn unloading(zoom: Zoom, v: Point, n: Int, exact: Int, bits: Int) {
   claim is_good_coordinate(zoom.unload(n), exact, length(v), bits)
 
   (found, reach, room) = (zoom.unload(n), max(length(v), fine), (zoom.size(v) - 3) * zoom.down())
-  loading(zoom, v)
   length_is_right(v)
   unload_rounds(zoom, n)
   beyond_half = abs(found * fine - exact) - fine / 2
   prove (beyond_half - 2) * zoom.up() <= room * share(bits)
   share_of_length(beyond_half - 2, zoom.up(), room, reach, bits)
-  prove (1000 * beyond_half) << bits <= 999 * length(v) by { cases bits }
-  unfold is_good_coordinate(found, exact, length(v), bits)
+  prove (1000 * beyond_half) << bits <= 999 * length(v)
 }
 
 proof fn share_of_length(error: Int, up: Int, room: Int, reach: Int, bits: Int) {
@@ -303,8 +274,6 @@ proof fn share_of_length(error: Int, up: Int, room: Int, reach: Int, bits: Int) 
   claim (1000 * error) << bits <= 998 * reach
 
   prove ((1000 * error) << bits) * up <= 998 * reach * up by { cases bits }
-
-  scaling_keeps_order((1000 * error) << bits, 998 * reach, up)
 }
 
 // A register whose error is affordable gives a good coordinate, or a good length.
@@ -318,7 +287,6 @@ pub proof fn result_is_good(zoom: Zoom, v: Point, n: Int, exact: Int, error: Bou
 
   (size, width) = (zoom.size(v), zoom.width)
   loading(zoom, v)
-  mul_monotonic(error.per_unit, share(bits), size - 3 - (1 << (width - 1)))
   total = error.at(size) + both_off + shift_noise(width)
   mul_monotonic(total, allowance(size, bits), zoom.down())
 
@@ -333,9 +301,6 @@ pub proof fn too_large_is_near_limit(found: Int, exact: Int, length: Int, bits: 
   require 1 <= bits <= 52, length >= 0, is_good_coordinate(found, exact, length, bits)
 
   claim if abs(found) > Int.max_value() { is_near_limit(exact, length, bits) } by { cases bits }
-
-  unfold is_good_coordinate(found, exact, length, bits)
-  unfold is_near_limit(exact, length, bits)
 }
 
 // The rest ties a Zoom to the code.
@@ -345,9 +310,6 @@ pub proof fn what_load_magnitude_does(plan: Plan, vector: Vector, n: u64) {
   spec (scale, zoom) = (scale_for(plan, vector), zoom_for(plan, vector))
 
   claim scale.fits(n) and scale.load_magnitude(n) == zoom.load(n)
-
-  mul_monotonic(n, max(abs(vector.x), abs(vector.y)), zoom.up())
-  unfold zoom.load(n)
 }
 
 pub proof fn what_load_does(plan: Plan, vector: Vector, n: Int) {
@@ -358,8 +320,6 @@ pub proof fn what_load_does(plan: Plan, vector: Vector, n: Int) {
   claim scale.fits(abs(n)) and scale.load(n) == zoom.load(n)
 
   what_load_magnitude_does(plan, vector, magnitude(n))
-  unfold zoom.load(n)
-  unfold zoom.load(abs(n))
 }
 
 pub proof fn what_unload_does(plan: Plan, vector: Vector, n: Int) {
@@ -367,6 +327,4 @@ pub proof fn what_unload_does(plan: Plan, vector: Vector, n: Int) {
 
   claim if scale.unload(n) returns found { found == zoom.unload(n) }
   claim if scale.unload(n) fails _ { abs(zoom.unload(n)) > Int.max_value() }
-
-  unfold zoom.unload(n)
 }

@@ -5,7 +5,7 @@ import ../cordic { Cordic }
 import ../octant { Octant, fold_angle }
 import ../plan { Plan, at_width, guard_bits_for, nearest }
 import ../rotations { Registers, after_turning }
-import ./plane { Point, abs, axis_is_within, on_axis }
+import ./plane { Point, abs, on_axis }
 import ./promises { is_good_sine, ticks }
 import ./quarters { add_right_angles, quarter_turned, unfolded }
 import ./steps { point_in, turning_error, turning_is_accurate }
@@ -62,16 +62,12 @@ proof fn before_rounding(plan: Plan, units: Int) {
   (size, full) = (start_length(plan.width), 1 << plan.width)
   (from, to) = (on_axis(size).scaled(gain(plan.steps)), unrounded(plan, units).scaled(fine))
   (one, gap) = (on_axis(fine).scaled(full), size * gain(plan.steps) - (fine << plan.width))
-  prove size >= 0 by { cases plan.width }
-  axis_is_within(size, size)
   turning_is_accurate(plan, on_axis(size), size, units)
-  axis_is_within(gap, abs(gap))
   move_start(from, 4 * units, to, turning_error(plan.width, plan.steps).at(size), one, abs(gap))
 
   every_accuracy_is_within_budget()
-  prove is_within_budget(plan.bits)
   loosen(one, 4 * units, to, worst_error(plan.width, plan.steps), allowance(plan.bits) * full)
-  prove (fine >> plan.width) * full == fine by { cases plan.width }
+  prove (fine >> plan.width) * full == fine
   prove found.scaled(full) == to
   rescale(on_axis(fine), 4 * units, found, allowance(plan.bits), full)
   is_near_truth(on_axis(1), 4 * units, found, allowance(plan.bits))
@@ -94,9 +90,7 @@ proof fn rounding_adds_a_half(n: Int, exact: Int, bits: Int, guard_bits: Int) {
 
   (rounded, small) = (nearest(n, guard_bits), fine >> (bits + guard_bits))
   half = 1 << (guard_bits - 1)
-  unfold nearest(n, guard_bits)
-  prove -half <= rounded * 2 * half - n <= half by { cases guard_bits }
-  prove fine >> bits == 2 * half * small by { cases bits, guard_bits }
+  prove fine >> bits == 2 * half * small
   mul_monotonic(rounded * 2 * half - n, half, small)
   mul_monotonic(-half, rounded * 2 * half - n, small)
 }
@@ -148,10 +142,9 @@ proof fn first_eighth(trig: Cordic, units: Int) {
 
   if units == 0 {
     prove cosine(0) == fine and sine(0) == 0
-    prove trig.one() * (fine >> trig.bits()) == fine by { cases trig.bits() }
   } else {
     point = unrounded(trig.plan, units)
-    what_sin_cos_does(trig, units)
+    what_sin_cos_does(trig, units)  // The code rounds this point.
     before_rounding(trig.plan, units)
     rounding_adds_a_half(point.x, cosine(4 * units), trig.bits(), trig.guard_bits())
     if units == 1 << 61 {
@@ -178,7 +171,6 @@ proof fn mirrors_keep_accuracy(cos: Int, sin: Int, in_eighth: Int, mirrors: Octa
   truth_is_symmetric(in_eighth, 1)
   truth_is_symmetric(in_quarter, 2)
   truth_is_symmetric(in_half, 4)
-  cases mirrors.swaps, mirrors.flips_x, mirrors.flips_y
 }
 
 pub proof fn all_around(trig: Cordic, angle: Angle) {
@@ -187,7 +179,6 @@ pub proof fn all_around(trig: Cordic, angle: Angle) {
 
   (units, mirrors) = fold_angle(angle)
   first = trig.sin_cos(Angle { units: u64(units) })
-  prove ticks(angle) == unfolded(4 * units, mirrors)
   mirrors_give_the_rest(trig, angle)
   first_eighth(trig, units)
   mirrors_keep_accuracy(first.cos, first.sin, 4 * units, mirrors, trig.bits())
@@ -197,7 +188,6 @@ pub proof fn truth_is_within_one(angle: Int) {
   claim abs(sine(angle)) <= fine + 2 and abs(cosine(angle)) <= fine + 2
 
   truth_is_near(on_axis(1), angle)
-  axis_is_within(fine, fine)
   turns.keeps_length(on_axis(fine), angle, turned(on_axis(1), angle), 2, fine)
   plane.coordinates_are_within(turned(on_axis(1), angle), fine + 2)
 }
@@ -205,7 +195,5 @@ pub proof fn truth_is_within_one(angle: Int) {
 pub proof fn good_sine_is_within_one(found: Int, exact: Int, bits: Int) {
   require 1 <= bits <= 52, is_good_sine(found, exact, bits), abs(exact) <= fine + 2
 
-  claim -(1 << bits) <= found <= 1 << bits by { cases bits }
-
-  unfold is_good_sine(found, exact, bits)
+  claim -(1 << bits) <= found <= 1 << bits
 }

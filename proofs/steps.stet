@@ -47,8 +47,6 @@ pub proof fn shifted_is_enough(bound: Bound, count: Int, size: Int) {
   require 0 <= count, size >= 0
 
   claim bound.at(size) <= bound.shifted(count).at(size) << count
-
-  mul_monotonic(bound.per_unit, bound.shifted(count).per_unit << count, size)
 }
 
 // What the steps add up to. Later steps stretch the earlier ones' noise by a quarter of a step's.
@@ -97,7 +95,7 @@ proof fn rounding_is_within_half(constant: Int, width: Int) {
 
   spec half = half_unit(width)
 
-  claim -half < at_width(constant, width) * 2 * half - (2 * constant + 1) < half by { cases width }
+  claim -half < at_width(constant, width) * 2 * half - (2 * constant + 1) < half
 }
 
 // Turning a vector by a little moves it by no more than the arc.
@@ -118,14 +116,9 @@ pub proof fn small_stretched_turn(p: Point, size: Int, steps: Int, ticks: Int, m
   claim turns(p.scaled(gain(steps)), ticks, p.scaled(gain(steps)), size * most * stretched_arc)
 
   (stretched, error) = (p.scaled(gain(steps)), size * most * stretched_arc)
-  plane.coordinates_are_within(p, size)
-  plane.scale_cancels(p, size, gain(steps))
   small_turn(stretched, size * gain(steps), ticks, most)
-  mul_nonnegative(size, most)
-  mul_monotonic(gain(steps) * tick_arc, stretched_arc * fine, size * most)
   long = stretched.scaled(fine)
   loosen(long, ticks, long, size * gain(steps) * most * tick_arc, error * fine)
-  rescale(stretched, ticks, stretched, error, fine)
 }
 
 // `way` is 1 for a step that turns counterclockwise, and -1 for one that turns clockwise.
@@ -152,7 +145,6 @@ proof fn exact_step(plan: Plan, i: Int, way: Int, start: Point, size: Int) {
   table.step_angles_are_right(i)
   mirror(axis, step_ticks(i), step_factor(i).scaled(gain(i - 1)), stretched_arc * fine)
   multiply(axis, true_ticks, image, stretched_arc * fine, start, size)
-  prove axis.times(start) == from and image.times(start) == to
 
   (rest, most) = (ticks - true_ticks, half_unit(plan.width) - 1)
   table_is_rounded(plan, i)
@@ -221,10 +213,7 @@ proof fn step(
   claim has_turned(plan, start, size, i, angle + way * plan.step_angles[i], after)
 
   turn = way * plan.step_angles[i]
-  unfold has_turned(plan, start, size, i - 1, angle, before)
-  unfold has_turned(plan, start, size, i, angle + turn, after)
   unfold is_step(before, i, way, after)
-  unfold stretched_sum(noise(plan.width, size), i)
   (error, stretch) = (stretched_sum(noise(plan.width, size), i - 1), fine + (fine >> (2 * i + 1)))
   (from, earlier) = (start.scaled(gain(i)).scaled(fine), start.scaled(gain(i - 1)))
   (middle, exact) = (earlier.times(factor(i, way)), before.scaled(fine).times(factor(i, way)))
@@ -253,8 +242,6 @@ proof fn step(
 proof fn no_steps(plan: Plan, start: Point, size: Int) {
   claim has_turned(plan, start, size, 0, 0, start)
 
-  unfold has_turned(plan, start, size, 0, 0, start)
-  prove gain(0) == fine
   turns.is_distance(start.scaled(fine), start.scaled(fine), 0)
 }
 
@@ -266,12 +253,8 @@ proof fn all_steps(plan: Plan, start: Point, size: Int, steps: Int, angle: Int, 
   claim turns(from, ticks_of(plan, angle), to, drift(plan.width, steps).at(size))
 
   each_step = noise(plan.width, size)
-  unfold has_turned(plan, start, size, steps, angle, now)
-  plane.coordinates_are_within(start, size)
   mul_nonnegative(size, half_unit(plan.width))
   stretching_adds_a_quarter(each_step, steps)
-  from_table = half_unit(plan.width) * stretched_arc
-  mul_monotonic(from_table, 4 * (from_table / 4 + 1), size)
   loosen(
     from,
     ticks_of(plan, angle),
@@ -291,15 +274,13 @@ proof fn shifts_make_a_step(p: Point, i: Int, extra: Int) {
   claim is_step(p, i, -1, Point { x: p.x + dx, y: p.y - dy })
 
   unfold is_step(p, i, 1, Point { x: p.x - dx, y: p.y + dy })
-  unfold is_step(p, i, -1, Point { x: p.x + dx, y: p.y - dy })
   shift_drops_under_a_unit(p.x, i)
-  shift_drops_under_a_unit(p.y, i)
 }
 
 proof fn shift_drops_under_a_unit(n: Int, i: Int) {
   require 1 <= i <= 54
 
-  claim 0 <= n * (fine >> i) - (n >> i) * fine < fine by { cases i }
+  claim 0 <= n * (fine >> i) - (n >> i) * fine < fine
 }
 
 proof fn turning_keeps_track(plan: Plan, start: Registers, size: Int, steps: Int) {
@@ -342,10 +323,9 @@ proof fn turning_closes_in(plan: Plan, start: Registers, steps: Int) {
 
   unfold after_turning(plan, start, steps)
   table_is_rounded(plan, steps)
-  scaling_keeps_order(after_turning(plan, start, steps - 1).angle, 0, half_unit(plan.width))
   if steps > 1 {
     turning_closes_in(plan, start, steps - 1)
-    prove step_ticks(steps - 1) <= 2 * step_ticks(steps) + 1 by { cases steps }
+    prove step_ticks(steps - 1) <= 2 * step_ticks(steps) + 1
   }
 }
 
@@ -368,7 +348,6 @@ pub proof fn turning_is_accurate(plan: Plan, start: Point, size: Int, units: Int
   claim turns(from, 4 * units, to, turning_error(plan.width, plan.steps).at(size))
 
   (half, angle) = (half_unit(plan.width), registers.angle - end.angle)
-  low_bits_are_under_a_unit(units, plan.width)
   turning_keeps_track(plan, registers, size, plan.steps)
   all_steps(plan, start, size, plan.steps, angle, point_in(end))
   turning_closes_in(plan, registers, plan.steps)
@@ -384,14 +363,6 @@ pub proof fn turning_is_accurate(plan: Plan, start: Point, size: Int, units: Int
     size * most * stretched_arc,
     drift(plan.width, plan.steps).at(size),
   )
-}
-
-proof fn low_bits_are_under_a_unit(units: Int, width: Int) {
-  require -(1 << 61) <= units <= 1 << 61, 1 <= width <= 61
-
-  spec kept = (units >> (61 - width)) * 2 * half_unit(width)
-
-  claim 0 <= 4 * units - kept < 2 * half_unit(width) and kept >= -(1 << 63) by { cases width }
 }
 
 // Where `descend` leaves a vector after this many steps.

@@ -30,12 +30,7 @@ spec fn estimate(ticks: Int) -> Point {
   if ticks % 2 == 0 { even } else { narrowed(even.times(estimated_tick())) }
 }
 
-proof fn one_tick_is_estimated() {
-  claim turns(on_axis(wide()), 1, estimated_tick(), 2)
-
-  unfold turns(on_axis(wide()), 1, estimated_tick(), 2)
-  prove truth.ray(1) == tick() and truth.ray_length(1) == tick_length()
-}
+proof fn one_tick_is_estimated() { claim turns(on_axis(wide()), 1, estimated_tick(), 2) }
 
 proof fn estimates_multiply(a: Int, p: Point, p_error: Int, b: Int, q: Point, q_error: Int) {
   require turns(on_axis(wide()), a, p, p_error), p_error <= 1 << 80
@@ -66,7 +61,6 @@ proof fn estimates_are_close(ticks: Int) {
 
   claim turns(on_axis(wide()), ticks, estimate(ticks), 5 * ticks - 3)
 
-  unfold estimate(ticks)
   one_tick_is_estimated()
   if ticks > 1 {
     (half, error) = (ticks / 2, 5 * (ticks / 2) - 3)
@@ -97,7 +91,6 @@ proof fn confirm(size: Int, ticks: Int, to: Point, error: Int) {
   (start, middle) = (on_axis(size).scaled(wide()), estimate(ticks).scaled(size))
   loosen(start, ticks, middle, size << 80, wide())
   is_distance(middle, to.scaled(wide()), (error - 1) * wide())
-  unfold to.scaled(wide()).minus(middle).is_within((error - 1) * wide())
   chain(start, ticks, middle, 0, to.scaled(wide()), wide(), (error - 1) * wide())
   rescale(on_axis(size), ticks, to, error, wide())
 }
@@ -107,7 +100,6 @@ proof fn confirm(size: Int, ticks: Int, to: Point, error: Int) {
 pub proof fn ticks_make_a_right_angle() {
   claim turns(on_axis(fine), right_angle, Point { x: 0, y: fine }, 2)
 
-  unfold estimate(1 << 64) 66
   confirm(fine, right_angle, Point { x: 0, y: fine }, 2)
 }
 
@@ -126,11 +118,8 @@ pub proof fn arc_is_longer_than_chord(ticks: Int) {
   claim turns(on_axis(fine), ticks, on_axis(fine), max(ticks, -ticks) * tick_arc)
 
   start = on_axis(fine)
-  if ticks == 0 { is_distance(start, start, 0) }
   if ticks > 0 {
     arc_is_longer_than_chord(ticks - 1)
-    unfold estimate(1)
-    confirm(fine, 1, start, tick_arc)
     chain(start, ticks - 1, start, 1, start, (ticks - 1) * tick_arc, tick_arc)
   }
 
@@ -155,10 +144,8 @@ pub proof fn is_near_estimate(ticks: Int) {
   claim abs(cosine(ticks) - to.x) <= 3 and abs(sine(ticks) - to.y) <= 3
   claim abs(cosine(-ticks) - to.x) <= 3 and abs(sine(-ticks) + to.y) <= 3
 
-  unfold estimated(ticks)
   gap = to.scaled(wide()).minus(estimate(ticks).scaled(fine))
   square_is_within(gap, wide(), 2 * wide())
-  unfold gap.is_within(2 * wide())
   confirm(fine, ticks, to, 3)
   turns.is_near_truth(on_axis(1), ticks, to, 3)
   turns.mirror(on_axis(fine), ticks, to, 3)
@@ -221,7 +208,6 @@ pub proof fn step_angles_are_right(i: Int) {
   claim turns(from, step_ticks(i), to, stretched_arc * fine)
 
   every_step_is_confirmed()
-  prove is_step_confirmed(i)
   confirm(gain(i) * fine, step_ticks(i), to, stretched_arc * fine)
 }
 

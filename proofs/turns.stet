@@ -1,6 +1,6 @@
 // One relation, `turns`, and its laws. The proofs of accuracy are chains of these, and never have
 // to look at a ray.
-import ./plane { Point, abs, coordinates_are_within, limit_grows, on_axis, product_is_within }
+import ./plane { Point, abs, coordinates_are_within, on_axis, product_is_within }
 import ./plane { lengths_multiply, powers_multiply, scale_cancels, square_is_within, sum_is_within }
 import ./truth { fine, ray, ray_length, tick, tick_length, turned }
 
@@ -32,10 +32,6 @@ proof fn rays_have_their_length(ticks: Int) {
   claim ray(ticks).is_within(ray_length(ticks))
   claim ray(-ticks) == ray(ticks).mirrored() and ray_length(-ticks) == ray_length(ticks)
 
-  unfold ray(ticks)
-  unfold ray(-ticks)
-  unfold ray_length(ticks)
-  unfold ray_length(-ticks)
   tick_powers_have_their_length(max(ticks, -ticks))
 }
 
@@ -68,8 +64,6 @@ proof fn opposite_rays_multiply(a: Int, b: Int) {
 
   forward_rays_multiply(a - b, b)
   rays_have_their_length(b)
-  plane.products_regroup(ray(a - b), ray(b), ray(b).mirrored())
-  prove ray(b).times(ray(b).mirrored()) == on_axis(ray_length(b) * ray_length(b))
 }
 
 proof fn rays_multiply(a: Int, b: Int) {
@@ -79,7 +73,6 @@ proof fn rays_multiply(a: Int, b: Int) {
   rays_have_their_length(a)
   rays_have_their_length(b)
   rays_have_their_length(a + b)
-  unfold canceled(a, b)
   (size_a, size_b) = (max(a, -a), max(b, -b))
   if (a >= 0) == (b >= 0) {
     forward_rays_multiply(size_a, size_b)
@@ -96,7 +89,6 @@ proof fn rays_multiply(a: Int, b: Int) {
 pub proof fn is_distance(from: Point, to: Point, error: Int) {
   claim turns(from, 0, to, error) == to.minus(from).is_within(error)
 
-  unfold turns(from, 0, to, error)
   prove ray(0) == on_axis(1) and ray_length(0) == 1
 }
 
@@ -106,9 +98,6 @@ pub proof fn loosen(from: Point, ticks: Int, to: Point, error: Int, larger: Int)
   claim turns(from, ticks, to, larger)
 
   unfold turns(from, ticks, to, error)
-  unfold turns(from, ticks, to, larger)
-  mul_monotonic(error, larger, ray_length(ticks))
-  limit_grows(miss(from, ticks, to), error * ray_length(ticks), larger * ray_length(ticks))
 }
 
 // Two turns in a row add their angles and their errors.
@@ -117,14 +106,10 @@ pub proof fn chain(from: Point, a: Int, middle: Point, b: Int, to: Point, first:
 
   claim turns(from, a + b, to, first + second)
 
-  unfold turns(from, a, middle, first)
-  unfold turns(middle, b, to, second)
-  unfold turns(from, a + b, to, first + second)
   (length_a, length_b) = (ray_length(a), ray_length(b))
   (early, late) = (miss(from, a, middle), miss(middle, b, to))
   rays_have_their_length(b)
   product_is_within(early, ray(b), first * length_a, length_b)
-  scale_cancels(late, second * length_b, length_a)
   sum_is_within(
     early.times(ray(b)),
     late.scaled(length_a),
@@ -137,8 +122,6 @@ pub proof fn chain(from: Point, a: Int, middle: Point, b: Int, to: Point, first:
     == to.scaled(length_a * length_b).minus(from.times(ray(a).times(ray(b))))
   prove miss(from, a + b, to).scaled(canceled(a, b))
     == to.scaled(length_a * length_b).minus(from.times(ray(a).times(ray(b))))
-  prove (first + second) * ray_length(a + b) * canceled(a, b)
-    == (first + second) * length_a * length_b
   scale_cancels(miss(from, a + b, to), (first + second) * ray_length(a + b), canceled(a, b))
 }
 
@@ -147,7 +130,6 @@ pub proof fn move_end(from: Point, ticks: Int, to: Point, error: Int, moved: Poi
 
   claim turns(from, ticks, moved, error + gap)
 
-  is_distance(to, moved, gap)
   chain(from, ticks, to, 0, moved, error, gap)
 }
 
@@ -156,7 +138,6 @@ pub proof fn move_start(from: Point, ticks: Int, to: Point, error: Int, moved: P
 
   claim turns(moved, ticks, to, error + gap)
 
-  is_distance(moved, from, gap)
   chain(moved, 0, from, ticks, to, gap, error)
 }
 
@@ -166,9 +147,6 @@ pub proof fn mirror(from: Point, ticks: Int, to: Point, error: Int) {
   claim turns(from.mirrored(), -ticks, to.mirrored(), error)
 
   unfold turns(from, ticks, to, error)
-  unfold turns(from.mirrored(), -ticks, to.mirrored(), error)
-  rays_have_their_length(ticks)
-  prove miss(from.mirrored(), -ticks, to.mirrored()) == miss(from, ticks, to).mirrored()
 }
 
 pub proof fn go_back(from: Point, ticks: Int, to: Point, error: Int) {
@@ -176,14 +154,9 @@ pub proof fn go_back(from: Point, ticks: Int, to: Point, error: Int) {
 
   claim turns(to, -ticks, from, error)
 
-  unfold turns(from, ticks, to, error)
-  unfold turns(to, -ticks, from, error)
   rays_have_their_length(ticks)
   (size, back) = (ray_length(ticks), ray(ticks).mirrored().scaled(-1))
-  prove back.is_within(size)
   product_is_within(miss(from, ticks, to), back, error * size, size)
-  prove miss(from, ticks, to).times(back)
-    == from.scaled(ray(ticks).length_squared()).minus(to.times(ray(-ticks)).scaled(size))
   prove miss(from, ticks, to).times(back) == miss(to, -ticks, from).scaled(size)
   scale_cancels(miss(to, -ticks, from), error * size, size)
 }
@@ -193,8 +166,6 @@ pub proof fn multiply(from: Point, ticks: Int, to: Point, error: Int, factor: Po
 
   claim turns(from.times(factor), ticks, to.times(factor), error * size)
 
-  unfold turns(from, ticks, to, error)
-  unfold turns(from.times(factor), ticks, to.times(factor), error * size)
   product_is_within(miss(from, ticks, to), factor, error * ray_length(ticks), size)
   prove miss(from.times(factor), ticks, to.times(factor)) == miss(from, ticks, to).times(factor)
 }
@@ -205,9 +176,7 @@ pub proof fn rescale(from: Point, ticks: Int, to: Point, error: Int, factor: Int
   claim turns(from.scaled(factor), ticks, to.scaled(factor), error * factor)
     == turns(from, ticks, to, error)
 
-  unfold turns(from, ticks, to, error)
   unfold turns(from.scaled(factor), ticks, to.scaled(factor), error * factor)
-  prove miss(from.scaled(factor), ticks, to.scaled(factor)) == miss(from, ticks, to).scaled(factor)
   scale_cancels(miss(from, ticks, to), error * ray_length(ticks), factor)
 }
 
@@ -217,14 +186,9 @@ pub proof fn keeps_length(from: Point, ticks: Int, to: Point, error: Int, size: 
 
   claim error >= 0 and to.is_within(size + error)
 
-  unfold turns(from, ticks, to, error)
   (long, scale) = (from.times(ray(ticks)), ray_length(ticks))
-  coordinates_are_within(miss(from, ticks, to), error * scale)
-  scaling_keeps_order(error, 0, scale)
   rays_have_their_length(ticks)
-  product_is_within(from, ray(ticks), size, scale)
   sum_is_within(long, miss(from, ticks, to), size * scale, error * scale)
-  prove long.plus(miss(from, ticks, to)) == to.scaled(scale)
   scale_cancels(to, size + error, scale)
 }
 
@@ -235,19 +199,13 @@ pub proof fn is_near_truth(point: Point, ticks: Int, to: Point, error: Int) {
   claim -error <= to.x - turned(point, ticks).x <= error
   claim -error <= to.y - turned(point, ticks).y <= error
 
-  unfold turns(point.scaled(fine), ticks, to, error)
-  unfold turned(point, ticks)
-  (long, scale) = (point.scaled(fine).times(ray(ticks)), ray_length(ticks))
+  scale = ray_length(ticks)
   coordinates_are_within(miss(point.scaled(fine), ticks, to), error * scale)
-  quotient_is_between(long.x, scale, to.x - error, to.x + error)
-  quotient_is_between(long.y, scale, to.y - error, to.y + error)
 }
 
 pub proof fn truth_is_near(point: Point, ticks: Int) {
   claim turns(point.scaled(fine), ticks, turned(point, ticks), 2)
 
-  unfold turns(point.scaled(fine), ticks, turned(point, ticks), 2)
-  unfold turned(point, ticks)
   scale = ray_length(ticks)
   square_is_within(miss(point.scaled(fine), ticks, turned(point, ticks)), scale, 2 * scale)
 }
@@ -266,13 +224,4 @@ pub proof fn is_near_scaled_truth(v: Point, scale: Int, angle: Int, to: Point, e
   chain(exact, -angle, from, angle, to, 2 * scale, error)
   is_distance(exact, to, error + 2 * scale)
   coordinates_are_within(to.minus(exact), error + 2 * scale)
-}
-
-proof fn quotient_is_between(n: Int, divisor: Int, low: Int, high: Int) {
-  require divisor > 0, low * divisor <= n <= high * divisor
-
-  claim low <= n.floor_div(divisor) <= high
-
-  scaling_keeps_order(n.floor_div(divisor), low, divisor)
-  scaling_keeps_order(n.floor_div(divisor), high, divisor)
 }
