@@ -1,6 +1,7 @@
 // The package's laws, for every accuracy and every input. This file is only here for its proofs.
 import ./cordic { Angle, Cordic, Polar, SinCos, Vector }
 import ./proofs/bearings
+import ./proofs/counts
 import ./proofs/inverses
 import ./proofs/lengths
 import ./proofs/promises { is_good_coordinate, is_good_sine, is_good_vector, is_near_limit }
@@ -172,6 +173,23 @@ pub proof fn a_count_gives_the_nearest_angle(count: Int, per_turn: Int) {
 
   claim -per_turn <= 2 * gap <= per_turn
   claim Angle.from_degrees(count) == Angle.from_count(count, 360)
+}
+
+// Without this, sin(-30°) might not be exactly -sin(30°).
+pub proof fn negating_a_count_negates_its_angle(count: Int, per_turn: Int) {
+  require per_turn > 0 and count > Int.min_value()
+
+  spec (ahead, behind) = (Angle.from_count(count, per_turn), Angle.from_count(-count, per_turn))
+
+  claim behind == ahead.negated()
+
+  a_count_gives_the_nearest_angle(count, per_turn)
+  a_count_gives_the_nearest_angle(-count, per_turn)
+  within_turn = count.floor_mod(per_turn)
+  prove (-count).floor_mod(per_turn) == if within_turn == 0 { 0 } else { per_turn - within_turn }
+  if within_turn != 0 {
+    counts.both_ways_make_a_turn(ahead.units, behind.units, within_turn, per_turn)
+  }
 }
 
 // The gap is in units of 2^-64 of a mark, and a tie goes counterclockwise.
