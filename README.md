@@ -60,23 +60,55 @@ an x86-64 server.
 
 ## What's proved
 For every accuracy and every input (proved.stet, and the claims beside the code):
-- An accuracy is refused exactly when it's outside 1 to 52, and `asin` and `acos` refuse exactly the
-  values beyond ±`one()`.
+- **Every error bound in the table of calls.** The proofs are about the calls themselves, so they
+  cover the steps that each one takes, the guard bits, the angle table and all the rounding.
+- An accuracy is refused exactly when it's outside 1 to 52, `asin` and `acos` refuse exactly the
+  values beyond ±`one()`, and a `per_turn` is refused exactly when it isn't positive.
+- `Overflow` only comes if the true answer is beyond an Int's limits, or within length / 2^bits of
+  them.
+- No sine or cosine is beyond ±`one()`. `sin_cos` gives exactly what `sin` and `cos` do, and
+  `to_polar` what `length` and `atan2` do.
+- An angle that a calculator returns is a multiple of 2^-bits of a turn, or of 45° at 1 or 2 bits.
 - Quarter turns give exactly zero or ±`one()`, and those give exact quarter turns back.
 - Negating an angle exactly negates its sine, and keeps its cosine. A half turn negates the sine
   too, and the cosine is exactly the sine of a quarter turn further.
 - Bearings along the axes and the diagonals are exact, and so are lengths along the axes and quarter
-  turns of a vector. Negating y negates a bearing, and negating a sine negates its arcsine. The laws
-  about vectors leave out the lowest Int, which can't be negated.
-- Sums of angles wrap, and adding a whole turn to a count gives the same angle.
+  turns of a vector. Negating y negates a bearing, negating a sine negates its arcsine, and negating
+  a count negates its angle. These leave out the lowest Int, which can't be negated.
+- Sums of angles wrap, and adding a whole turn to a count gives the same angle. A count gives the
+  nearest angle, an angle gives the nearest count, and a count comes back less any whole turns.
 - No call of a calculator or an `Angle` panics, allocates or loops forever. The registers don't
   overflow, and scaling a result back up fails rather than lose its top bits.
 
+## Where the proofs stop
+- **They take two definitions on trust.** The prover has no real numbers, so proofs/truth.stet
+  defines the true answers in whole ones, to 120 fraction bits, with the points of
+  proofs/plane.stet. proofs/promises.stet states the bounds in those terms, and keeps a thousandth
+  of each 2^-bits in hand for the difference. That this is enough isn't proved. It is proved that
+  the truth's quarter turn is a right angle, that it agrees with mpmath at two angles, and that the
+  bounds refuse some answers that are just too far off (proofs/examples.stet).
+- **The calls are listed by hand.** A new one needs its own laws in proved.stet, and a line in
+  `every_call_is_safe` or `every_angle_call_is_safe`.
+
+The rest of proofs/ is the argument, which the prover checks. It follows the code closely, so a
+change to a call's steps needs the same change there, even if the bound would still hold.
+
+| Files in proofs/ | What they show |
+|-|-|
+| turns, quarters, aims | The laws of true rotations and bearings |
+| table | Each angle in the table is the one that its step turns by |
+| steps, scaling, descent | What the loops, and getting into and out of the registers, can cost |
+| sines, rotated, lengths, bearings, inverses | Each call's costs add up to less than its bound |
+| counts | A count rounds the same way on both sides of zero |
+
 ## What's only tested
-- **The error bounds.** tests/budget.tests adds up the worst case of each source of error at every
-  accuracy, but its formulas were derived by hand. Results are also compared with a 120-bit
-  reference at every accuracy. test/sweep.stet compares them with floats, for every angle at up to
-  16 bits and every `asin` and `acos` at up to 20.
-- That a sine is never beyond ±`one()`, and that `Overflow` only comes within the promised error of
-  an Int's limits, or beyond them.
-- The angle table, the rounding of counts, and that `to_polar` agrees with `length` and `atan2`.
+- That a calculator never multiplies, divides or uses a float. test/shifts_and_adds.sh reads the
+  machine code for x86-64, and not for any other processor.
+- That `asin` stays from -90° to 90°, and `acos` from 0° to 180°. This follows from their bounds and
+  their having no spare bits, but no claim says it.
+- The values and the words in a refusal.
+
+The bounds are tested too, in ways that share nothing with the proofs' definitions. Results are
+compared with a 120-bit Taylor series at every accuracy. test/sweep.stet compares them with floats,
+for every angle at up to 16 bits and every `asin` and `acos` at up to 20. tests/budget.tests adds up
+each plan's worst case by hand, and doesn't look at the calls.

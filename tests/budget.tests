@@ -1,5 +1,6 @@
 // Adds up the worst case of every source of error, for each accuracy, with the plan's own numbers.
-// Samples seldom come near the worst case, so this is what catches a plan that cuts it too fine.
+// Samples seldom come near the worst case, so this is a quick way to catch a plan that cuts it too
+// fine. It doesn't see what the calls really do, which is for proved.stet.
 //
 // Errors are in radians, or relative to a vector's length, which for small ones is the same thing.
 import math { pi, tau }
