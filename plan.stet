@@ -74,7 +74,7 @@ pub fn guard_bits_for(steps: Steps) -> Int { (9 * steps + 12).bit_width() }
 pub inline fn shift_rounded(n: Int, count: Int) -> Int {
   require 1 <= count <= 63
 
-  claim result == nearest(n, count) by { cases count }
+  claim result == nearest(n, count)
 
   (n >> count) + ((n >> (count - 1)) & 1)
 }

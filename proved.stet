@@ -183,6 +183,7 @@ pub proof fn negating_a_count_negates_its_angle(count: Int, per_turn: Int) {
 
   claim behind == ahead.negated()
 
+  // Each is the nearest angle, and there's never a tie to break.
   a_count_gives_the_nearest_angle(count, per_turn)
   a_count_gives_the_nearest_angle(-count, per_turn)
   within_turn = count.floor_mod(per_turn)

@@ -62,7 +62,6 @@ proof fn slope_survives_scaling(p: Point, steps: Int, factor: Int) {
   claim (abs(p.y * factor) - steps * fine) << steps <= p.x * factor
 
   mul_monotonic((abs(p.y) - steps) << steps, p.x, factor)
-  prove abs(p.y * factor) == abs(p.y) * factor
 }
 
 // The same error, and how far from the axis the vector is left.

@@ -28,8 +28,6 @@ proof fn roots_are_small(roots: Point, c: Int, one: Int) {
 
   claim roots.length_squared() <= 8 * one * one
   claim roots.y <= roots.x <= 3 * one and roots.x + roots.y <= 4 * one
-
-  squares_keep_order(roots.x + 1, roots.y)
 }
 
 proof fn product_of_roots(roots: Point, c: Int, one: Int) {
@@ -172,7 +170,6 @@ proof fn start_fits(plan: Plan, c: Int) {
   (roots, one, factor) = (roots_of(plan, c), 1 << plan.bits, spare(plan.bits, plan.width))
   mul_monotonic(roots.y, roots.x, factor)
   mul_monotonic(roots.length_squared(), 8 * one * one, factor * factor)
-  shift_of_sum(plan.width - plan.bits - 2, plan.bits + 1)
   squares_keep_order(2830 * one * factor, 1000 * size_at(plan.width))
 }
 
@@ -190,7 +187,6 @@ proof fn before_rounding(plan: Plan, c: Int) {
   in_loop = axis_error(plan.width, plan.steps).at(size)
   start_fits(plan, c)
   descent.lands_on_axis(plan, start, size, plan.steps)
-  plane.scale_cancels(start, size, fine)
   squaring_doubles(from, size * fine, -angle, x, in_loop, loop_limit(plan.width))
 
   square_is_near_target(roots, c, one)
@@ -199,7 +195,6 @@ proof fn before_rounding(plan: Plan, c: Int) {
   plane.scale_cancels(gap, limit, fine * factor * factor)
   prove from.times(from).minus(to) == gap.scaled(fine * factor * factor)
   doubled = in_loop * (2 * size * fine + loop_limit(plan.width))
-  prove error == doubled + limit * (fine * factor * factor)
   turns.move_start(
     from.times(from),
     -2 * angle,

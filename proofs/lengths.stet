@@ -83,7 +83,6 @@ proof fn lengths_match(v: Point, up: Int, angle: Int, end: Point, error: Int, li
   keeps_length(from, angle, end, error, (length(v) + 1) * up)
 
   go_back(from, angle, end, error)
-  plane.scale_cancels(v.scaled(fine), length(v) - 1, up)
   if limit + error <= (length(v) - 1) * up {
     plane.limit_grows(from, limit + error, (length(v) - 1) * up)
   }

@@ -107,6 +107,7 @@ proof fn what_rotate_does(trig: Cordic, vector: Vector, angle: Angle) {
 
   (plan, (quarters, rest)) = (trig.plan, nearest_quarter(angle))
   if rest != 0 {
+    // Both coordinates are loaded at the same scale.
     scaling.what_load_does(plan, vector, vector.x)
     scaling.what_load_does(plan, vector, vector.y)
     scale = scaling.scale_for(plan, vector)

@@ -253,7 +253,6 @@ proof fn all_steps(plan: Plan, start: Point, size: Int, steps: Int, angle: Int, 
   claim turns(from, ticks_of(plan, angle), to, drift(plan.width, steps).at(size))
 
   each_step = noise(plan.width, size)
-  mul_nonnegative(size, half_unit(plan.width))
   stretching_adds_a_quarter(each_step, steps)
   loosen(
     from,
@@ -272,15 +271,6 @@ proof fn shifts_make_a_step(p: Point, i: Int, extra: Int) {
 
   claim is_step(p, i, 1, Point { x: p.x - dx, y: p.y + dy })
   claim is_step(p, i, -1, Point { x: p.x + dx, y: p.y - dy })
-
-  unfold is_step(p, i, 1, Point { x: p.x - dx, y: p.y + dy })
-  shift_drops_under_a_unit(p.x, i)
-}
-
-proof fn shift_drops_under_a_unit(n: Int, i: Int) {
-  require 1 <= i <= 54
-
-  claim 0 <= n * (fine >> i) - (n >> i) * fine < fine
 }
 
 proof fn turning_keeps_track(plan: Plan, start: Registers, size: Int, steps: Int) {
@@ -321,7 +311,6 @@ proof fn turning_closes_in(plan: Plan, start: Registers, steps: Int) {
 
   claim -most <= ticks_of(plan, after_turning(plan, start, steps).angle) <= most
 
-  unfold after_turning(plan, start, steps)
   table_is_rounded(plan, steps)
   if steps > 1 {
     turning_closes_in(plan, start, steps - 1)

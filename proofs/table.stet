@@ -38,13 +38,12 @@ proof fn estimates_multiply(a: Int, p: Point, p_error: Int, b: Int, q: Point, q_
 
   claim turns(on_axis(wide()), a + b, narrowed(p.times(q)), p_error + q_error + 3)
 
-  axis_is_within(wide(), wide())
   keeps_length(on_axis(wide()), a, p, p_error, wide())
-  keeps_length(on_axis(wide()), b, q, q_error, wide())
   (start, middle, product) = (on_axis(wide()).scaled(wide()), p.scaled(wide()), p.times(q))
+
+  // Turning by a leads from the start to the middle, and by b from there to the product.
   rescale(on_axis(wide()), a, p, p_error, wide())
   multiply(on_axis(wide()), b, q, q_error, p, wide() + p_error)
-  product_grows(p_error, q_error, 1 << 80, 1 << 80)
   loosen(middle, b, product, q_error * (wide() + p_error), (q_error + 1) * wide())
   chain(start, a, middle, b, product, p_error * wide(), (q_error + 1) * wide())
 
@@ -86,13 +85,11 @@ proof fn confirm(size: Int, ticks: Int, to: Point, error: Int) {
   claim turns(on_axis(size), ticks, to, error)
 
   estimates_are_close(ticks)
-  loosen(on_axis(wide()), ticks, estimate(ticks), 5 * ticks - 3, 1 << 80)
   rescale(on_axis(wide()), ticks, estimate(ticks), 1 << 80, size)
   (start, middle) = (on_axis(size).scaled(wide()), estimate(ticks).scaled(size))
   loosen(start, ticks, middle, size << 80, wide())
   is_distance(middle, to.scaled(wide()), (error - 1) * wide())
   chain(start, ticks, middle, 0, to.scaled(wide()), wide(), (error - 1) * wide())
-  rescale(on_axis(size), ticks, to, error, wide())
 }
 
 // 2^64 ticks are a right angle, to 119 bits. They don't go around the circle on the way, since
@@ -148,6 +145,8 @@ pub proof fn is_near_estimate(ticks: Int) {
   square_is_within(gap, wide(), 2 * wide())
   confirm(fine, ticks, to, 3)
   turns.is_near_truth(on_axis(1), ticks, to, 3)
+
+  // The opposite angle leads to the mirror image.
   turns.mirror(on_axis(fine), ticks, to, 3)
   turns.is_near_truth(on_axis(1), -ticks, to.mirrored(), 3)
 }

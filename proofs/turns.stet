@@ -88,16 +88,12 @@ proof fn rays_multiply(a: Int, b: Int) {
 // With no angle, it's just a distance.
 pub proof fn is_distance(from: Point, to: Point, error: Int) {
   claim turns(from, 0, to, error) == to.minus(from).is_within(error)
-
-  prove ray(0) == on_axis(1) and ray_length(0) == 1
 }
 
 pub proof fn loosen(from: Point, ticks: Int, to: Point, error: Int, larger: Int) {
   require turns(from, ticks, to, error), error <= larger
 
   claim turns(from, ticks, to, larger)
-
-  unfold turns(from, ticks, to, error)
 }
 
 // Two turns in a row add their angles and their errors.
@@ -167,7 +163,6 @@ pub proof fn multiply(from: Point, ticks: Int, to: Point, error: Int, factor: Po
   claim turns(from.times(factor), ticks, to.times(factor), error * size)
 
   product_is_within(miss(from, ticks, to), factor, error * ray_length(ticks), size)
-  prove miss(from.times(factor), ticks, to.times(factor)) == miss(from, ticks, to).times(factor)
 }
 
 pub proof fn rescale(from: Point, ticks: Int, to: Point, error: Int, factor: Int) {
