@@ -86,6 +86,15 @@ test "quarter turns are exact, even with one good bit" {
   expect trig.rotate(Vector { x, y }, quarter_turn.negated()) == Vector { x: y, y: -x }
 }
 
+test "a count of quarter turns wraps, and a negative one turns clockwise" {
+  vector = Vector { x: 3, y: 4 }
+  expect vector.turned_by_quarters(1) == Vector { x: -4, y: 3 }
+  expect vector.turned_by_quarters(-1) == Vector { x: 4, y: -3 }
+  expect vector.turned_by_quarters(4) == vector
+  expect vector.turned_by_quarters(Int.min_value()) == vector
+  expect vector.turned_by_quarters(Int.max_value()) == Vector { x: 4, y: -3 }
+}
+
 test "a result that doesn't fit is refused" {
   trig = Cordic.new(16)
   corner = Vector { x: Int.max_value(), y: Int.max_value() }
