@@ -283,3 +283,12 @@ pub fn every_angle_call_is_safe(angle: Angle, other: Angle, count: Int, per_turn
   _ = angle.to_count(per_turn) catch _ {}
   _ = angle.to_signed_count(per_turn) catch _ {}
 }
+
+// And for a Vector's.
+pub fn every_vector_call_is_safe(vector: Vector, quarters: Int) {
+  claim never panics
+  claim never allocates
+  claim terminates
+
+  _ = vector.turned_by_quarters(quarters) catch _ {}
+}

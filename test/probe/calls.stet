@@ -1,4 +1,4 @@
-// Makes each of a calculator's calls, so that shifts_and_adds.sh can read their machine code.
+// Makes each call of a calculator or a Vector, for shifts_and_adds.sh to read the machine code of.
 import cordic { Angle, Cordic, OutOfRange, Overflow, Polar, UnsupportedAccuracy, Vector }
 
 // Every answer goes into the result, so that the optimizer can't leave out a call.
@@ -11,5 +11,8 @@ export fn every_call(bits: Int, units: u64, x: Int, y: Int) -> u64
   lengths = polar.length +% trig.length(vector) +% turned.x +% turned.y +% placed.x +% placed.y
   bearings = polar.angle.plus(trig.atan2(y, x)).plus(trig.atan(y))
   inverses = trig.asin(y).plus(trig.acos(x))
-  u64.wrap(sines +% lengths) +% bearings.plus(inverses).units
+  settings = trig.bits() +% trig.steps() +% trig.guard_bits() +% trig.one()
+  quartered = vector.turned_by_quarters(Int.wrap(units))
+  u64.wrap(sines +% lengths +% settings +% quartered.x +% quartered.y)
+    +% bearings.plus(inverses).units
 }
