@@ -49,6 +49,9 @@ unit. `bits()`, `steps()` and `guard_bits()` say what was chosen.
 | `to_polar(vector)` | as `length` and `atan2` | `Overflow` |
 | `rotate(vector, angle)`, `from_polar(polar)` | 1/2 + length / 2^bits, in each coordinate | `Overflow` |
 
+`vector.turned_by_quarters(count)` needs no calculator. It turns a vector exactly, by any number of
+quarter turns, and fails with `Overflow` if that would negate the lowest Int.
+
 Time grows with the accuracy. These are nanoseconds a call, in the best round of bench/main.stet on
 an x86-64 server.
 
@@ -77,8 +80,8 @@ For every accuracy and every input (proved.stet, and the claims beside the code)
   a count negates its angle. These leave out the lowest Int, which can't be negated.
 - Sums of angles wrap, and adding a whole turn to a count gives the same angle. A count gives the
   nearest angle, an angle gives the nearest count, and a count comes back less any whole turns.
-- No call of a calculator or an `Angle` panics, allocates or loops forever. The registers don't
-  overflow, and scaling a result back up fails rather than lose its top bits.
+- No call of a calculator, an `Angle` or a `Vector` panics, allocates or loops forever. The
+  registers don't overflow, and scaling a result back up fails rather than lose its top bits.
 
 ## Where the proofs stop
 - **They take two definitions on trust.** The prover has no real numbers, so proofs/truth.stet
@@ -87,8 +90,9 @@ For every accuracy and every input (proved.stet, and the claims beside the code)
   of each 2^-bits in hand for the difference. That this is enough isn't proved. It is proved that
   the truth's quarter turn is a right angle, that it agrees with mpmath at two angles, and that the
   bounds refuse some answers that are just too far off (proofs/examples.stet).
-- **The calls are listed by hand.** A new one needs its own laws in proved.stet, and a line in
-  `every_call_is_safe` or `every_angle_call_is_safe`.
+- **The calls are listed by hand.** A new one needs its own laws in proved.stet, and a line in an
+  `every_…_is_safe` there. test/every_call_is_listed.sh fails if that line is missing, but it can't
+  tell if a law is.
 
 The rest of proofs/ is the argument, which the prover checks. It follows the code closely, so a
 change to a call's steps needs the same change there, even if the bound would still hold.

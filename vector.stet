@@ -60,11 +60,10 @@ pub inline fn magnitude(n: Int) -> u64 {
   if n < 0 { 0 -% u64.wrap(n) } else { u64(n) }
 }
 
-// Turns a vector counterclockwise by whole quarter turns, which is exact.
+// Turns a vector counterclockwise by whole quarter turns, which is exact. The count wraps, so a
+// negative one turns clockwise.
 pub inline fn Vector.turned_by_quarters(self, quarters: Int) -> Vector fails Overflow {
-  require 0 <= quarters < 4
-
-  match quarters {
+  match quarters.floor_mod(4) {
     0 => self
     1 => Vector { x: negated(@y), y: @x }
     2 => Vector { x: negated(@x), y: negated(@y) }
