@@ -69,15 +69,17 @@ For every accuracy and every input (proved.stet, and the claims beside the code)
   values beyond ±`one()`, and a `per_turn` is refused exactly when it isn't positive.
 - `Overflow` only comes if the true answer is beyond an Int's limits, or within length / 2^bits of
   them.
-- No sine or cosine is beyond ±`one()`. `sin_cos` gives exactly what `sin` and `cos` do, and
-  `to_polar` what `length` and `atan2` do.
+- No sine or cosine is beyond ±`one()`. `sin_cos` gives exactly what `sin` and `cos` do,
+  `to_polar` what `length` and `atan2` do, and `from_polar` what `rotate` does from the x axis.
 - An angle that a calculator returns is a multiple of 2^-bits of a turn, or of 45° at 1 or 2 bits.
 - Quarter turns give exactly zero or ±`one()`, and those give exact quarter turns back.
 - Negating an angle exactly negates its sine, and keeps its cosine. A half turn negates the sine
   too, and the cosine is exactly the sine of a quarter turn further.
-- Bearings along the axes and the diagonals are exact, and so are lengths along the axes and quarter
-  turns of a vector. Negating y negates a bearing, negating a sine negates its arcsine, and negating
-  a count negates its angle. These leave out the lowest Int, which can't be negated.
+- Bearings along the axes and the diagonals are exact. So are lengths along the axes, and quarter
+  turns by `rotate`, `from_polar` or `turned_by_quarters`, which are refused exactly when the answer
+  doesn't fit.
+- Negating y negates a bearing, negating a sine negates its arcsine, and negating a count negates
+  its angle. These leave out the lowest Int, which can't be negated.
 - Sums of angles wrap, and adding a whole turn to a count gives the same angle. A count gives the
   nearest angle, an angle gives the nearest count, and a count comes back less any whole turns.
 - No call of a calculator, an `Angle` or a `Vector` panics, allocates or loops forever. The

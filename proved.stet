@@ -219,6 +219,15 @@ pub proof fn axes_and_diagonals_have_exact_bearings(trig: Cordic, n: Int) {
   claim trig.atan2(-n, 0) == eighths(6) and trig.atan2(-n, n) == eighths(7)
 }
 
+// The lowest Int is the only negative one that isn't a positive one negated.
+pub proof fn the_lowest_int_has_exact_bearings_too(trig: Cordic) {
+  spec lowest = Int.min_value()
+
+  claim trig.atan2(0, lowest) == eighths(4)
+  claim trig.atan2(lowest, lowest) == eighths(5)
+  claim trig.atan2(lowest, 0) == eighths(6)
+}
+
 // A vehicle would otherwise steer harder to one side than to the other.
 pub proof fn left_mirrors_right(trig: Cordic, x: Int, y: Int) {
   require y > Int.min_value()
@@ -238,20 +247,53 @@ pub proof fn negating_a_sine_negates_its_arcsine(trig: Cordic, sine: Int) {
   claim trig.asin(-sine) == trig.asin(sine).negated()
 }
 
+// They're refused only where they'd have to negate the lowest Int.
 pub proof fn quarter_turns_of_a_vector_are_exact(trig: Cordic, x: Int, y: Int) {
-  require x > Int.min_value() and y > Int.min_value()
+  spec vector = Vector { x, y }
 
-  claim trig.rotate(Vector { x, y }, eighths(0)) == Vector { x, y }
-  claim trig.rotate(Vector { x, y }, eighths(2)) == Vector { x: -y, y: x }
-  claim trig.rotate(Vector { x, y }, eighths(4)) == Vector { x: -x, y: -y }
-  claim trig.rotate(Vector { x, y }, eighths(6)) == Vector { x: y, y: -x }
+  claim trig.rotate(vector, eighths(0)) == vector
+  claim if y > Int.min_value() {
+    trig.rotate(vector, eighths(2)) == Vector { x: -y, y: x }
+  } else {
+    trig.rotate(vector, eighths(2)) fails _
+  }
+
+  claim if min(x, y) > Int.min_value() {
+    trig.rotate(vector, eighths(4)) == Vector { x: -x, y: -y }
+  } else {
+    trig.rotate(vector, eighths(4)) fails _
+  }
+
+  claim if x > Int.min_value() {
+    trig.rotate(vector, eighths(6)) == Vector { x: y, y: -x }
+  } else {
+    trig.rotate(vector, eighths(6)) fails _
+  }
+}
+
+// So these two are exact at quarter turns as well.
+pub proof fn from_polar_gives_what_rotate_does(trig: Cordic, length: Int, angle: Angle) {
+  spec (polar, along_axis) = (Polar { length, angle }, Vector { x: length, y: 0 })
+
+  claim (trig.from_polar(polar) fails _) == (trig.rotate(along_axis, angle) fails _)
+  claim if trig.from_polar(polar) returns found { found == trig.rotate(along_axis, angle) }
+}
+
+pub proof fn counted_quarters_give_what_rotate_does(trig: Cordic, vector: Vector, count: Int) {
+  spec angle = eighths(2 * count.floor_mod(4))
+
+  claim (vector.turned_by_quarters(count) fails _) == (trig.rotate(vector, angle) fails _)
+  claim if vector.turned_by_quarters(count) returns found { found == trig.rotate(vector, angle) }
 }
 
 pub proof fn a_length_along_an_axis_is_exact(trig: Cordic, n: Int) {
-  require n > Int.min_value()
+  spec (across, up) = (Vector { x: n, y: 0 }, Vector { x: 0, y: n })
 
-  claim trig.length(Vector { x: n, y: 0 }) == max(n, -n)
-  claim trig.length(Vector { x: 0, y: n }) == max(n, -n)
+  claim if n > Int.min_value() {
+    trig.length(across) == max(n, -n) and trig.length(up) == max(n, -n)
+  } else {
+    (trig.length(across) fails _) and (trig.length(up) fails _)
+  }
 }
 
 // Makes each of a calculator's calls, with any arguments. A refusal doesn't skip the next one.

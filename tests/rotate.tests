@@ -86,6 +86,22 @@ test "quarter turns are exact, even with one good bit" {
   expect trig.rotate(Vector { x, y }, quarter_turn.negated()) == Vector { x: y, y: -x }
 }
 
+test "the lowest Int is turned exactly wherever the result fits" {
+  (trig, lowest) = (Cordic.new(each(1, 16, 52)), Int.min_value())
+  expect trig.rotate(Vector { x: lowest, y: lowest }, zero_angle) == Vector { x: lowest, y: lowest }
+  expect trig.rotate(Vector { x: lowest, y: 5 }, quarter_turn) == Vector { x: -5, y: lowest }
+  expect trig.rotate(Vector { x: 5, y: lowest }, quarter_turn.negated())
+    == Vector { x: lowest, y: -5 }
+}
+
+test "polar coordinates on an axis are placed exactly" {
+  (trig, length) = (Cordic.new(each(1, 16, 52)), each(1000, -12_345, Int.max_value()))
+  for quarters, (x, y) in [(length, 0), (0, length), (-length, 0), (0, -length)] {
+    expect trig.from_polar(Polar { length, angle: Angle.from_count(quarters, 4) })
+      == Vector { x, y }
+  }
+}
+
 test "a count of quarter turns wraps, and a negative one turns clockwise" {
   vector = Vector { x: 3, y: 4 }
   expect vector.turned_by_quarters(1) == Vector { x: -4, y: 3 }
