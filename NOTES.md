@@ -21,6 +21,6 @@ SPEC.md is silent on these, so each has been decided for now.
   as its angle grows, and a long vector's length may be a little under its larger coordinate.
 - An angle that a calculator returns is a multiple of 2^-bits of a turn. At 1 or 2 bits it may be a
   multiple of 45° instead, since the axes and the diagonals stay exact.
-- `asin` gives -90° to 90°, and `acos` gives 0° to 180°.
+- `asin` and `atan` give -90° to 90°, and `acos` gives 0° to 180°.
 - A negative length in `from_polar` points the opposite way.
 - `to_count` sends a tie counterclockwise, and `to_signed_count` counts a half turn as negative.

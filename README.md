@@ -70,7 +70,8 @@ For every accuracy and every input (proved.stet, and the claims beside the code)
 - `Overflow` only comes if the true answer is beyond an Int's limits, or within length / 2^bits of
   them.
 - No sine or cosine is beyond ±`one()`. `sin_cos` gives exactly what `sin` and `cos` do,
-  `to_polar` what `length` and `atan2` do, and `from_polar` what `rotate` does from the x axis.
+  `to_polar` what `length` and `atan2` do, `from_polar` what `rotate` does from the x axis, and
+  `atan` what `atan2` does with an x of `one()`.
 - An angle that a calculator returns is a multiple of 2^-bits of a turn, or of 45° at 1 or 2 bits.
 - Quarter turns give exactly zero or ±`one()`, and those give exact quarter turns back.
 - Negating an angle exactly negates its sine, and keeps its cosine. A half turn negates the sine
@@ -110,8 +111,8 @@ change to a call's steps needs the same change there, even if the bound would st
 ## What's only tested
 - That a calculator never multiplies, divides or uses a float. test/shifts_and_adds.sh reads the
   machine code for x86-64, and not for any other processor.
-- That `asin` stays from -90° to 90°, and `acos` from 0° to 180°. This follows from their bounds and
-  their having no spare bits, but no claim says it.
+- That `asin` and `atan` stay from -90° to 90°, and `acos` from 0° to 180°. This follows from their
+  bounds and their having no spare bits, but no claim says it.
 - The values and the words in a refusal.
 
 The bounds are tested too, in ways that share nothing with the proofs' definitions. Results are

@@ -235,6 +235,11 @@ pub proof fn left_mirrors_right(trig: Cordic, x: Int, y: Int) {
   claim trig.atan2(-y, x) == trig.atan2(y, x).negated()
 }
 
+// So an arctangent is as symmetric as a bearing, and exact at zero and plus or minus one.
+pub proof fn an_arctangent_is_a_bearing(trig: Cordic, tangent: Int) {
+  claim trig.atan(tangent) == trig.atan2(tangent, 1 << trig.bits())
+}
+
 pub proof fn inverses_of_zero_and_one_are_exact(trig: Cordic) {
   claim trig.asin(0) == eighths(0) and trig.acos(0) == eighths(2)
   claim trig.asin(trig.one()) == eighths(2) and trig.acos(trig.one()) == eighths(0)

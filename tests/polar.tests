@@ -97,6 +97,16 @@ test "an arctangent is as promised for any tangent" (bits: Bits, tangent: Int) {
     < 1.0
 }
 
+test "an arctangent is from -90° to 90°, and negating the tangent negates it" {
+  trig = Cordic.new(each(1..=52))
+  var rng = random.new(trig.bits())
+  for shift in 1..64 {
+    tangent = Int(rng.next() >> shift)
+    expect trig.atan(tangent).units <= quarter_turn.units
+    expect trig.atan(-tangent) == trig.atan(tangent).negated()
+  }
+}
+
 test "the arctangent of one is 45°, and of the largest tangent a quarter turn" {
   trig = Cordic.new(16)
   expect trig.atan(trig.one()) == eighth_turn
