@@ -66,7 +66,8 @@ For every accuracy and every input (proved.stet, and the claims beside the code)
 - **Every error bound in the table of calls.** The proofs are about the calls themselves, so they
   cover the steps that each one takes, the guard bits, the angle table and all the rounding.
 - An accuracy is refused exactly when it's outside 1 to 52, `asin` and `acos` refuse exactly the
-  values beyond ±`one()`, and a `per_turn` is refused exactly when it isn't positive.
+  values beyond ±`one()`, and a `per_turn` is refused exactly when it isn't positive. Each refusal
+  holds the value that was refused.
 - `Overflow` only comes if the true answer is beyond an Int's limits, or within length / 2^bits of
   them.
 - No sine or cosine is beyond ±`one()`. `sin_cos` gives exactly what `sin` and `cos` do,
@@ -113,7 +114,7 @@ change to a call's steps needs the same change there, even if the bound would st
   machine code for x86-64, and not for any other processor.
 - That `asin` and `atan` stay from -90° to 90°, and `acos` from 0° to 180°. This follows from their
   bounds and their having no spare bits, but no claim says it.
-- The values and the words in a refusal.
+- The words in a refusal, and the numbers that `steps()` and `guard_bits()` report.
 
 The bounds are tested too, in ways that share nothing with the proofs' definitions. Results are
 compared with a 120-bit Taylor series at every accuracy. test/sweep.stet compares them with floats,

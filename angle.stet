@@ -36,6 +36,7 @@ InvalidPerTurn is Shown {
 // Returns the angle that's nearest to count / per_turn of a turn, such as an encoder's position.
 pub fn Angle.from_count(count: Int, per_turn: Int) -> Angle fails InvalidPerTurn {
   claim fails == (per_turn <= 0)
+  claim if fails InvalidPerTurn(refusal) { refusal.per_turn == per_turn }
 
   if per_turn <= 0 { fail InvalidPerTurn { per_turn } }
   nearest_angle(count, per_turn)
@@ -54,6 +55,7 @@ fn nearest_angle(count: Int, per_turn: Int) -> Angle {
 // halfway between two marks goes to the counterclockwise one.
 pub fn Angle.to_count(self, per_turn: Int) -> Int fails InvalidPerTurn {
   claim fails == (per_turn <= 0)
+  claim if fails InvalidPerTurn(refusal) { refusal.per_turn == per_turn }
   claim if succeeds { 0 <= result < per_turn }
 
   if per_turn <= 0 { fail InvalidPerTurn { per_turn } }
@@ -65,6 +67,7 @@ pub fn Angle.to_count(self, per_turn: Int) -> Int fails InvalidPerTurn {
 // them the result is from -180 to 179.
 pub fn Angle.to_signed_count(self, per_turn: Int) -> Int fails InvalidPerTurn {
   claim fails == (per_turn <= 0)
+  claim if fails InvalidPerTurn(refusal) { refusal.per_turn == per_turn }
   claim if succeeds { -per_turn <= 2 * result < per_turn }
   claim if succeeds { result.floor_mod(per_turn) == @to_count(per_turn) }
 

@@ -39,6 +39,7 @@ pub type Cordic { internal readonly plan: Plan }
 pub fn Cordic.new(bits: Int) -> Cordic fails UnsupportedAccuracy {
   claim fails == (bits < 1 or bits > 52)
   claim if succeeds { result.bits() == bits }
+  claim if fails UnsupportedAccuracy(refusal) { refusal.bits == bits }
 
   Cordic { plan: Plan.new(Bits.of(bits) else fail UnsupportedAccuracy { bits }) }
 }
@@ -141,6 +142,7 @@ OutOfRange is Shown {
 // Returns the angle from 0° to 180° whose cosine is cosine / one(), to within 2^-bits of a turn.
 pub fn Cordic.acos(self, cosine: Int) -> Angle fails OutOfRange {
   claim fails == (cosine < -@one() or cosine > @one())
+  claim if fails OutOfRange(refusal) { refusal.value == cosine }
 
   if cosine < -@one() or cosine > @one() { fail OutOfRange { value: cosine } }
   if cosine == 0 { return quarter_turn }
@@ -151,6 +153,7 @@ pub fn Cordic.acos(self, cosine: Int) -> Angle fails OutOfRange {
 // Returns the angle from -90° to 90° whose sine is sine / one(), to within 2^-bits of a turn.
 pub fn Cordic.asin(self, sine: Int) -> Angle fails OutOfRange {
   claim fails == (sine < -@one() or sine > @one())
+  claim if fails OutOfRange(refusal) { refusal.value == sine }
 
   quarter_turn.minus(@acos(sine))
 }

@@ -10,6 +10,11 @@ test "every accuracy up to the limit is accepted" {
   expect Cordic.new(bits).bits() == bits
 }
 
+test "a calculator reports the steps and guard bits that it works with" {
+  trig = Cordic.new(each(1..=52))
+  expect trig.steps() == trig.plan.steps and trig.bits() + trig.guard_bits() == trig.plan.width
+}
+
 test "an accuracy that can't be met is refused" {
   bits = each(Int.min_value(), -1, 0, 53, 64, Int.max_value())
   expect Cordic.new(bits) fails UnsupportedAccuracy { bits }
