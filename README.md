@@ -111,7 +111,7 @@ change to a call's steps needs the same change there, even if the bound would st
 
 ## What's only tested
 - That a calculator never multiplies, divides or uses a float. test/shifts_and_adds.sh reads the
-  machine code for x86-64, and not for any other processor.
+  machine code for x86-64 and AArch64, and not for any other processor.
 - That `asin` and `atan` stay from -90° to 90°, and `acos` from 0° to 180°. This follows from their
   bounds and their having no spare bits, but no claim says it.
 - The words in a refusal, and the numbers that `steps()` and `guard_bits()` report.

@@ -67,8 +67,9 @@ fn steps_for(bits: Bits) -> Steps { bits + 2 }
 
 // Each step adds up to 2.26 units of noise: 1.47 from its two shifts, once later steps have
 // stretched them, and 0.79 from its rounded angle. Getting started adds under 2 more. The last good
-// bit has to be worth four times the total.
-pub fn guard_bits_for(steps: Steps) -> Int { (9 * steps + 12).bit_width() }
+// bit has to be worth four times the total, or 9 * steps + 12. That's written with a shift, since
+// some processors would multiply for it.
+pub inline fn guard_bits_for(steps: Steps) -> Int { ((steps << 3) + steps + 12).bit_width() }
 
 // Returns n / 2^count to the nearest whole number. A tie goes up.
 pub inline fn shift_rounded(n: Int, count: Int) -> Int {
