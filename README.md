@@ -33,7 +33,7 @@ An `Angle` is a fraction of a turn, counterclockwise from the x axis. Its `units
 `Angle.from_degrees(d)` and `Angle.from_count(count, per_turn)` make the nearest angle, and
 `to_count(per_turn)` and `to_signed_count(per_turn)` give the nearest count. These four do multiply
 or divide, and a `per_turn` that isn't positive fails with `InvalidPerTurn`. A 16-bit binary angle
-`a` needs only a shift: `Angle { units: u64(a) << 48 }`.
+`a`, signed or not, needs only a shift: `Angle { units: u64.wrap(a) <<% 48 }`.
 
 ## Calls
 `Cordic.new(bits)` makes a calculator, or fails with `UnsupportedAccuracy`. Its sines, cosines and

@@ -12,6 +12,12 @@ test Angle.from_degrees {
   240  => Angle { units: 0xaaaa_aaaa_aaaa_aaab }
 }
 
+// This is README.md's recipe.
+test "a 16-bit binary angle needs only a shift, signed or not" (signed: i16, unsigned: u16) {
+  expect Angle { units: u64.wrap(signed) <<% 48 } == Angle.from_count(signed, 65_536)
+  expect Angle { units: u64.wrap(unsigned) <<% 48 } == Angle.from_count(unsigned, 65_536)
+}
+
 test "sums and differences wrap around the circle" {
   expect half_turn.plus(half_turn) == zero
   expect Angle.from_degrees(350).plus(Angle.from_degrees(30)).to_count(360) == 20
