@@ -45,7 +45,7 @@ unit. `bits()`, `steps()` and `guard_bits()` say what was chosen.
 | `sin(angle)`, `cos(angle)`, `sin_cos(angle)` | 1, which stands for 2^-bits | |
 | `atan2(y, x)`, `atan(tangent)` | 2^-bits of a turn | |
 | `asin(sine)`, `acos(cosine)` | 2^-bits of a turn | `OutOfRange`, beyond ±`one()` |
-| `length(vector)` | 1/2 + length / 2^bits | `Overflow`, if it doesn't fit an Int |
+| `length(vector)` | 1/2 + length / 2^bits | `Overflow`, if the result doesn't fit an Int |
 | `to_polar(vector)` | as `length` and `atan2` | `Overflow` |
 | `rotate(vector, angle)`, `from_polar(polar)` | 1/2 + length / 2^bits, in each coordinate | `Overflow` |
 
