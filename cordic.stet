@@ -85,18 +85,40 @@ inline fn Cordic.point_in_first_eighth(self, units: Int) -> (Int, Int) {
 }
 
 // Turns a vector counterclockwise. Each coordinate is off by less than 1/2 + length / 2^bits, and
-// whole quarter turns are exact.
+// whole quarter turns are exact. Mirroring the vector and the angle exactly mirrors the answer, and
+// adding a quarter turn to either adds exactly that to the answer.
 pub fn Cordic.rotate(self, vector: Vector, angle: Angle) -> Vector fails Overflow {
-  (quarters, rest) = angles.nearest_quarter(angle)
-  if rest == 0 { return vector.turned_by_quarters(quarters) }
+  if angles.nearest_quarter(angle) is (whole, 0) { return vector.turned_by_quarters(whole) }
 
-  scale = Scale.new(max(magnitude(vector.x), magnitude(vector.y)), @plan.width)
-  loaded = Vector { x: scale.load(vector.x), y: scale.load(vector.y) }.turned_by_quarters(quarters)
-  (x, y) = rotations.turn_by(@plan, loaded.x, loaded.y, rest)
-  Vector {
-    x: scale.unload(rotations.without_gain(@plan, x)),
-    y: scale.unload(rotations.without_gain(@plan, y)),
+  folded = octant.fold_vector(vector)
+  (quarters, rest) = angles.nearest_quarter(folded.mirrors.fold_turn(angle))
+  scale = Scale.new(folded.x, @plan.width)
+  start = Vector { x: scale.load_magnitude(folded.x), y: scale.load_magnitude(folded.y) }
+  end = @turned_evenly(start, rest).turned_by_quarters(quarters)
+  (x, y) = folded.mirrors.unfold_point(end.x, end.y)
+  Vector { x: scale.unload(x), y: scale.unload(y) }
+}
+
+// Turns a loaded vector in the first eighth by up to an eighth of a turn either way. One that lies
+// on a mirror is its own image, so its two ways have to be each other's images. A whole eighth
+// takes it to the next mirror, and it has to land exactly on that.
+internal inline fn Cordic.turned_evenly(self, start: Vector, units: Int) -> Vector {
+  proved require 0 <= start.y <= start.x < 1 << 61 and -(1 << 61) <= units <= 1 << 61
+
+  (is_on_axis, is_on_diagonal) = (start.y == 0, start.y == start.x)
+  is_whole_eighth = units.abs() == eighth_turn.units
+  turn = if is_on_axis or is_on_diagonal { units.abs() } else { units }
+  (long_x, long_y) = rotations.turn_by(@plan, start.x, start.y, turn)
+  var x = rotations.without_gain(@plan, long_x), y = rotations.without_gain(@plan, long_y)
+  if is_on_axis {
+    if is_whole_eighth { y = x }
+    if units < 0 { y = -y }
+  } else if is_on_diagonal {
+    if is_whole_eighth { x = 0 }
+    if units < 0 { (x, y) = (y, x) }
   }
+
+  Vector { x, y }
 }
 
 pub data Polar { length: Int, angle: Angle }

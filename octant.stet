@@ -19,7 +19,7 @@ pub inline fn fold_angle(angle: Angle) -> (Int, Octant) {
   (Int(in_eighth), Octant { flips_y, flips_x, swaps })
 }
 
-// Takes a point in the first eighth back out through the mirrors.
+// Takes a point back out through the mirrors.
 pub inline fn Octant.unfold_point(self, x: Int, y: Int) -> (Int, Int) {
   proved require x > Int.min_value() and y > Int.min_value()
 
@@ -34,6 +34,11 @@ pub inline fn fold_vector(vector: Vector) -> Folded {
   (across, up) = (magnitude(vector.x), magnitude(vector.y))
   mirrors = Octant { flips_y: vector.y < 0, flips_x: vector.x < 0, swaps: up > across }
   Folded { x: max(across, up), y: min(across, up), mirrors }
+}
+
+// Returns a turn as it looks through the mirrors, each of which reverses it.
+pub inline fn Octant.fold_turn(self, turn: Angle) -> Angle {
+  if (@flips_y != @flips_x) != @swaps { turn.negated() } else { turn }
 }
 
 // Takes an angle in the first eighth back out through the mirrors.

@@ -31,15 +31,11 @@ pub inline fn Scale.load_magnitude(self, n: u64) -> Int {
   Int((n << @zeros) >> (64 - @width))
 }
 
-pub inline fn Scale.load(self, n: Int) -> Int {
-  proved require @fits(max(n, -n))
-
-  loaded = @load_magnitude(magnitude(n))
-  if n < 0 { -loaded } else { loaded }
-}
-
-// Undoes `load`, to the nearest whole number.
+// Undoes the scaling, to the nearest whole number. A tie goes away from zero, so that both signs
+// round alike.
 pub inline fn Scale.unload(self, n: Int) -> Int fails Overflow {
+  proved require n > Int.min_value()
+
   // A result is refused exactly when it would lose its top bits.
   spec growth = max(64 - @width - @zeros, 0)
 
@@ -47,7 +43,10 @@ pub inline fn Scale.unload(self, n: Int) -> Int fails Overflow {
   claim if succeeds and growth > 0 { result == n << growth }
 
   exponent = 64 - @width - @zeros
-  if exponent < 0 { return shift_rounded(n, -exponent) }
+  if exponent < 0 {
+    return shift_rounded(if n < 0 { n - 1 } else { n }, -exponent)
+  }
+
   widened = n <<% exponent
   if widened >> exponent != n { fail Overflow {} }
   widened

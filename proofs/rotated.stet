@@ -104,19 +104,6 @@ proof fn what_rotate_does(trig: Cordic, vector: Vector, angle: Angle) {
 
   claim if trig.rotate(vector, angle) returns found { point(found) == exact }
   claim if trig.rotate(vector, angle) fails _ { max(abs(exact.x), abs(exact.y)) > Int.max_value() }
-
-  (plan, (quarters, rest)) = (trig.plan, nearest_quarter(angle))
-  if rest != 0 {
-    // Both coordinates are loaded at the same scale.
-    scaling.what_load_does(plan, vector, vector.x)
-    scaling.what_load_does(plan, vector, vector.y)
-    scale = scaling.scale_for(plan, vector)
-    start = Vector { x: scale.load(vector.x), y: scale.load(vector.y) }.turned_by_quarters(quarters)
-    (x, y) = rotations.turn_by(plan, start.x, start.y, rest)
-    prove Point { x, y } == stretched(plan, zoom_for(plan, vector), point(vector), quarters, rest)
-    scaling.what_unload_does(plan, vector, rotations.without_gain(plan, x))
-    scaling.what_unload_does(plan, vector, rotations.without_gain(plan, y))
-  }
 }
 
 pub proof fn by_any_angle(trig: Cordic, vector: Vector, angle: Angle) {

@@ -312,16 +312,6 @@ pub proof fn what_load_magnitude_does(plan: Plan, vector: Vector, n: u64) {
   claim scale.fits(n) and scale.load_magnitude(n) == zoom.load(n)
 }
 
-pub proof fn what_load_does(plan: Plan, vector: Vector, n: Int) {
-  require n == vector.x or n == vector.y
-
-  spec (scale, zoom) = (scale_for(plan, vector), zoom_for(plan, vector))
-
-  claim scale.fits(abs(n)) and scale.load(n) == zoom.load(n)
-
-  what_load_magnitude_does(plan, vector, magnitude(n))
-}
-
 pub proof fn what_unload_does(plan: Plan, vector: Vector, n: Int) {
   spec (scale, zoom) = (scale_for(plan, vector), zoom_for(plan, vector))
 
