@@ -111,6 +111,8 @@ internal inline fn Cordic.turned_evenly(self, start: Vector, units: Int) -> Vect
   (long_x, long_y) = rotations.turn_by(@plan, start.x, start.y, turn)
   var x = rotations.without_gain(@plan, long_x), y = rotations.without_gain(@plan, long_y)
   if is_on_axis {
+    // No true coordinate is beyond the length, so this only ever takes away error.
+    (x, y) = (x.clamp(-start.x, start.x), y.clamp(-start.x, start.x))
     if is_whole_eighth { y = x }
     if units < 0 { y = -y }
   } else if is_on_diagonal {
@@ -149,7 +151,8 @@ pub fn Cordic.to_polar(self, vector: Vector) -> Polar fails Overflow {
 }
 
 // Returns the vector with this length and bearing, as accurately as `rotate` does. A negative
-// length points the opposite way.
+// length points the opposite way. Neither coordinate is larger in magnitude than the length, so
+// only the lowest Int can be refused.
 pub fn Cordic.from_polar(self, polar: Polar) -> Vector fails Overflow {
   @rotate(Vector { x: polar.length, y: 0 }, polar.angle)
 }

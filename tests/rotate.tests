@@ -72,6 +72,41 @@ test "the largest and smallest lengths are placed as promised" {
   }
 }
 
+// Whether neither coordinate is beyond the length, and only the lowest Int is refused.
+fn is_within_amplitude(trig: Cordic, length: Int, angle: Angle) -> Bool {
+  found = trig.from_polar(Polar { length, angle }) catch _ { return length == Int.min_value() }
+  max(i128(found.x).abs(), i128(found.y).abs()) <= i128(length).abs()
+}
+
+test "a wave for a 16-bit register stays in it" {
+  trig = Cordic.new(8)
+  for k in 0..4096 {
+    expect is_within_amplitude(trig, 32_767, Angle.from_count(k, 4096))
+  }
+}
+
+test "waves of every size stay within their amplitude at every accuracy" {
+  trig = Cordic.new(each(1..=52))
+  var rng = random.new(trig.bits())
+  for _ in 0..100 {
+    (length, _) = samples.coordinates(edit rng)
+    angle = Angle { units: samples.angle_units(edit rng) }
+    expect is_within_amplitude(trig, length, angle)
+    for extreme in samples.extremes { expect is_within_amplitude(trig, extreme, angle) }
+  }
+}
+
+test "the largest length is placed just off an axis" {
+  polar = Polar { length: Int.max_value(), angle: Angle { units: 1 << 40 } }
+  expect Cordic.new(16).from_polar(polar).x >= 9_223_231_299_365_773_665
+}
+
+test "the lowest length is placed, unless it has to be negated" {
+  (trig, length) = (Cordic.new(16), Int.min_value())
+  expect trig.from_polar(Polar { length, angle: zero_angle }) == Vector { x: length, y: 0 }
+  expect trig.from_polar(Polar { length, angle: half_turn }) fails Overflow {}
+}
+
 test "the low bits of a bearing count" {
   angle = Angle { units: u64.wrap(-103_460_906_183_868_182) }
   expect is_placed_well(Cordic.new(each(22..=52)), -11_532_564_365_537, angle)
