@@ -105,6 +105,8 @@ pub fn Cordic.rotate(self, vector: Vector, angle: Angle) -> Vector fails Overflo
 internal inline fn Cordic.turned_evenly(self, start: Vector, units: Int) -> Vector {
   proved require 0 <= start.y <= start.x < 1 << 61 and -(1 << 61) <= units <= 1 << 61
 
+  claim result.x > Int.min_value() and result.y > Int.min_value()
+
   (is_on_axis, is_on_diagonal) = (start.y == 0, start.y == start.x)
   is_whole_eighth = units.abs() == eighth_turn.units
   turn = if is_on_axis or is_on_diagonal { units.abs() } else { units }

@@ -53,7 +53,15 @@ pub spec fn Zoom.unload(self, n: Int) -> Int {
   opaque
 
   exponent = 64 - @width - @zeros
-  if exponent < 0 { nearest(n, -exponent) } else { n << exponent }
+  if exponent >= 0 { return n << exponent }
+  if n < 0 { -nearest(-n, -exponent) } else { nearest(n, -exponent) }
+}
+
+pub spec fn Zoom.unloaded(self, p: Point) -> Point { Point { x: @unload(p.x), y: @unload(p.y) } }
+
+pub proof fn signs_are_alike(zoom: Zoom, n: Int) {
+  claim zoom.load(-n) == -zoom.load(n)
+  claim zoom.unload(-n) == -zoom.unload(n)
 }
 
 // A little more than the loaded vector's length.
@@ -243,8 +251,9 @@ proof fn unload_rounds(zoom: Zoom, n: Int) {
   exponent = 64 - zoom.width - zoom.zeros
   if exponent < 0 {
     shift_of_sum(-exponent, 64 - zoom.width)
-    nearest_is_within_half(n, -exponent)
-    gap = (nearest(n, -exponent) << -exponent) - n
+    nearest_is_within_half(abs(n), -exponent)
+    gap = (zoom.unload(n) << -exponent) - n
+    mul_monotonic(-2 * gap, 1 << -exponent, zoom.down())
     mul_monotonic(2 * gap, 1 << -exponent, zoom.down())
   } else {
     shift_of_sum(exponent, zoom.zeros)
@@ -277,6 +286,21 @@ proof fn share_of_length(error: Int, up: Int, room: Int, reach: Int, bits: Int) 
 }
 
 // A register whose error is affordable gives a good coordinate, or a good length.
+pub proof fn register_is_good(zoom: Zoom, v: Point, n: Int, exact: Int, error: Bound, bits: Int) {
+  spec total = error.at(zoom.size(v)) + both_off + shift_noise(zoom.width)
+
+  require 1 <= bits <= 52, zoom.suits(v), is_affordable(error, bits, zoom.width)
+  require if v.x == 0 and v.y == 0 { exact == 0 }
+  require abs(n * fine * zoom.down() - exact * zoom.up()) <= total * zoom.down() + 2 * zoom.up()
+
+  claim is_good_coordinate(zoom.unload(n), exact, length(v), bits)
+
+  loading(zoom, v)
+  mul_monotonic(total, allowance(zoom.size(v), bits), zoom.down())
+  unloading(zoom, v, n, exact, bits)
+}
+
+// The same for one that still has its gain.
 pub proof fn result_is_good(zoom: Zoom, v: Point, n: Int, exact: Int, error: Bound, bits: Int) {
   require 1 <= bits <= 52, zoom.suits(v), is_affordable(error, bits, zoom.width)
   require if v.x == 0 and v.y == 0 { exact == 0 }
@@ -285,17 +309,15 @@ pub proof fn result_is_good(zoom: Zoom, v: Point, n: Int, exact: Int, error: Bou
 
   claim is_good_coordinate(zoom.unload(shrunk(n, zoom.width)), exact, length(v), bits)
 
-  (size, width) = (zoom.size(v), zoom.width)
-  loading(zoom, v)
-  total = error.at(size) + both_off + shift_noise(width)
-  mul_monotonic(total, allowance(size, bits), zoom.down())
-
+  width = zoom.width
   shrinking_is_a_product(n, width)
   dropped = shrunk(n, width) * fine - n * shrink(width)
   mul_monotonic(dropped, shift_noise(width), zoom.down())
   mul_monotonic(-dropped, shift_noise(width), zoom.down())
-  unloading(zoom, v, shrunk(n, width), exact, bits)
+  register_is_good(zoom, v, shrunk(n, width), exact, error, bits)
 }
+
+pub spec fn fits(n: Int) -> Bool { Int.min_value() <= n <= Int.max_value() }
 
 pub proof fn too_large_is_near_limit(found: Int, exact: Int, length: Int, bits: Int) {
   require 1 <= bits <= 52, length >= 0, is_good_coordinate(found, exact, length, bits)
@@ -312,9 +334,20 @@ pub proof fn what_load_magnitude_does(plan: Plan, vector: Vector, n: u64) {
   claim scale.fits(n) and scale.load_magnitude(n) == zoom.load(n)
 }
 
+proof fn one_less_sends_a_tie_down(n: Int, count: Int) {
+  require 1 <= count <= 63
+
+  claim nearest(n - 1, count) == -nearest(-n, count) by { cases count }
+}
+
 pub proof fn what_unload_does(plan: Plan, vector: Vector, n: Int) {
+  require n > Int.min_value()
+
   spec (scale, zoom) = (scale_for(plan, vector), zoom_for(plan, vector))
 
   claim if scale.unload(n) returns found { found == zoom.unload(n) }
-  claim if scale.unload(n) fails _ { abs(zoom.unload(n)) > Int.max_value() }
+  claim if scale.unload(n) fails _ { not fits(zoom.unload(n)) }
+
+  dropped = zoom.width + zoom.zeros - 64
+  if dropped > 0 { one_less_sends_a_tie_down(n, dropped) }
 }
