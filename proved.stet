@@ -9,6 +9,7 @@ import ./proofs/promises { is_good_bearing, may_not_fit, point, ticks }
 import ./proofs/rotated
 import ./proofs/sines
 import ./proofs/truth
+import ./proofs/waves
 
 spec fn eighths(count: Int) -> Angle {
   require 0 <= count < 8
@@ -276,7 +277,58 @@ pub proof fn quarter_turns_of_a_vector_are_exact(trig: Cordic, x: Int, y: Int) {
   }
 }
 
-// So these two are exact at quarter turns as well.
+// In these three, if one call of a pair is answered then so is the other, unless that would negate
+// the lowest Int.
+pub proof fn mirroring_a_turn_mirrors_its_answer(trig: Cordic, vector: Vector, angle: Angle) {
+  require vector.y > Int.min_value()
+
+  spec image = Vector { x: vector.x, y: -vector.y }
+
+  claim if trig.rotate(vector, angle) returns found and found.y > Int.min_value() {
+    trig.rotate(image, angle.negated()) returns other
+      and other == Vector { x: found.x, y: -found.y }
+  }
+
+  rotated.what_rotate_does(trig, vector, angle)
+  rotated.what_rotate_does(trig, image, angle.negated())
+  waves.answer_is_mirrored(trig.plan, vector, image, angle)
+}
+
+pub proof fn a_quarter_turn_more_turns_the_answer(trig: Cordic, vector: Vector, angle: Angle) {
+  spec further = angle.plus(eighths(2))
+
+  claim if trig.rotate(vector, angle) returns found and found.y > Int.min_value() {
+    trig.rotate(vector, further) returns other and other == Vector { x: -found.y, y: found.x }
+  }
+
+  claim if trig.rotate(vector, further) returns other and other.x > Int.min_value() {
+    trig.rotate(vector, angle) returns found and found == Vector { x: other.y, y: -other.x }
+  }
+
+  rotated.what_rotate_does(trig, vector, angle)
+  rotated.what_rotate_does(trig, vector, further)
+  waves.answer_follows_the_angle(trig.plan, vector, angle)
+}
+
+pub proof fn turning_the_vector_turns_the_answer(trig: Cordic, vector: Vector, angle: Angle) {
+  require vector.y > Int.min_value()
+
+  spec image = Vector { x: -vector.y, y: vector.x }
+
+  claim if trig.rotate(vector, angle) returns found and found.y > Int.min_value() {
+    trig.rotate(image, angle) returns other and other == Vector { x: -found.y, y: found.x }
+  }
+
+  claim if trig.rotate(image, angle) returns other and other.x > Int.min_value() {
+    trig.rotate(vector, angle) returns found and found == Vector { x: other.y, y: -other.x }
+  }
+
+  rotated.what_rotate_does(trig, vector, angle)
+  rotated.what_rotate_does(trig, image, angle)
+  waves.answer_follows_the_vector(trig.plan, vector, image, angle)
+}
+
+// So these two are exact at quarter turns as well, and just as symmetric.
 pub proof fn from_polar_gives_what_rotate_does(trig: Cordic, length: Int, angle: Angle) {
   spec (polar, along_axis) = (Polar { length, angle }, Vector { x: length, y: 0 })
 
