@@ -336,6 +336,21 @@ pub proof fn from_polar_gives_what_rotate_does(trig: Cordic, length: Int, angle:
   claim if trig.from_polar(polar) returns found { found == trig.rotate(along_axis, angle) }
 }
 
+// Otherwise a wave that just fills a register could wrap in it.
+pub proof fn a_wave_stays_within_its_amplitude(trig: Cordic, polar: Polar) {
+  spec amplitude = max(polar.length, -polar.length)
+
+  claim if trig.from_polar(polar) returns found {
+    -amplitude <= found.x <= amplitude and -amplitude <= found.y <= amplitude
+  }
+
+  claim if trig.from_polar(polar) fails _ { polar.length == Int.min_value() }
+
+  along_axis = Vector { x: polar.length, y: 0 }
+  rotated.what_rotate_does(trig, along_axis, polar.angle)
+  waves.answer_is_within_amplitude(trig.plan, along_axis, polar.angle)
+}
+
 pub proof fn counted_quarters_give_what_rotate_does(trig: Cordic, vector: Vector, count: Int) {
   spec angle = eighths(2 * count.floor_mod(4))
 

@@ -244,7 +244,7 @@ pub proof fn nearest_is_within_half(n: Int, count: Int) {
   claim 2 * abs((nearest(n, count) << count) - n) <= 1 << count
 }
 
-proof fn unload_rounds(zoom: Zoom, n: Int) {
+pub proof fn unload_rounds(zoom: Zoom, n: Int) {
   claim 2 * abs(zoom.unload(n) * zoom.up() - n * zoom.down()) <= zoom.up()
 
   unfold zoom.unload(n)

@@ -5,12 +5,12 @@ import ../plan { Plan }
 import ../vector { Vector }
 import ./aims { unfolded_point }
 import ./descent
-import ./images { reverses }
-import ./plane { Point }
+import ./images { extent, reverses }
+import ./plane { Point, abs }
 import ./promises { point }
 import ./quarters { quarter_turned }
 import ./rotated { answer, around, evenly, in_registers, start_for }
-import ./scaling { zoom_for }
+import ./scaling { Zoom, zoom_for }
 import ./truth { swapped }
 
 proof fn two_ways_are_images(plan: Plan, start: Point, units: Int) {
@@ -147,4 +147,35 @@ pub proof fn answer_follows_the_angle(plan: Plan, vector: Vector, angle: Angle) 
   unfold answer(plan, vector, angle)
   unfold answer(plan, vector, further)
   scaling.signs_are_alike(zoom_for(plan, vector), end.y)
+}
+
+// Loading never rounds up, so what's within the loaded length is unloaded within the real one.
+proof fn unloading_stays_within(zoom: Zoom, n: Int, length: Int) {
+  require length >= 0, abs(n) <= zoom.load(length)
+
+  claim abs(zoom.unload(n)) <= length
+
+  prove zoom.load(length) * zoom.down() <= length * zoom.up() by { cases zoom.width }
+
+  scaling.unload_rounds(zoom, n)
+  mul_monotonic(abs(n), zoom.load(length), zoom.down())
+  scaling_keeps_order(abs(zoom.unload(n)), length + 1, zoom.up())
+}
+
+pub proof fn answer_is_within_amplitude(plan: Plan, vector: Vector, angle: Angle) {
+  require vector.y == 0
+
+  claim extent(answer(plan, vector, angle)) <= abs(vector.x)
+
+  (zoom, start) = (zoom_for(plan, vector), start_for(plan, vector))
+  mirrors = fold_vector(vector).mirrors
+  (turn, end) = (mirrors.fold_turn(angle), in_registers(plan, start, mirrors, angle))
+  rotated.start_is_in_first_eighth(plan, vector)
+  scaling.signs_are_alike(zoom, 0)
+  prove extent(evenly(plan, start, nearest_quarter(turn).1)) <= start.x
+  prove extent(around(plan, start, turn)) <= start.x
+  prove extent(end) <= start.x
+  unloading_stays_within(zoom, end.x, abs(vector.x))
+  unloading_stays_within(zoom, end.y, abs(vector.x))
+  unfold answer(plan, vector, angle)
 }
