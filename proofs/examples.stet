@@ -37,6 +37,7 @@ pub proof fn promises_are_no_looser_than_the_readme() {
 
   claim is_near_limit(fine << 63, fine << 63, 16)
   claim not is_near_limit((Int.max_value() - (1 << 47)) * fine, fine << 63, 16)
+  claim not is_near_limit((Int.min_value() + (1 << 47)) * fine, fine << 63, 16)
 }
 
 // So is a bearing that's off by its last bit, or by a half turn.

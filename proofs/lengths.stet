@@ -6,7 +6,7 @@ import ../vector { Vector }
 import ./descent { descent_error, folded, landing, swept }
 import ./plane { Point, abs }
 import ./promises { is_good_coordinate, is_near_limit, point }
-import ./scaling { Zoom, is_affordable, shrunk, zoom_for }
+import ./scaling { Zoom, fits, is_affordable, shrunk, zoom_for }
 import ./steps as loops { Bound, both_off, descended }
 import ./truth { fine, length }
 import ./turns { go_back, keeps_length }
@@ -115,7 +115,7 @@ proof fn answer_is_good(plan: Plan, vector: Vector) {
 // This is what ties the rest to the code.
 proof fn what_length_does(trig: Cordic, vector: Vector) {
   claim if trig.length(vector) returns found { found == answer(trig.plan, vector) }
-  claim if trig.length(vector) fails _ { abs(answer(trig.plan, vector)) > Int.max_value() }
+  claim if trig.length(vector) fails _ { not fits(answer(trig.plan, vector)) }
 
   end = descent.code_descent(trig.plan, vector, trig.plan.length_steps())
   descent.what_descent_does(trig.plan, vector, trig.plan.length_steps())

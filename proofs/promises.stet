@@ -35,7 +35,7 @@ pub spec fn is_near_limit(exact: Int, length: Int, bits: Int) -> Bool {
 
   require 1 <= bits <= 52
 
-  (Int.max_value() * fine - abs(exact)) << bits < length
+  min(Int.max_value() * fine - exact, exact - Int.min_value() * fine) << bits < length
 }
 
 pub spec fn is_good_vector(found: Vector, exact: Point, length: Int, bits: Int) -> Bool {

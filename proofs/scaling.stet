@@ -322,7 +322,7 @@ pub spec fn fits(n: Int) -> Bool { Int.min_value() <= n <= Int.max_value() }
 pub proof fn too_large_is_near_limit(found: Int, exact: Int, length: Int, bits: Int) {
   require 1 <= bits <= 52, length >= 0, is_good_coordinate(found, exact, length, bits)
 
-  claim if abs(found) > Int.max_value() { is_near_limit(exact, length, bits) } by { cases bits }
+  claim if not fits(found) { is_near_limit(exact, length, bits) } by { cases bits }
 }
 
 // The rest ties a Zoom to the code.
