@@ -35,11 +35,7 @@ proof fn truth_follows_the_vector(v: Point, ticks: Int, count: Int) {
 
   claim distance(turned(quarter_turned(v, count), ticks), image) <= 2
 
-  factor = quarter_turned(on_axis(1), count)
   truth_is_near(v, ticks)
-  turns.multiply(v.scaled(fine), ticks, turned(v, ticks), 2, factor, 1)
-  prove v.scaled(fine).times(factor) == quarter_turned(v, count).scaled(fine)
-  prove turned(v, ticks).times(factor) == image
   is_near_truth(quarter_turned(v, count), ticks, image, 2)
 }
 
@@ -59,8 +55,8 @@ pub proof fn truth_follows_the_angle(v: Point, ticks: Int, count: Int) {
 pub proof fn truth_is_swapped(v: Point, ticks: Int) {
   claim distance(turned(swapped(v), -ticks), swapped(turned(v, ticks))) <= 4
 
-  truth_is_mirrored(v, ticks)
-  truth_follows_the_vector(v.mirrored(), -ticks, 1)
+  truth_is_mirrored(v, ticks)                        // A swap is a mirror,
+  truth_follows_the_vector(v.mirrored(), -ticks, 1)  // and then a quarter turn.
 }
 
 pub proof fn truth_is_within_amplitude(length: Int, ticks: Int) {
@@ -70,7 +66,6 @@ pub proof fn truth_is_within_amplitude(length: Int, ticks: Int) {
 
   end = turned(on_axis(length), ticks)
   truth_is_near(on_axis(length), ticks)
-  plane.axis_is_within(length * fine, length * fine)
   turns.keeps_length(on_axis(length * fine), ticks, end, 2, length * fine)
   plane.coordinates_are_within(end, length * fine + 2)
 }

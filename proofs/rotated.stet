@@ -62,8 +62,6 @@ proof fn looped_is_near(plan: Plan, start: Point, size: Int, units: Int) {
 
   claim is_near(looped(plan, start, units), start, 4 * units, looped_error(plan, size))
 
-  unfold looped(plan, start, units)
-  unfold looped_error(plan, size)
   registers = Registers { x: start.x, y: start.y, angle: units >> (61 - plan.width) }
   end = point_in(after_turning(plan, registers, plan.steps))
   steps.turning_is_accurate(plan, start, size, units)
@@ -125,8 +123,7 @@ proof fn evenly_is_near(plan: Plan, start: Point, size: Int, units: Int) {
 
   claim is_near(evenly(plan, start, units), start, 4 * units, error + 2 * speck)
 
-  unfold evenly(plan, start, units)
-  looped_is_near(plan, start, size, abs(units))
+  looped_is_near(plan, start, size, abs(units))  // From a mirror, the loop only turns one way.
   if start.y == 0 {
     near_from_axis(looped(plan, start, abs(units)), start, units, error)
   } else if start.y == start.x {
@@ -184,13 +181,11 @@ proof fn registers_are_near(plan: Plan, start: Point, size: Int, mirrors: Octant
 
   claim is_near(end, loaded, ticks(angle), error + 5 * speck)
 
-  unfold in_registers(plan, start, mirrors, angle)
   turn = mirrors.fold_turn(angle)
   inner = around(plan, start, turn)
   around_is_near(plan, start, size, turn)
   images.near_after_unfolding(inner, start, ticks(turn), error + 3 * speck, mirrors)
   if reverses(mirrors) {
-    prove ticks(angle) == 4 * right_angle - ticks(turn)
     images.near_after_quarters(end, loaded, -ticks(turn), error + 4 * speck, 4)
   }
 }
@@ -209,7 +204,6 @@ pub proof fn start_is_in_first_eighth(plan: Plan, vector: Vector) {
   scaling.load_keeps_order(zoom, folded(vector))
   scaling.what_load_magnitude_does(plan, vector, fold_vector(vector).x)
   scaling.signs_are_alike(zoom, vector.x)
-  scaling.signs_are_alike(zoom, vector.y)
 }
 
 // The answer, whether or not it fits.
@@ -250,7 +244,6 @@ proof fn answer_is_good(plan: Plan, vector: Vector, angle: Angle) {
   claim is_good_coordinate(found.x, turned(v, ticks(angle)).x, length(v), plan.bits)
   claim is_good_coordinate(found.y, turned(v, ticks(angle)).y, length(v), plan.bits)
 
-  unfold answer(plan, vector, angle)
   if nearest_quarter(angle).1 == 0 {
     prove found == quarter_turned(v, quarters_in(angle))
     only_right_angles(v, 1 << 64, quarters_in(angle))
@@ -271,10 +264,6 @@ proof fn what_turned_evenly_does(trig: Cordic, start: Vector, units: Int) {
   require 0 <= start.y <= start.x < 1 << 61, abs(units) <= 1 << 61
 
   claim point(trig.turned_evenly(start, units)) == evenly(trig.plan, point(start), units)
-
-  unfold evenly(trig.plan, point(start), units)
-  unfold looped(trig.plan, point(start), units)
-  unfold looped(trig.plan, point(start), abs(units))
 }
 
 pub proof fn what_rotate_does(trig: Cordic, vector: Vector, angle: Angle) {
@@ -289,10 +278,8 @@ pub proof fn what_rotate_does(trig: Cordic, vector: Vector, angle: Angle) {
     turn = image.mirrors.fold_turn(angle)
     (quarters, rest) = nearest_quarter(turn)
     start_is_in_first_eighth(plan, vector)
-
-    // Both coordinates are loaded at the same scale.
     scaling.what_load_magnitude_does(plan, vector, image.x)
-    scaling.what_load_magnitude_does(plan, vector, image.y)
+    scaling.what_load_magnitude_does(plan, vector, image.y)  // It's loaded at the same scale.
     start = Vector { x: scale.load_magnitude(image.x), y: scale.load_magnitude(image.y) }
     prove point(start) == start_for(plan, vector)
     what_turned_evenly_does(trig, start, rest)
@@ -318,5 +305,5 @@ pub proof fn by_any_angle(trig: Cordic, vector: Vector, angle: Angle) {
   what_rotate_does(trig, vector, angle)
   answer_is_good(trig.plan, vector, angle)
   scaling.too_large_is_near_limit(found.x, exact.x, size, trig.bits())
-  scaling.too_large_is_near_limit(found.y, exact.y, size, trig.bits())
+  scaling.too_large_is_near_limit(found.y, exact.y, size, trig.bits())  // Either may not fit.
 }

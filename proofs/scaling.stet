@@ -247,11 +247,10 @@ pub proof fn nearest_is_within_half(n: Int, count: Int) {
 pub proof fn unload_rounds(zoom: Zoom, n: Int) {
   claim 2 * abs(zoom.unload(n) * zoom.up() - n * zoom.down()) <= zoom.up()
 
-  unfold zoom.unload(n)
   exponent = 64 - zoom.width - zoom.zeros
   if exponent < 0 {
     shift_of_sum(-exponent, 64 - zoom.width)
-    nearest_is_within_half(abs(n), -exponent)
+    nearest_is_within_half(abs(n), -exponent)  // It's the magnitude that's rounded.
     gap = (zoom.unload(n) << -exponent) - n
     mul_monotonic(-2 * gap, 1 << -exponent, zoom.down())
     mul_monotonic(2 * gap, 1 << -exponent, zoom.down())
@@ -322,7 +321,7 @@ pub spec fn fits(n: Int) -> Bool { Int.min_value() <= n <= Int.max_value() }
 pub proof fn too_large_is_near_limit(found: Int, exact: Int, length: Int, bits: Int) {
   require 1 <= bits <= 52, length >= 0, is_good_coordinate(found, exact, length, bits)
 
-  claim if not fits(found) { is_near_limit(exact, length, bits) } by { cases bits }
+  claim if not fits(found) { is_near_limit(exact, length, bits) }
 }
 
 // The rest ties a Zoom to the code.
@@ -337,7 +336,7 @@ pub proof fn what_load_magnitude_does(plan: Plan, vector: Vector, n: u64) {
 proof fn one_less_sends_a_tie_down(n: Int, count: Int) {
   require 1 <= count <= 63
 
-  claim nearest(n - 1, count) == -nearest(-n, count) by { cases count }
+  claim nearest(n - 1, count) == -nearest(-n, count)
 }
 
 pub proof fn what_unload_does(plan: Plan, vector: Vector, n: Int) {

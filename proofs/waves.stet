@@ -23,9 +23,6 @@ proof fn two_ways_are_images(plan: Plan, start: Point, units: Int) {
   claim if (start.y == 0 or start.y == start.x) and units == -(1 << 61) {
     behind == quarter_turned(ahead, 1)
   }
-
-  unfold evenly(plan, start, units)
-  unfold evenly(plan, start, -units)
 }
 
 proof fn opposite_angles_are_images(plan: Plan, start: Point, angle: Angle) {
@@ -39,8 +36,6 @@ proof fn opposite_angles_are_images(plan: Plan, start: Point, angle: Angle) {
   (quarters, rest) = nearest_quarter(angle)
   prove nearest_quarter(angle.negated())
     == if rest == -(1 << 61) { ((5 - quarters) % 4, rest) } else { ((4 - quarters) % 4, -rest) }
-  unfold around(plan, start, angle)
-  unfold around(plan, start, angle.negated())
   two_ways_are_images(plan, start, rest)
 }
 
@@ -74,13 +69,9 @@ proof fn mirrors_give_the_rest(plan: Plan, vector: Vector, angle: Angle) {
   claim if v.y == v.x { behind == swapped(ahead) }
 
   (zoom, start) = (zoom_for(plan, vector), start_for(plan, vector))
-  unfold answer(plan, vector, angle)
   unfold in_registers(plan, start, mirrors, angle)
-  unfold folded_answer(plan, vector, angle)
   unfold folded_answer(plan, vector, angle.negated())
   opposite_angles_are_images(plan, start, angle)
-  scaling.signs_are_alike(zoom, 0)
-  scaling.signs_are_alike(zoom, around(plan, start, angle).y)
   end = around(plan, start, mirrors.fold_turn(angle))
   scaling.signs_are_alike(zoom, end.x)
   scaling.signs_are_alike(zoom, end.y)
@@ -91,12 +82,9 @@ pub proof fn answer_is_mirrored(plan: Plan, vector: Vector, image: Vector, angle
 
   claim answer(plan, image, angle.negated()) == answer(plan, vector, angle).mirrored()
 
-  if nearest_quarter(angle).1 == 0 {
-    unfold answer(plan, vector, angle)
-    unfold answer(plan, image, angle.negated())
-  } else {
+  if nearest_quarter(angle).1 != 0 {
     prove angle.negated().negated() == angle
-    images_share_an_answer(plan, vector, image, angle)
+    images_share_an_answer(plan, vector, image, angle)  // Only their mirrors differ.
     images_share_an_answer(plan, vector, image, angle.negated())
     mirrors_give_the_rest(plan, vector, angle)
     mirrors_give_the_rest(plan, image, angle.negated())
@@ -108,10 +96,7 @@ pub proof fn answer_follows_the_vector(plan: Plan, vector: Vector, image: Vector
 
   claim answer(plan, image, angle) == quarter_turned(answer(plan, vector, angle), 1)
 
-  if nearest_quarter(angle).1 == 0 {
-    unfold answer(plan, vector, angle)
-    unfold answer(plan, image, angle)
-  } else {
+  if nearest_quarter(angle).1 != 0 {
     images_share_an_answer(plan, vector, image, angle)
     images_share_an_answer(plan, vector, image, angle.negated())
     mirrors_give_the_rest(plan, vector, angle)
@@ -123,9 +108,6 @@ proof fn around_follows_the_angle(plan: Plan, start: Point, angle: Angle, furthe
   require further == angle.plus(quarter_turn)
 
   claim around(plan, start, further) == quarter_turned(around(plan, start, angle), 1)
-
-  (quarters, rest) = nearest_quarter(angle)
-  prove nearest_quarter(further) == ((quarters + 1) % 4, rest)
 }
 
 pub proof fn answer_follows_the_angle(plan: Plan, vector: Vector, angle: Angle) {
@@ -140,12 +122,8 @@ pub proof fn answer_follows_the_angle(plan: Plan, vector: Vector, angle: Angle) 
   prove in_registers(plan, start, mirrors, further) == quarter_turned(end, 1) by {
     around_follows_the_angle(plan, start, angle, further)
     around_follows_the_angle(plan, start, further.negated(), angle.negated())
-    unfold in_registers(plan, start, mirrors, angle)
-    unfold in_registers(plan, start, mirrors, further)
   }
 
-  unfold answer(plan, vector, angle)
-  unfold answer(plan, vector, further)
   scaling.signs_are_alike(zoom_for(plan, vector), end.y)
 }
 
@@ -158,8 +136,6 @@ proof fn unloading_stays_within(zoom: Zoom, n: Int, length: Int) {
   prove zoom.load(length) * zoom.down() <= length * zoom.up() by { cases zoom.width }
 
   scaling.unload_rounds(zoom, n)
-  mul_monotonic(abs(n), zoom.load(length), zoom.down())
-  scaling_keeps_order(abs(zoom.unload(n)), length + 1, zoom.up())
 }
 
 pub proof fn answer_is_within_amplitude(plan: Plan, vector: Vector, angle: Angle) {
@@ -170,12 +146,8 @@ pub proof fn answer_is_within_amplitude(plan: Plan, vector: Vector, angle: Angle
   (zoom, start) = (zoom_for(plan, vector), start_for(plan, vector))
   mirrors = fold_vector(vector).mirrors
   (turn, end) = (mirrors.fold_turn(angle), in_registers(plan, start, mirrors, angle))
-  rotated.start_is_in_first_eighth(plan, vector)
-  scaling.signs_are_alike(zoom, 0)
   prove extent(evenly(plan, start, nearest_quarter(turn).1)) <= start.x
   prove extent(around(plan, start, turn)) <= start.x
-  prove extent(end) <= start.x
   unloading_stays_within(zoom, end.x, abs(vector.x))
   unloading_stays_within(zoom, end.y, abs(vector.x))
-  unfold answer(plan, vector, angle)
 }
