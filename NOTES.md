@@ -27,5 +27,7 @@ None.
 - An angle that a calculator returns is a multiple of 2^-bits of a turn. At 1 or 2 bits it may be a
   multiple of 45° instead, since the axes and the diagonals stay exact.
 - `asin` and `atan` give -90° to 90°, and `acos` gives 0° to 180°.
+- `rotate` keeps any vector that's on an axis within its length, as `from_polar` does. Another
+  vector's coordinate may come out a little over its length, within the promised error.
 - A negative length in `from_polar` points the opposite way.
 - `to_count` sends a tie counterclockwise, and `to_signed_count` counts a half turn as negative.

@@ -49,6 +49,11 @@ unit. `bits()`, `steps()` and `guard_bits()` say what was chosen.
 | `to_polar(vector)` | as `length` and `atan2` | `Overflow` |
 | `rotate(vector, angle)`, `from_polar(polar)` | 1/2 + length / 2^bits, in each coordinate | `Overflow` |
 
+`rotate` and `from_polar` are exactly symmetric. If turning (x, y) by an angle gives (p, q), then
+turning (x, -y) by the negated angle gives (p, -q). Turning (x, y) by a quarter turn more gives
+(-q, p), and so does turning (-y, x) by the same angle. No coordinate from `from_polar` is larger in
+magnitude than its length, so a wave never goes beyond its amplitude.
+
 `vector.turned_by_quarters(count)` needs no calculator. It turns a vector exactly, by any number of
 quarter turns, and fails with `Overflow` if that would negate the lowest Int.
 
@@ -57,9 +62,9 @@ an x86-64 server.
 
 | Good bits | Steps | Guard bits | `sin_cos` | `rotate` | `atan2` | `length` | `to_polar` | `asin` |
 |-:|-:|-:|-:|-:|-:|-:|-:|-:|
-| 16 | 18 | 8 | 42 | 56 | 41 | 22 | 46 | 92 |
-| 32 | 34 | 9 | 75 | 100 | 85 | 45 | 91 | 176 |
-| 52 | 54 | 9 | 117 | 149 | 134 | 76 | 144 | 279 |
+| 16 | 18 | 8 | 52 | 77 | 50 | 27 | 55 | 113 |
+| 32 | 34 | 9 | 93 | 126 | 102 | 56 | 114 | 226 |
+| 52 | 54 | 9 | 140 | 189 | 168 | 96 | 174 | 343 |
 
 ## What's proved
 For every accuracy and every input (proved.stet, and the claims beside the code):
@@ -80,6 +85,11 @@ For every accuracy and every input (proved.stet, and the claims beside the code)
 - Bearings along the axes and the diagonals are exact. So are lengths along the axes, and quarter
   turns by `rotate`, `from_polar` or `turned_by_quarters`, which are refused exactly when the answer
   doesn't fit.
+- Mirroring what you ask of `rotate` or `from_polar`, or moving its angle or its vector on by a
+  quarter turn, does exactly that to the answer. If one such call is answered then so is the other.
+  This leaves out only a pair in which the lowest Int would have to be negated.
+- No coordinate from `from_polar` is larger in magnitude than its length, and it refuses no length
+  other than the lowest Int.
 - Negating y negates a bearing, negating a sine negates its arcsine, and negating a count negates
   its angle. These leave out the lowest Int, which can't be negated.
 - Sums of angles wrap, and adding a whole turn to a count gives the same angle. A count gives the
@@ -103,10 +113,11 @@ change to a call's steps needs the same change there, even if the bound would st
 
 | Files in proofs/ | What they show |
 |-|-|
-| turns, quarters, aims | The laws of true rotations and bearings |
+| turns, quarters, images, aims | The laws of true rotations and bearings |
 | table | Each angle in the table is the one that its step turns by |
 | steps, scaling, descent | What the loops, and getting into and out of the registers, can cost |
 | sines, rotated, lengths, bearings, inverses | Each call's costs add up to less than its bound |
+| waves | Turned vectors are symmetric, and a wave stays within its amplitude |
 | counts | A count rounds the same way on both sides of zero |
 
 ## What's only tested
