@@ -11,12 +11,16 @@ None.
 5. Angles wrap: going a whole turn further changes nothing.
 6. No input crashes my controller or overflows silently. If there's no answer, I'm told. Any number
    that I'm given is within its promised error, and `Overflow` only comes if the true answer is
-   beyond an Int's limits, or within length / 2^bits of them.
+   beyond an Int's limits, or within length / 2^bits of them. For a triangle's opposite side, that
+   margin is perimeter / 2^bits.
 7. Mirroring what I ask of `rotate` or `from_polar`, or moving it on by a quarter turn, does exactly
    that to the answer. This leaves out only a pair of calls in which the lowest Int would have to be
    negated, in the vector or in the answer.
 8. A wave from `from_polar` never goes beyond its amplitude. So no length is refused, other than the
    lowest Int.
+9. I'm never given an angle for lengths that can't make a triangle, and never refused one for
+   lengths that meet the call's terms. That's decided exactly, whatever my accuracy, so any opposite
+   side that I'm given is accepted back with its two sides.
 
 ## Other rules
 - A result is within its error, but isn't always the nearest. So a sine may step back by one unit
@@ -27,6 +31,9 @@ None.
 - An angle that a calculator returns is a multiple of 2^-bits of a turn. At 1 or 2 bits it may be a
   multiple of 45° instead, since the axes and the diagonals stay exact.
 - `asin` and `atan` give -90° to 90°, and `acos` gives 0° to 180°.
+- At 1 bit, `acos_ratio` and `corner` give 0° for any acute angle and 180° for any obtuse one, as
+  `acos` does. Only a true right angle gives 90°.
+- `opposite_side` is never refused as an overflow if the sum of its two sides fits an Int.
 - `rotate` keeps any vector that's on an axis within its length, as `from_polar` does. Another
   vector's coordinate may come out a little over its length, within the promised error.
 - A negative length in `from_polar` points the opposite way.
