@@ -7,14 +7,16 @@ must only panic explicitly
 import ./angle as angles
 import ./octant { Folded }
 import ./plan as plans { Bits, Plan, Steps, shift_rounded }
-import ./root { square_roots }
+import ./root { half_angle_roots, square_roots }
 import ./rotations { Descent }
+import ./triangle { makes_right_triangle }
 import ./vector as vectors { Scale, magnitude }
 
 pub type Angle = angles.Angle
 pub type Vector = vectors.Vector
 pub type Overflow = vectors.Overflow
 pub type InvalidPerTurn = angles.InvalidPerTurn
+pub type InvalidTriangle = triangle.InvalidTriangle
 
 pub const zero_angle: Angle = angles.zero
 pub const eighth_turn: Angle = angles.eighth_turn
@@ -192,8 +194,57 @@ internal inline fn Cordic.acute_acos(self, cosine: Int) -> Angle {
 
   if cosine == @one() { return zero_angle }
   (x, y) = square_roots(@one() + cosine, @one() - cosine, @plan.bits)
+  @doubled_bearing(x, y)
+}
 
-  // Doubling the angle doubles its error too, so this takes more steps than a bearing does.
+// Returns the angle from 0° to 180° whose cosine is side / hypotenuse, to within 2^-bits of a turn.
+// The hypotenuse has to be positive, and the side no larger in magnitude.
+pub fn Cordic.acos_ratio(self, side: Int, hypotenuse: Int) -> Angle fails InvalidTriangle {
+  claim fails == not (hypotenuse > 0 and -hypotenuse <= side <= hypotenuse)
+  claim if fails InvalidTriangle(refusal) {
+    refusal == InvalidTriangle { first: side, second: hypotenuse }
+  }
+
+  if not makes_right_triangle(side, hypotenuse) {
+    fail InvalidTriangle { first: side, second: hypotenuse }
+  }
+
+  @wide_acos(side, hypotenuse)
+}
+
+// Returns the angle from -90° to 90° whose sine is side / hypotenuse, on the same terms.
+pub fn Cordic.asin_ratio(self, side: Int, hypotenuse: Int) -> Angle fails InvalidTriangle {
+  claim fails == not (hypotenuse > 0 and -hypotenuse <= side <= hypotenuse)
+  claim if fails InvalidTriangle(refusal) {
+    refusal == InvalidTriangle { first: side, second: hypotenuse }
+  }
+
+  quarter_turn.minus(@acos_ratio(side, hypotenuse))
+}
+
+// Works as `acos` does. A bearing doesn't depend on its vector's scale, so nothing is divided.
+internal fn Cordic.wide_acos(self, side: i128, hypotenuse: i128) -> Angle {
+  proved require hypotenuse > 0 and -hypotenuse <= side <= hypotenuse
+
+  if side == 0 { return quarter_turn }
+  acute = @wide_acute_acos(side.abs(), hypotenuse)
+  if side < 0 { half_turn.minus(acute) } else { acute }
+}
+
+internal inline fn Cordic.wide_acute_acos(self, side: i128, hypotenuse: i128) -> Angle {
+  proved require 0 < side <= hypotenuse
+
+  // At 1 bit every acute angle rounds to zero, but the steps could overshoot 90° and give 180°.
+  if side == hypotenuse or @bits() == 1 { return zero_angle }
+  (x, y) = half_angle_roots(side, hypotenuse, @plan.bits)
+  @doubled_bearing(x, y)
+}
+
+// Returns twice the bearing of a vector of two roots. That doubles its error too, so this takes
+// more steps than a bearing does.
+internal inline fn Cordic.doubled_bearing(self, x: Int, y: Int) -> Angle {
+  proved require 0 <= x < 4 << @bits() and 0 <= y < 4 << @bits()
+
   spare_bits = @guard_bits() - 2
   half =
     rotations.descend(@plan, Descent { x: x << spare_bits, y: y << spare_bits }, 0, @plan.steps)

@@ -24,3 +24,9 @@ expect "{Overflow {}}" == "the result doesn't fit in 64 bits"
 expect "{OutOfRange { value: 9 }}" == "no angle has a sine or cosine of 9 at this accuracy"
 expect "{UnsupportedAccuracy { bits: 60 }}" == "can't give 60 good bits, only from 1 to 52"
 expect "{InvalidPerTurn { per_turn: 0 }}" == "can't divide a turn into 0 counts"
+
+expect "{InvalidTriangle { first: 6, second: 5 }}"
+  == "can't make that triangle from lengths of 6 and 5"
+
+expect "{InvalidTriangle { first: 3, second: 4, third: -5 }}"
+  == "can't make that triangle from lengths of 3, 4 and -5"

@@ -386,6 +386,16 @@ pub fn every_call_is_safe(bits: Int, angle: Angle, vector: Vector, polar: Polar,
   _ = trig.rotate(vector, angle) catch _ {}
 }
 
+// The same for the calls that solve triangles.
+pub fn every_triangle_call_is_safe(trig: Cordic, a: Int, b: Int) {
+  claim never panics
+  claim never allocates
+  claim terminates
+
+  _ = trig.asin_ratio(a, b) catch _ {}
+  _ = trig.acos_ratio(a, b) catch _ {}
+}
+
 // The same for an Angle's own calls.
 pub fn every_angle_call_is_safe(angle: Angle, other: Angle, count: Int, per_turn: Int) {
   claim never panics

@@ -1,5 +1,6 @@
 // Square roots, found a bit at a time by shifts and subtractions.
 import ./plan { Bits }
+import ./wide { headroom }
 
 // Returns the square roots of two numbers from 0 to 2 that have `bits` fraction bits. The roots
 // have one fraction bit more, and are rounded down. Each bit has to wait for the one before it, so
@@ -24,6 +25,37 @@ pub inline fn square_roots(a: Int, b: Int, bits: Bits) -> (Int, Int) {
   }
 
   (first.root, second.root)
+}
+
+// Returns the square roots of hypotenuse + side and hypotenuse - side, both scaled by the same
+// factor. For a hypotenuse of 2^bits, they're just what `square_roots` gives.
+pub inline fn half_angle_roots(side: i128, hypotenuse: i128, bits: Bits) -> (Int, Int) {
+  proved require 0 <= side < hypotenuse
+
+  zeros = headroom(hypotenuse)
+  half_gap = ((hypotenuse << zeros) - (side << zeros)) >> 1
+  half_sum = half_gap + (side << zeros)  // The whole sum might not fit.
+  dropped = 123 - 2 * bits
+  (wide_root(half_sum >> dropped, bits), wide_root(half_gap >> dropped, bits))
+}
+
+// Returns a square root of up to bits + 2 bits, rounded down. A thin triangle's angle is all in
+// the low half of the square, which `square_roots` takes to be zeros. Here each step brings down
+// one of those bits, as in long division.
+fn wide_root(n: i128, bits: Bits) -> Int {
+  proved require 0 <= n < (4 << bits) * (4 << bits)
+
+  claim 0 <= result < 4 << bits and is_whole_root(result, n)
+
+  low_bits = Int.wrap(n)
+  var partial = Partial { remainder: Int(n >> (bits + 2)) << 1 }, bit = 2 << bits
+  for left in reverse 0..bits + 2 {
+    partial.remainder += (low_bits >> left) & 1
+    partial = partial.after_trying(bit)
+    bit >>= 1
+  }
+
+  partial.root
 }
 
 pub spec fn is_whole_root(root: Int, n: Int) -> Bool { root * root <= n < (root + 1) * (root + 1) }

@@ -14,3 +14,14 @@ test "every small root is the whole root, rounded down" {
 test "the widest roots fit" {
   expect square_roots(2 << 52, 1, 52) == (12_738_103_345_051_545, 1 << 27)
 }
+
+test "every small wide root is the whole root, rounded down" {
+  bits = each(1..=4)
+  for n in 0..16 << (2 * bits) { expect wide_root(n, bits) == n.isqrt() }
+}
+
+test "a wide root sees the lowest bit of the widest square" {
+  root = (4 << 52) - 1
+  expect wide_root(i128(root) * root, 52) == root
+  expect wide_root(i128(root) * root - 1, 52) == root - 1
+}

@@ -102,6 +102,21 @@ pub fn may_overflow(exact: i128, x: Int, y: Int, bits: Int) -> Bool {
   (exact.abs() + (length(x, y) >> bits)) >> 60 >= Int.max_value()
 }
 
+// How far an angle is from the arccosine of side / hypotenuse, in units of 2^-bits of a turn. Both
+// sides are worked out in full, and only then scaled to a hypotenuse of 2^62.
+fn wide_acos_error(side: Integer, hypotenuse: Integer, bits: Int, found_units: u64) -> F64 {
+  height = hypotenuse.pow(2).sub(side.pow(2)).shl(124).magnitude.sqrt().to_integer()
+  bearing_error(quotient(side.shl(62), hypotenuse), quotient(height, hypotenuse), bits, found_units)
+}
+
+fn quotient(n: Integer, divisor: Integer) -> Int {
+  n.div_rounded(divisor, :half_even)?.to_int() else panic("the reference overflowed")
+}
+
+pub fn acos_ratio_error(side: Int, hypotenuse: Int, bits: Int, found_units: u64) -> F64 {
+  wide_acos_error(Integer.from_int(side), Integer.from_int(hypotenuse), bits, found_units)
+}
+
 fn is_near(units: u64, true_sin: i128, true_cos: i128) -> Bool {
   (sin, cos) = sin_cos(units)
   (sin - true_sin).abs() < 1024 and (cos - true_cos).abs() < 1024

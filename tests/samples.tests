@@ -21,4 +21,17 @@ pub fn coordinates(edit rng: random.Rng) -> (Int, Int) {
   (if rng.chance(0.5) { x } else { -x }, if rng.chance(0.5) { y } else { -y })
 }
 
+// A positive length of any size. Many are a power of two, or just short of one.
+pub fn length(edit rng: random.Rng) -> Int {
+  size = 1 << if rng.chance(0.2) { 62 } else { rng.below(63) }
+  size + up_to(size - 1, edit rng)
+}
+
+// A number from zero to the limit. Many are on one of those ends, or close to it at some scale.
+pub fn up_to(limit: Int, edit rng: random.Rng) -> Int {
+  shift = if rng.chance(0.4) { 0 } else { rng.below(limit.bit_width() + 1) }
+  gap = Int(rng.next() % (u64(limit) + 1)) >> shift
+  if rng.chance(0.5) { gap } else { limit - gap }
+}
+
 pub const extremes = [Int.min_value(), Int.min_value() + 1, -1, 0, 1, 1 << 62, Int.max_value()]

@@ -1,0 +1,78 @@
+import cordic { Angle, Cordic, InvalidTriangle, half_turn, quarter_turn, zero_angle }
+import random
+import ./reference
+import ./samples
+
+const longest = Int.max_value()
+
+fn marks(trig: Cordic, angle: Angle) -> Int { angle.to_signed_count(trig.one()) }
+
+// Whether the arccosine is as accurate as promised, in the right quarter of the circle and without
+// spare bits, and the arcsine and the negated side's angles follow from it exactly.
+fn has_good_angles(trig: Cordic, side: Int, hypotenuse: Int) -> Bool {
+  (asin, acos) = (trig.asin_ratio(side, hypotenuse), trig.acos_ratio(side, hypotenuse))
+  reference.acos_ratio_error(side, hypotenuse, trig.bits(), acos.units) < 1.0
+    and acos.units <= quarter_turn.units
+    and acos.units % (u64(1) << (64 - max(trig.bits(), 2))) == 0
+    and asin.plus(acos) == quarter_turn
+    and trig.asin_ratio(-side, hypotenuse) == asin.negated()
+    and trig.acos_ratio(-side, hypotenuse) == half_turn.minus(acos)
+}
+
+test "a side over a hypotenuse gives its angles" {
+  trig = Cordic.new(16)
+  asin = marks(trig, trig.asin_ratio(3, 5))
+  expect asin is 6711 | 6712
+  expect marks(trig, trig.acos_ratio(3, 5)) == 16_384 - asin
+  expect trig.asin_ratio(-3, 5) == trig.asin_ratio(3, 5).negated()
+  expect marks(trig, trig.acos_ratio(399_999, 400_000)) is 23 | 24
+  expect trig.acos_ratio(-7, 7) == half_turn
+}
+
+test "the thinnest right triangle keeps its angle" {
+  trig = Cordic.new(52)
+  expect marks(trig, trig.acos_ratio(longest - 1, longest)) is 333_772 | 333_773
+}
+
+test "every small right triangle has good angles at the low accuracies" {
+  trig = Cordic.new(each(1..=8))
+  for hypotenuse in 1..=24 {
+    for side in 0..=hypotenuse { expect has_good_angles(trig, side, hypotenuse) }
+  }
+}
+
+test "right triangles of any size and shape have good angles at every accuracy" {
+  trig = Cordic.new(each(1..=52))
+  var rng = random.new(trig.bits())
+  for _ in 0..40 {
+    hypotenuse = samples.length(edit rng)
+    expect has_good_angles(trig, samples.up_to(hypotenuse, edit rng), hypotenuse)
+  }
+
+  expect has_good_angles(trig, 1, longest) and has_good_angles(trig, longest - 1, longest)
+}
+
+test "a side of zero or of the whole hypotenuse gives exact quarter turns" {
+  (trig, n) = (Cordic.new(each(1..=52)), each(1, 7, longest))
+  expect trig.asin_ratio(0, n) == zero_angle and trig.acos_ratio(0, n) == quarter_turn
+  expect trig.asin_ratio(n, n) == quarter_turn and trig.acos_ratio(n, n) == zero_angle
+  expect trig.asin_ratio(-n, n) == quarter_turn.negated() and trig.acos_ratio(-n, n) == half_turn
+}
+
+test "a hypotenuse of one() gives what asin and acos do" {
+  trig = Cordic.new(each(1..=52))
+  var rng = random.new(trig.bits())
+  for _ in 0..200 {
+    side = samples.up_to(2 * trig.one(), edit rng) - trig.one()
+    expect trig.asin_ratio(side, trig.one()) == trig.asin(side)
+    expect trig.acos_ratio(side, trig.one()) == trig.acos(side)
+  }
+}
+
+test "lengths that make no right triangle are refused" {
+  trig = Cordic.new(each(1, 16, 52))
+  lowest = Int.min_value()
+  (first, second) = each((6, 5), (-6, 5), (0, 0), (3, -5), (lowest, longest), (lowest, lowest))
+  expect trig.asin_ratio(first, second) fails InvalidTriangle { first, second, third: none }
+  expect trig.acos_ratio(first, second) fails InvalidTriangle { first, second, third: none }
+}
