@@ -7,10 +7,11 @@ must only panic explicitly
 import ./angle as angles
 import ./octant { Folded }
 import ./plan as plans { Bits, Plan, Steps, shift_rounded }
-import ./root { half_angle_roots, square_roots }
+import ./root { half_angle_roots, rounded_root, square_roots }
 import ./rotations { Descent }
 import ./triangle { makes_right_triangle }
 import ./vector as vectors { Scale, magnitude }
+import ./wide { difference_of_squares }
 
 pub type Angle = angles.Angle
 pub type Vector = vectors.Vector
@@ -220,6 +221,23 @@ pub fn Cordic.asin_ratio(self, side: Int, hypotenuse: Int) -> Angle fails Invali
   }
 
   quarter_turn.minus(@acos_ratio(side, hypotenuse))
+}
+
+// Returns a right triangle's other side, on the same terms. It's from zero to the hypotenuse, and
+// off by less than 1/2 + its length / 2^bits.
+pub fn Cordic.remaining_side(self, side: Int, hypotenuse: Int) -> Int fails InvalidTriangle {
+  claim fails == not (hypotenuse > 0 and -hypotenuse <= side <= hypotenuse)
+  claim if fails InvalidTriangle(refusal) {
+    refusal == InvalidTriangle { first: side, second: hypotenuse }
+  }
+
+  if not makes_right_triangle(side, hypotenuse) {
+    fail InvalidTriangle { first: side, second: hypotenuse }
+  }
+
+  if side == 0 { return hypotenuse }
+  if side.abs() == hypotenuse { return 0 }
+  rounded_root(difference_of_squares(hypotenuse, side.abs()), @plan.bits)
 }
 
 // Works as `acos` does. A bearing doesn't depend on its vector's scale, so nothing is divided.

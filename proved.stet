@@ -394,6 +394,7 @@ pub fn every_triangle_call_is_safe(trig: Cordic, a: Int, b: Int) {
 
   _ = trig.asin_ratio(a, b) catch _ {}
   _ = trig.acos_ratio(a, b) catch _ {}
+  _ = trig.remaining_side(a, b) catch _ {}
 }
 
 // The same for an Angle's own calls.

@@ -1,5 +1,5 @@
 // Square roots, found a bit at a time by shifts and subtractions.
-import ./plan { Bits }
+import ./plan { Bits, shift_rounded }
 import ./wide { headroom }
 
 // Returns the square roots of two numbers from 0 to 2 that have `bits` fraction bits. The roots
@@ -37,6 +37,15 @@ pub inline fn half_angle_roots(side: i128, hypotenuse: i128, bits: Bits) -> (Int
   half_sum = half_gap + (side << zeros)  // The whole sum might not fit.
   dropped = 123 - 2 * bits
   (wide_root(half_sum >> dropped, bits), wide_root(half_gap >> dropped, bits))
+}
+
+// Returns the top bits + 2 bits of a square root, rounded to the nearest whole number.
+pub inline fn rounded_root(square: i128, bits: Bits) -> Int {
+  proved require 0 < square < 1 << 126
+
+  zeros = (headroom(square) - 1) >> 1
+  root = wide_root((square << (2 * zeros)) >> (122 - 2 * bits), bits) << (61 - bits)
+  if zeros == 0 { root } else { shift_rounded(root, zeros) }
 }
 
 // Returns a square root of up to bits + 2 bits, rounded down. A thin triangle's angle is all in

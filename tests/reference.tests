@@ -47,18 +47,19 @@ pub fn rotated(x: Int, y: Int, units: u64) -> (i128, i128) {
 
 // How much of the promised 1/2 + length / 2^bits a coordinate or a length is off by. The half is
 // taken off first, since a float would lose a short vector's allowance beside it.
-fn share_of_allowance(found: Int, exact: i128, x: Int, y: Int, bits: Int) -> F64 {
+fn share_of_allowance(found: Int, exact: i128, length: F64, bits: Int) -> F64 {
   beyond_half = (i128(found) * (1 << 60) - exact).abs() - (1 << 59)
   if beyond_half < 0 { return 0.0 }
-  F64(beyond_half) / F64(1 << 60) / (F64(x).hypot(F64(y)) / F64(1 << bits))
+  F64(beyond_half) / F64(1 << 60) / (length / F64(1 << bits))
 }
 
 // The larger error in a turned vector's coordinates, as a share of what's allowed.
 pub fn rotation_error(x: Int, y: Int, units: u64, bits: Int, found: (Int, Int)) -> F64 {
   (true_x, true_y) = rotated(x, y, units)
+  size = F64(x).hypot(F64(y))
   max(
-    share_of_allowance(found.0, true_x, x, y, bits),
-    share_of_allowance(found.1, true_y, x, y, bits),
+    share_of_allowance(found.0, true_x, size, bits),
+    share_of_allowance(found.1, true_y, size, bits),
   )
 }
 
@@ -94,7 +95,7 @@ pub fn length(x: Int, y: Int) -> i128 { square_root(squared(x).add(squared(y)).s
 
 // The error in a length, as a share of what's allowed.
 pub fn length_error(x: Int, y: Int, bits: Int, found: Int) -> F64 {
-  share_of_allowance(found, length(x, y), x, y, bits)
+  share_of_allowance(found, length(x, y), F64(x).hypot(F64(y)), bits)
 }
 
 // Whether an answer for (x, y) could be beyond an Int and still be within the allowance.
@@ -115,6 +116,12 @@ fn quotient(n: Integer, divisor: Integer) -> Int {
 
 pub fn acos_ratio_error(side: Int, hypotenuse: Int, bits: Int, found_units: u64) -> F64 {
   wide_acos_error(Integer.from_int(side), Integer.from_int(hypotenuse), bits, found_units)
+}
+
+// The error in a right triangle's remaining side, as a share of what's allowed.
+pub fn remaining_side_error(side: Int, hypotenuse: Int, bits: Int, found: Int) -> F64 {
+  exact = square_root(squared(hypotenuse).sub(squared(side)).shl(120))
+  share_of_allowance(found, exact, F64(exact) / F64(1 << 60), bits)
 }
 
 fn is_near(units: u64, true_sin: i128, true_cos: i128) -> Bool {

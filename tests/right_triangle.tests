@@ -69,10 +69,46 @@ test "a hypotenuse of one() gives what asin and acos do" {
   }
 }
 
+fn has_good_remaining_side(trig: Cordic, side: Int, hypotenuse: Int) -> Bool {
+  found = trig.remaining_side(side, hypotenuse)
+  reference.remaining_side_error(side, hypotenuse, trig.bits(), found) < 1.0
+    and 0 <= found <= hypotenuse
+    and trig.remaining_side(-side, hypotenuse) == found
+    and trig.remaining_side(0, hypotenuse) == hypotenuse
+}
+
+test "a side and a hypotenuse give the remaining side" {
+  trig = Cordic.new(16)
+  expect trig.remaining_side(3, 5) == 4 and trig.remaining_side(-3, 5) == 4
+  expect trig.remaining_side(399_999, 400_000) == 894
+  expect trig.remaining_side(7, 7) == 0
+  expect trig.remaining_side(0, longest) == longest
+  expect Cordic.new(52).remaining_side(longest - 1, longest) == 4_294_967_296
+}
+
+test "every small right triangle has a good remaining side at the low accuracies" {
+  trig = Cordic.new(each(1..=8))
+  for hypotenuse in 1..=24 {
+    for side in 0..=hypotenuse { expect has_good_remaining_side(trig, side, hypotenuse) }
+  }
+}
+
+test "right triangles of any size and shape have a good remaining side at every accuracy" {
+  trig = Cordic.new(each(1..=52))
+  var rng = random.new(trig.bits())
+  for _ in 0..40 {
+    hypotenuse = samples.length(edit rng)
+    expect has_good_remaining_side(trig, samples.up_to(hypotenuse, edit rng), hypotenuse)
+  }
+
+  for side in [1, longest - 1, longest] { expect has_good_remaining_side(trig, side, longest) }
+}
+
 test "lengths that make no right triangle are refused" {
   trig = Cordic.new(each(1, 16, 52))
   lowest = Int.min_value()
   (first, second) = each((6, 5), (-6, 5), (0, 0), (3, -5), (lowest, longest), (lowest, lowest))
   expect trig.asin_ratio(first, second) fails InvalidTriangle { first, second, third: none }
   expect trig.acos_ratio(first, second) fails InvalidTriangle { first, second, third: none }
+  expect trig.remaining_side(first, second) fails InvalidTriangle { first, second, third: none }
 }
