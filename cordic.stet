@@ -9,9 +9,9 @@ import ./octant { Folded }
 import ./plan as plans { Bits, Plan, Steps, shift_rounded }
 import ./root { half_angle_roots, rounded_root, square_roots }
 import ./rotations { Descent }
-import ./triangle { makes_right_triangle }
+import ./triangle { makes_right_triangle, makes_triangle }
 import ./vector as vectors { Scale, magnitude }
-import ./wide { difference_of_squares }
+import ./wide { difference_of_squares, product }
 
 pub type Angle = angles.Angle
 pub type Vector = vectors.Vector
@@ -238,6 +238,25 @@ pub fn Cordic.remaining_side(self, side: Int, hypotenuse: Int) -> Int fails Inva
   if side == 0 { return hypotenuse }
   if side.abs() == hypotenuse { return 0 }
   rounded_root(difference_of_squares(hypotenuse, side.abs()), @plan.bits)
+}
+
+// Returns the angle from 0° to 180° between sides a and b, to within 2^-bits of a turn. They have
+// to be positive, and the opposite side from the size of their difference to their sum. Those two
+// ends and a right angle are exact.
+pub fn Cordic.corner(self, a: Int, b: Int, opposite: Int) -> Angle fails InvalidTriangle {
+  claim fails == not (a > 0 and b > 0 and max(a - b, b - a) <= opposite <= a + b)
+  claim if fails InvalidTriangle(refusal) {
+    refusal == InvalidTriangle { first: a, second: b, third: opposite }
+  }
+
+  if not makes_triangle(a, b, opposite) {
+    fail InvalidTriangle { first: a, second: b, third: opposite }
+  }
+
+  // The law of cosines, as 1 - (opposite² - (a - b)²) / 2ab. It's exact, so a thin triangle loses
+  // nothing.
+  whole = product(u64(max(a, b)), min(a, b)) << 1
+  @wide_acos(whole - difference_of_squares(opposite, (a - b).abs()), whole)
 }
 
 // Works as `acos` does. A bearing doesn't depend on its vector's scale, so nothing is divided.

@@ -16,3 +16,8 @@ InvalidTriangle is Shown {
 pub inline fn makes_right_triangle(side: Int, hypotenuse: Int) -> Bool {
   hypotenuse > 0 and magnitude(side) <= hypotenuse
 }
+
+// A triangle may be flat, and then its third side may be zero.
+pub inline fn makes_triangle(a: Int, b: Int, opposite: Int) -> Bool {
+  a > 0 and b > 0 and (a - b).abs() <= opposite and opposite - a <= b
+}

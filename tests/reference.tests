@@ -118,6 +118,11 @@ pub fn acos_ratio_error(side: Int, hypotenuse: Int, bits: Int, found_units: u64)
   wide_acos_error(Integer.from_int(side), Integer.from_int(hypotenuse), bits, found_units)
 }
 
+pub fn corner_error(a: Int, b: Int, opposite: Int, bits: Int, found_units: u64) -> F64 {
+  side = squared(a).add(squared(b)).sub(squared(opposite))
+  wide_acos_error(side, Integer.from_int(a).mul_int(b).mul_int(2), bits, found_units)
+}
+
 // The error in a right triangle's remaining side, as a share of what's allowed.
 pub fn remaining_side_error(side: Int, hypotenuse: Int, bits: Int, found: Int) -> F64 {
   exact = square_root(squared(hypotenuse).sub(squared(side)).shl(120))

@@ -27,6 +27,12 @@ pub fn length(edit rng: random.Rng) -> Int {
   size + up_to(size - 1, edit rng)
 }
 
+// Two positive lengths, the longer first. Many are nearly equal, or very unequal.
+pub fn two_sides(edit rng: random.Rng) -> (Int, Int) {
+  longer = length(edit rng)
+  (longer, 1 + up_to(longer - 1, edit rng))
+}
+
 // A number from zero to the limit. Many are on one of those ends, or close to it at some scale.
 pub fn up_to(limit: Int, edit rng: random.Rng) -> Int {
   shift = if rng.chance(0.4) { 0 } else { rng.below(limit.bit_width() + 1) }

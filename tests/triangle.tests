@@ -1,0 +1,84 @@
+import cordic { Cordic, InvalidTriangle, half_turn, quarter_turn, zero_angle }
+import random
+import ./reference
+import ./samples { extremes }
+
+const longest = Int.max_value()
+
+// Whether the corner is as accurate as promised, from 0° to 180°, without spare bits, and the same
+// with its sides swapped.
+fn has_good_corner(trig: Cordic, a: Int, b: Int, opposite: Int) -> Bool {
+  found = trig.corner(a, b, opposite)
+  reference.corner_error(a, b, opposite, trig.bits(), found.units) < 1.0
+    and found.units <= half_turn.units
+    and found.units % (u64(1) << (64 - max(trig.bits(), 2))) == 0
+    and trig.corner(b, a, opposite) == found
+}
+
+test "an arm's elbow is found from folded to straight" {
+  trig = Cordic.new(16)
+  expect trig.corner(250_000, 150_000, 100_000) == zero_angle
+  expect trig.corner(250_000, 150_000, 100_002).to_count(trig.one()) is 34 | 35
+  expect trig.corner(250_000, 150_000, 350_000).to_count(trig.one()) is 21_845 | 21_846
+  expect trig.corner(250_000, 150_000, 399_999).to_count(trig.one()) is 32_719 | 32_720
+  expect trig.corner(250_000, 150_000, 400_000) == half_turn
+}
+
+test "sides whose sum doesn't fit still give their corner" {
+  trig = Cordic.new(52)
+  (b, opposite) = each((longest, longest), (2, longest - 1))
+  marks = trig.corner(longest, b, opposite).to_count(trig.one())
+  expect marks is 750_599_937_895_082 | 750_599_937_895_083
+}
+
+test "right angles and flat triangles are exact at every accuracy" {
+  (trig, n) = (Cordic.new(each(1..=52)), each(1, 1_000_003, longest / 29))
+  expect trig.corner(3 * n, 4 * n, 5 * n) == quarter_turn
+  expect trig.corner(20 * n, 21 * n, 29 * n) == quarter_turn
+  expect trig.corner(9 * n, 9 * n, 0) == zero_angle
+  expect trig.corner(9 * n, 29 * n, 20 * n) == zero_angle
+  expect trig.corner(9 * n, 20 * n, 29 * n) == half_turn
+}
+
+test "at 1 bit, a corner that's nearly right goes to the nearer half turn" {
+  trig = Cordic.new(1)
+  expect trig.corner(3000, 4000, 4999) == zero_angle and trig.corner(3000, 4000, 5001) == half_turn
+}
+
+test "every small triangle has a good corner at the low accuracies" {
+  (trig, a) = (Cordic.new(each(1..=8)), each(1..=9))
+  for b in 1..=a {
+    for opposite in a - b..=a + b { expect has_good_corner(trig, a, b, opposite) }
+  }
+}
+
+test "triangles of any size and shape have a good corner at every accuracy" {
+  trig = Cordic.new(each(1..=52))
+  var rng = random.new(trig.bits())
+  for _ in 0..60 {
+    (a, b) = samples.two_sides(edit rng)
+    most = a + min(b, longest - a)
+    expect has_good_corner(trig, a, b, a - b + samples.up_to(most - (a - b), edit rng))
+  }
+}
+
+test "lengths that make no triangle have no corner" {
+  trig = Cordic.new(each(1, 16, 52))
+  (first, second, third) =
+    each((250_000, 150_000, 99_999), (250_000, 150_000, 400_001), (0, 5, 5), (5, 0, 5), (3, 4, -5))
+  expect trig.corner(first, second, third) fails InvalidTriangle {
+    first,
+    second,
+    third: some(third),
+  }
+}
+
+test "extreme lengths have a corner exactly when they make a triangle" {
+  trig = Cordic.new(each(1, 16, 52))
+  (a, b, c) = (each(extremes), each(extremes), each(extremes))
+  if a > 0 and b > 0 and i128(a) + b >= c and i128(a) + c >= b and i128(b) + c >= a {
+    expect has_good_corner(trig, a, b, c)
+  } else {
+    expect trig.corner(a, b, c) fails InvalidTriangle { .. }
+  }
+}
