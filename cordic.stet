@@ -6,7 +6,7 @@ must only panic explicitly
 
 import ./angle as angles
 import ./octant { Folded }
-import ./plan as plans { Bits, Plan, Steps, shift_rounded }
+import ./plan as plans { Bits, Plan, Steps, max_width, shift_rounded }
 import ./root { half_angle_roots, rounded_root, square_roots }
 import ./rotations { Descent }
 import ./triangle { makes_right_triangle, makes_triangle }
@@ -49,7 +49,8 @@ pub fn Cordic.new(bits: Int) -> Cordic fails UnsupportedAccuracy {
 
 pub fn Cordic.bits(self) -> Int { @plan.bits }
 
-// How many rotations a sine takes. No call takes more.
+// How many rotations a sine takes. Only `opposite_side` takes more, since it turns a vector and
+// then measures one.
 pub fn Cordic.steps(self) -> Int { @plan.steps }
 
 // How many extra bits the calculator keeps while it works.
@@ -257,6 +258,35 @@ pub fn Cordic.corner(self, a: Int, b: Int, opposite: Int) -> Angle fails Invalid
   // nothing.
   whole = product(u64(max(a, b)), min(a, b)) << 1
   @wide_acos(whole - difference_of_squares(opposite, (a - b).abs()), whole)
+}
+
+// Returns the side that's opposite a corner between sides a and b, which have to be positive. It's
+// off by less than 1/2 + perimeter / 2^bits. It's from the size of their difference to their sum,
+// and is exactly those at 0° and 180°.
+pub fn Cordic.opposite_side(self, a: Int, b: Int, corner: Angle) -> Int
+    fails InvalidTriangle | Overflow {
+  claim (fails InvalidTriangle(_)) == (a <= 0 or b <= 0)
+  claim if fails InvalidTriangle(refusal) { refusal == InvalidTriangle { first: a, second: b } }
+
+  if a <= 0 or b <= 0 { fail InvalidTriangle { first: a, second: b } }
+  (longer, shorter) = (max(a, b), min(a, b))
+  if corner == zero_angle { return longer - shorter }
+  if corner == half_turn { return longer.checked_add(shorter) else fail Overflow {} }
+  @span(longer, shorter, corner)
+}
+
+// Returns the distance between the far ends of two sides. It's the shorter that's turned, since a
+// turn's error grows with its vector. Both are scaled first, so that only the last rounding counts.
+internal fn Cordic.span(self, longer: Int, shorter: Int, corner: Angle) -> Int fails Overflow {
+  proved require 0 < shorter <= longer
+
+  scale = Scale.new(u64(longer), max_width)
+  (long, short) = (scale.load_magnitude(u64(longer)), scale.load_magnitude(u64(shorter)))
+  end = @from_polar(Polar { length: short, angle: corner })
+  distance = @length(Vector { x: long - end.x, y: end.y })
+
+  // No true side is beyond the sum or short of the difference, so these only take away error.
+  max(scale.unload(min(distance, long + short)), longer - shorter)
 }
 
 // Works as `acos` does. A bearing doesn't depend on its vector's scale, so nothing is divided.

@@ -387,7 +387,7 @@ pub fn every_call_is_safe(bits: Int, angle: Angle, vector: Vector, polar: Polar,
 }
 
 // The same for the calls that solve triangles.
-pub fn every_triangle_call_is_safe(trig: Cordic, a: Int, b: Int, c: Int) {
+pub fn every_triangle_call_is_safe(trig: Cordic, a: Int, b: Int, c: Int, angle: Angle) {
   claim never panics
   claim never allocates
   claim terminates
@@ -396,6 +396,7 @@ pub fn every_triangle_call_is_safe(trig: Cordic, a: Int, b: Int, c: Int) {
   _ = trig.acos_ratio(a, b) catch _ {}
   _ = trig.remaining_side(a, b) catch _ {}
   _ = trig.corner(a, b, c) catch _ {}
+  _ = trig.opposite_side(a, b, angle) catch _ {}
 }
 
 // The same for an Angle's own calls.

@@ -129,6 +129,25 @@ pub fn remaining_side_error(side: Int, hypotenuse: Int, bits: Int, found: Int) -
   share_of_allowance(found, exact, F64(exact) / F64(1 << 60), bits)
 }
 
+// The side that's opposite a corner, scaled by 2^60.
+fn opposite_side(a: Int, b: Int, units: u64) -> i128 {
+  (x, y) = rotated(b, 0, units)
+  square_root(Integer.from_i128((i128(a) << 60) - x).pow(2).add(Integer.from_i128(y).pow(2)))
+}
+
+// The error in an opposite side, as a share of what's allowed.
+pub fn opposite_side_error(a: Int, b: Int, units: u64, bits: Int, found: Int) -> F64 {
+  exact = opposite_side(a, b, units)
+  share_of_allowance(found, exact, F64(a) + F64(b) + F64(exact) / F64(1 << 60), bits)
+}
+
+// Whether it's beyond the largest Int, or within perimeter / 2^bits of it.
+pub fn opposite_side_may_overflow(a: Int, b: Int, units: u64, bits: Int) -> Bool {
+  exact = opposite_side(a, b, units)
+  perimeter = ((i128(a) + b) << 60) + exact
+  (exact + (perimeter >> bits)) >> 60 >= Int.max_value()
+}
+
 fn is_near(units: u64, true_sin: i128, true_cos: i128) -> Bool {
   (sin, cos) = sin_cos(units)
   (sin - true_sin).abs() < 1024 and (cos - true_cos).abs() < 1024

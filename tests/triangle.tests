@@ -1,4 +1,4 @@
-import cordic { Cordic, InvalidTriangle, half_turn, quarter_turn, zero_angle }
+import cordic { Angle, Cordic, InvalidTriangle, Overflow, half_turn, quarter_turn, zero_angle }
 import random
 import ./reference
 import ./samples { extremes }
@@ -80,5 +80,85 @@ test "extreme lengths have a corner exactly when they make a triangle" {
     expect has_good_corner(trig, a, b, c)
   } else {
     expect trig.corner(a, b, c) fails InvalidTriangle { .. }
+  }
+}
+
+fn opposite_or_none(trig: Cordic, a: Int, b: Int, corner: Angle) -> Int? {
+  trig.opposite_side(a, b, corner) catch Overflow(_) { return none }
+}
+
+// Whether the opposite side is symmetric, as accurate as promised and accepted back, or else is
+// refused with good reason.
+fn has_good_opposite_side(trig: Cordic, a: Int, b: Int, corner: Angle) -> Bool {
+  answer = opposite_or_none(trig, a, b, corner)
+  if opposite_or_none(trig, b, a, corner) != answer { return false }
+  if opposite_or_none(trig, a, b, corner.negated()) != answer { return false }
+  found = answer else return i128(a) + b > longest
+    and reference.opposite_side_may_overflow(a, b, corner.units, trig.bits())
+
+  reference.opposite_side_error(a, b, corner.units, trig.bits(), found) < 1.0
+    and (a - b).abs() <= found <= i128(a) + b
+    and has_good_corner(trig, a, b, found)
+}
+
+test "an arm's reach is found from its elbow" {
+  trig = Cordic.new(16)
+  reach = trig.opposite_side(250_000, 150_000, Angle.from_degrees(120))
+  expect 349_989 <= reach <= 350_011
+  expect trig.opposite_side(250_000, 150_000, Angle.from_degrees(-120)) == reach
+  expect trig.opposite_side(150_000, 250_000, Angle.from_degrees(120)) == reach
+  expect trig.opposite_side(250_000, 150_000, zero_angle) == 100_000
+  expect trig.opposite_side(250_000, 150_000, half_turn) == 400_000
+}
+
+test "the longest sides have an opposite side for as long as it fits" {
+  trig = Cordic.new(16)
+  expect trig.opposite_side(longest, longest, zero_angle) == 0
+  found = trig.opposite_side(longest, longest, Angle.from_degrees(30))
+  expect found / 1_000_000_000_000_000 == 4774
+  expect trig.opposite_side(longest, longest, quarter_turn) fails Overflow {}
+}
+
+test "a flat triangle's opposite side is exact at every accuracy" {
+  trig = Cordic.new(each(1..=52))
+  expect trig.opposite_side(2, longest, zero_angle) == longest - 2
+  expect trig.opposite_side(2, longest - 2, half_turn) == longest
+  expect trig.opposite_side(2, longest - 1, half_turn) fails Overflow {}
+}
+
+test "small sides have a good opposite side all around the circle" {
+  (trig, a) = (Cordic.new(each(1..=6)), each(1..=5))
+  for b in 1..=a {
+    for count in 0..=24 {
+      expect has_good_opposite_side(trig, a, b, Angle.from_count(count, 48))
+    }
+  }
+}
+
+test "sides of any size have a good opposite side at every accuracy" {
+  trig = Cordic.new(each(1..=52))
+  var rng = random.new(trig.bits())
+  for _ in 0..60 {
+    (a, b) = samples.two_sides(edit rng)
+    expect has_good_opposite_side(trig, a, b, Angle { units: samples.angle_units(edit rng) })
+  }
+}
+
+test "an opposite side next to the largest Int is good or fairly refused" {
+  trig = Cordic.new(each(1, 2, 3, 16, 51, 52))
+  (a, b) = each((longest, longest), (longest, 1), (longest - 9, 9), (1 << 62, (1 << 62) - 1))
+  tiny = Angle { units: 1 }
+  for corner in [tiny, Angle.from_degrees(60), quarter_turn, half_turn.minus(tiny)] {
+    expect has_good_opposite_side(trig, a, b, corner)
+  }
+}
+
+test "a side that isn't positive has no opposite side" {
+  (first, second) = each((-3, 4), (3, -4), (0, 4), (3, 0), (Int.min_value(), longest))
+  corner = each(zero_angle, quarter_turn, half_turn)
+  expect Cordic.new(16).opposite_side(first, second, corner) fails InvalidTriangle {
+    first,
+    second,
+    third: none,
   }
 }

@@ -14,7 +14,7 @@ export fn every_call(bits: Int, units: u64, x: Int, y: Int) -> u64
   inverses = trig.asin(y).plus(trig.acos(x))
   ratios = trig.asin_ratio(y, x).plus(trig.acos_ratio(polar.length, x))
   corner = trig.corner(x, y, polar.length)
-  sides = trig.remaining_side(y, x)
+  sides = trig.remaining_side(y, x) +% trig.opposite_side(x, y, angle)
   settings = trig.bits() +% trig.steps() +% trig.guard_bits() +% trig.one()
   quartered = vector.turned_by_quarters(Int.wrap(units))
   u64.wrap(sines +% lengths +% sides +% settings +% quartered.x +% quartered.y)
