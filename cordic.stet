@@ -278,7 +278,8 @@ pub fn Cordic.opposite_side(self, a: Int, b: Int, corner: Angle) -> Int
 // Returns the distance between the far ends of two sides. It's the shorter that's turned, since a
 // turn's error grows with its vector. Both are scaled first, so that only the last rounding counts.
 internal fn Cordic.span(self, longer: Int, shorter: Int, corner: Angle) -> Int fails Overflow {
-  proved require 0 < shorter <= longer
+  // A `proved require` would leave a guard on the shorter's shift, and that guard multiplies.
+  require 0 < shorter <= longer
 
   scale = Scale.new(u64(longer), max_width)
   (long, short) = (scale.load_magnitude(u64(longer)), scale.load_magnitude(u64(shorter)))
