@@ -19,7 +19,7 @@ check() {
     fail "the probe didn't build"
 
   seen=' '
-  set -- every_call
+  set -- every_call demo_pose
   while [ $# -gt 0 ]; do
     name=$1
     shift

@@ -1,6 +1,7 @@
 // Makes each call of a calculator or a Vector, for shifts_and_adds.sh to read the machine code of.
 import cordic { Angle, Cordic, Polar, Vector }
 import cordic { InvalidTriangle, OutOfRange, Overflow, UnsupportedAccuracy }
+import /demo/main as demo
 
 // Every answer goes into the result, so that the optimizer can't leave out a call.
 export fn every_call(bits: Int, units: u64, x: Int, y: Int) -> u64
@@ -19,4 +20,10 @@ export fn every_call(bits: Int, units: u64, x: Int, y: Int) -> u64
   quartered = vector.turned_by_quarters(Int.wrap(units))
   u64.wrap(sines +% lengths +% sides +% settings +% quartered.x +% quartered.y)
     +% bearings.plus(inverses).plus(ratios).plus(corner).units
+}
+
+// The demo's arm finds its pose without multiplying too.
+export fn demo_pose(x: Int, y: Int) -> u64 fails InvalidTriangle {
+  pose = demo.pose_for(Vector { x, y }) else return 0
+  pose.shoulder.plus(pose.elbow).units
 }
