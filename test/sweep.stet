@@ -70,6 +70,41 @@ fn every_short_vector(trig: Cordic) -> F64 {
   worst
 }
 
+fn every_short_right_triangle(trig: Cordic) -> F64 {
+  var worst = 0.0
+  for hypotenuse in 1..=256 {
+    for side in -hypotenuse..=hypotenuse {
+      (x, y) = (F64(side), F64(hypotenuse * hypotenuse - side * side).sqrt())
+      worst = max(worst, angle_error(trig, trig.acos_ratio(side, hypotenuse), y.atan2(x)))
+      worst = max(worst, angle_error(trig, trig.asin_ratio(side, hypotenuse), x.atan2(y)))
+      worst = max(worst, coordinate_error(trig, trig.remaining_side(side, hypotenuse), y, y))
+    }
+  }
+
+  worst
+}
+
+// Finds a triangle's corner, and then the side that's opposite that answer.
+fn triangle_error(trig: Cordic, a: Int, b: Int, c: Int) -> F64 {
+  corner = trig.corner(a, b, c)
+  true_corner = 2.0 * F64(c * c - (a - b).pow(2)).sqrt().atan2(F64((a + b).pow(2) - c * c).sqrt())
+  true_side = (F64(a) - F64(b) * radians(corner).cos()).hypot(F64(b) * radians(corner).sin())
+  perimeter = F64(a + b) + true_side
+  side_error = coordinate_error(trig, trig.opposite_side(a, b, corner), true_side, perimeter)
+  max(angle_error(trig, corner, true_corner), side_error)
+}
+
+fn every_short_triangle(trig: Cordic) -> F64 {
+  var worst = 0.0
+  for a in 1..=64 {
+    for b in 1..=a {
+      for c in a - b..=a + b { worst = max(worst, triangle_error(trig, a, b, c)) }
+    }
+  }
+
+  worst
+}
+
 fn random_inputs(trig: Cordic) -> F64 {
   var rng = random.new(trig.bits()), worst = 0.0
   for _ in 0..100_000 {
@@ -96,6 +131,8 @@ fn main() -> u8 {
     holds("every angle", 16, every_angle),
     holds("every sine", 20, every_sine),
     holds("every short vector", 40, every_short_vector),
+    holds("every short right triangle", 40, every_short_right_triangle),
+    holds("every short triangle", 40, every_short_triangle),
     holds("random inputs", 40, random_inputs),
   ]
 
