@@ -144,6 +144,8 @@ pub fn Cordic.atan(self, tangent: Int) -> Angle { @atan2(tangent, @one()) }
 // Returns a vector's length, which is off by less than 1/2 + length / 2^bits. A length along an
 // axis is exact.
 pub fn Cordic.length(self, vector: Vector) -> Int fails Overflow {
+  claim if succeeds { result >= 0 }
+
   folded = octant.fold_vector(vector)
   @length_after(folded, @descent(folded, @plan.length_steps()))
 }
@@ -283,8 +285,11 @@ internal fn Cordic.span(self, longer: Int, shorter: Int, corner: Angle) -> Int f
 
   scale = Scale.new(u64(longer), max_width)
   (long, short) = (scale.load_magnitude(u64(longer)), scale.load_magnitude(u64(shorter)))
+
+  // The scale leaves these three so much room that they never fail, as proofs/opposites.stet shows.
   end = @from_polar(Polar { length: short, angle: corner })
-  distance = @length(Vector { x: long - end.x, y: end.y })
+  across = long.checked_sub(end.x) else fail Overflow {}
+  distance = @length(Vector { x: across, y: end.y })
 
   // No true side is beyond the sum or short of the difference, so these only take away error.
   max(scale.unload(min(distance, long + short)), longer - shorter)

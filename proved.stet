@@ -6,6 +6,7 @@ import ./proofs/inverses
 import ./proofs/lengths
 import ./proofs/promises { is_good_coordinate, is_good_sine, is_good_vector, is_near_limit }
 import ./proofs/promises { is_good_bearing, may_not_fit, point, ticks }
+import ./proofs/ratios
 import ./proofs/rotated
 import ./proofs/sines
 import ./proofs/truth
@@ -15,6 +16,15 @@ spec fn eighths(count: Int) -> Angle {
   require 0 <= count < 8
 
   Angle { units: u64(count << 61) }
+}
+
+spec fn is_right_triangle(side: Int, hypotenuse: Int) -> Bool {
+  hypotenuse > 0 and -hypotenuse <= side <= hypotenuse
+}
+
+// No side is longer than the other two together.
+spec fn is_triangle(a: Int, b: Int, c: Int) -> Bool {
+  a > 0 and b > 0 and a <= b + c and b <= a + c and c <= a + b
 }
 
 pub proof fn sines_are_accurate(trig: Cordic, angle: Angle) {
@@ -366,6 +376,69 @@ pub proof fn a_length_along_an_axis_is_exact(trig: Cordic, n: Int) {
   } else {
     (trig.length(across) fails _) and (trig.length(up) fails _)
   }
+}
+
+pub proof fn a_ratios_two_angles_make_a_quarter_turn(trig: Cordic, side: Int, hypotenuse: Int) {
+  require is_right_triangle(side, hypotenuse)
+
+  claim trig.asin_ratio(side, hypotenuse).plus(trig.acos_ratio(side, hypotenuse)) == eighths(2)
+}
+
+pub proof fn negating_a_side_mirrors_its_triangle(trig: Cordic, side: Int, hypotenuse: Int) {
+  require is_right_triangle(side, hypotenuse)
+
+  claim trig.asin_ratio(-side, hypotenuse) == trig.asin_ratio(side, hypotenuse).negated()
+  claim trig.remaining_side(-side, hypotenuse) == trig.remaining_side(side, hypotenuse)
+}
+
+pub proof fn flat_right_triangles_are_exact(trig: Cordic, n: Int) {
+  require n > 0
+
+  claim trig.asin_ratio(0, n) == eighths(0) and trig.acos_ratio(0, n) == eighths(2)
+  claim trig.asin_ratio(n, n) == eighths(2) and trig.acos_ratio(n, n) == eighths(0)
+  claim trig.asin_ratio(-n, n) == eighths(6) and trig.acos_ratio(-n, n) == eighths(4)
+  claim trig.remaining_side(0, n) == n and trig.remaining_side(n, n) == 0
+}
+
+pub proof fn flat_and_right_corners_are_exact(trig: Cordic, a: Int, b: Int, c: Int) {
+  require is_triangle(a, b, c)
+
+  claim if c == max(a - b, b - a) { trig.corner(a, b, c) == eighths(0) }
+  claim if c * c == a * a + b * b { trig.corner(a, b, c) == eighths(2) }
+  claim if c == a + b { trig.corner(a, b, c) == eighths(4) }
+
+  ratios.what_corner_does(trig, a, b, c)
+}
+
+pub proof fn swapping_sides_keeps_their_corner(trig: Cordic, a: Int, b: Int, c: Int) {
+  require is_triangle(a, b, c)
+
+  claim trig.corner(b, a, c) == trig.corner(a, b, c)
+}
+
+pub proof fn flat_opposite_sides_are_exact(trig: Cordic, a: Int, b: Int) {
+  require a > 0 and b > 0
+
+  claim trig.opposite_side(a, b, eighths(0)) == max(a - b, b - a)
+  claim if a + b <= Int.max_value() {
+    trig.opposite_side(a, b, eighths(4)) == a + b
+  } else {
+    trig.opposite_side(a, b, eighths(4)) fails _
+  }
+}
+
+pub proof fn swapping_sides_keeps_the_opposite_one(trig: Cordic, a: Int, b: Int, corner: Angle) {
+  claim if trig.opposite_side(a, b, corner) returns found {
+    trig.opposite_side(b, a, corner) returns other and other == found
+  }
+}
+
+pub proof fn triangles_have_only_good_bits(trig: Cordic, a: Int, b: Int, c: Int) {
+  spec last_bit = 1 << (64 - max(trig.bits(), 2))
+
+  claim if trig.acos_ratio(a, b) returns found { found.units % last_bit == 0 }
+  claim if trig.asin_ratio(a, b) returns found { found.units % last_bit == 0 }
+  claim if trig.corner(a, b, c) returns found { found.units % last_bit == 0 }
 }
 
 // Makes each of a calculator's calls, with any arguments. A refusal doesn't skip the next one.

@@ -29,42 +29,124 @@ pub inline fn square_roots(a: Int, b: Int, bits: Bits) -> (Int, Int) {
 
 // Returns the square roots of hypotenuse + side and hypotenuse - side, both scaled by the same
 // factor. For a hypotenuse of 2^bits, they're just what `square_roots` gives.
-pub inline fn half_angle_roots(side: i128, hypotenuse: i128, bits: Bits) -> (Int, Int) {
+pub fn half_angle_roots(side: i128, hypotenuse: i128, bits: Bits) -> (Int, Int) {
   proved require 0 <= side < hypotenuse
 
+  spec up = 1 << headroom(hypotenuse)
+  spec down = 1 << (124 - 2 * bits)
+
+  claim 0 <= result.0 < 4 << bits and 0 <= result.1 < 4 << bits
+  claim is_root_of_ratio(result.0, (hypotenuse + side) * up, down)
+  claim is_root_of_ratio(result.1, (hypotenuse - side) * up, down)
+
   zeros = headroom(hypotenuse)
-  half_gap = ((hypotenuse << zeros) - (side << zeros)) >> 1
-  half_sum = half_gap + (side << zeros)  // The whole sum might not fit.
-  dropped = 123 - 2 * bits
-  (wide_root(half_sum >> dropped, bits), wide_root(half_gap >> dropped, bits))
+  proof mul_monotonic(side, hypotenuse, up)
+  (long, short) = (hypotenuse << zeros, side << zeros)
+  half_gap = (long - short) >> 1
+  half_sum = half_gap + short  // The whole sum might not fit.
+  prove down == 4 << (122 - 2 * bits)
+  (leading_root(half_sum >> 1, bits), leading_root(half_gap >> 1, bits))
 }
 
 // Returns the top bits + 2 bits of a square root, rounded to the nearest whole number.
-pub inline fn rounded_root(square: i128, bits: Bits) -> Int {
+pub fn rounded_root(square: i128, bits: Bits) -> Int {
   proved require 0 < square < 1 << 126
 
   zeros = (headroom(square) - 1) >> 1
-  root = wide_root((square << (2 * zeros)) >> (122 - 2 * bits), bits) << (61 - bits)
+  proof even_shift_fits(square, zeros)
+  root = leading_root(square << (2 * zeros), bits) << (61 - bits)
   if zeros == 0 { root } else { shift_rounded(root, zeros) }
+}
+
+pub proof fn even_shift_fits(square: i128, zeros: Int) {
+  require 0 < square < 1 << 126, zeros == (headroom(square) - 1) >> 1
+
+  claim 0 <= zeros <= 62 and 1 << 124 <= square << (2 * zeros) < 1 << 126
+
+  prove 0 <= zeros <= 62
+
+  shift_of_sum(2 * zeros, 1)
+  shift_of_sum(2 * zeros, 2)
+}
+
+// Returns the top bits + 2 of the 63 bits in a square root.
+pub fn leading_root(n: i128, bits: Bits) -> Int {
+  proved require 0 <= n < 1 << 126
+
+  claim 0 <= result < 4 << bits and is_root_of_ratio(result, n, 1 << (122 - 2 * bits))
+
+  top = n >> (122 - 2 * bits)
+  prove 0 <= top >> (bits + 2) < 4 << bits by { cases bits }
+  root = wide_root(top, bits)
+  proof root_of_quotient(root, n, 122 - 2 * bits)
+  root
+}
+
+proof fn root_of_quotient(root: Int, n: Int, count: Int) {
+  require 0 <= count <= 126, is_whole_root(root, n >> count)
+
+  claim is_root_of_ratio(root, n, 1 << count)
+
+  mul_monotonic(root * root, n >> count, 1 << count)
+  mul_monotonic((n >> count) + 1, (root + 1) * (root + 1), 1 << count)
 }
 
 // Returns a square root of up to bits + 2 bits, rounded down. A thin triangle's angle is all in
 // the low half of the square, which `square_roots` takes to be zeros. Here each step brings down
 // one of those bits, as in long division.
 fn wide_root(n: i128, bits: Bits) -> Int {
-  proved require 0 <= n < (4 << bits) * (4 << bits)
+  proved require 0 <= n >> (bits + 2) < 4 << bits
 
   claim 0 <= result < 4 << bits and is_whole_root(result, n)
 
-  low_bits = Int.wrap(n)
+  low_bits = u64.wrap(n)
   var partial = Partial { remainder: Int(n >> (bits + 2)) << 1 }, bit = 2 << bits
   for left in reverse 0..bits + 2 {
-    partial.remainder += (low_bits >> left) & 1
+    invariant bit == (1 << left) / 2
+    invariant partial.root + (1 << left) <= 4 << bits
+    invariant partial.is_toward(high_part(n, left), 1 << left) and partial.remainder % 2 == 0
+
+    digit = Int((low_bits >> left) & 1)
+    prove bit == 1 << left and 1 << (left + 1) == 2 * bit
+    proof bringing_down_a_bit(n, left)
+    proof trying_a_bit_closes_in(partial, high_part(n, left + 1), bit, digit)
+    partial.remainder += digit
     partial = partial.after_trying(bit)
     bit >>= 1
   }
 
   partial.root
+}
+
+// A number with its low bits cleared.
+spec fn high_part(n: Int, count: Int) -> Int {
+  opaque
+
+  require count >= 0
+
+  (n >> count) << count
+}
+
+proof fn bringing_down_a_bit(n: i128, place: Int) {
+  require 0 <= place < 54, n >= 0
+
+  spec digit = (u64.wrap(n) >> place) & 1
+
+  claim high_part(n, place) == high_part(n, place + 1) + (digit << place) by { cases place }
+}
+
+proof fn trying_a_bit_closes_in(partial: Partial, n: Int, bit: Int, digit: Int) {
+  require 0 <= digit <= 1, 0 < bit, partial.root + 2 * bit <= 1 << 54, partial.is_toward(n, 2 * bit)
+  require partial.remainder % 2 == 0
+
+  spec next = Partial { ..partial, remainder: partial.remainder + digit }.after_trying(bit)
+
+  claim next.is_toward(n + digit * bit, bit) and next.root <= partial.root + bit
+}
+
+// Whether this is the square root of n / divisor, rounded down.
+pub spec fn is_root_of_ratio(root: Int, n: Int, divisor: Int) -> Bool {
+  root * root * divisor <= n < (root + 1) * (root + 1) * divisor
 }
 
 pub spec fn is_whole_root(root: Int, n: Int) -> Bool { root * root <= n < (root + 1) * (root + 1) }

@@ -106,6 +106,8 @@ pub spec fn after_descending(plan: Plan, start: Registers, done: Int, last: Int)
   require 0 <= done, last <= max_steps
   decreases last
 
+  claim result.x >= start.x
+
   if last <= done { return start }
   Registers { x, y, angle } = after_descending(plan, start, done, last - 1)
   (dx, dy, turn) = (y >> last, x >> last, plan.step_angles[last])
@@ -131,6 +133,8 @@ proof fn mask_gives_a_sign(n: Int, x: Int, y: Int, turn: Int, i: Int) {
 pub spec fn excess_of(n: Int, width: Int, count: Int) -> Int {
   require count <= excess_shifts.size
   decreases count
+
+  claim if n >= 0 and count >= 0 { result <= n - (n >> count) }
 
   if count <= 0 { return 0 }
   shift = excess_shifts[count - 1]

@@ -7,7 +7,22 @@ pub inline fn headroom(n: i128) -> Int {
   claim 0 <= result <= 126 and 1 << 126 <= n << result < 1 << 127
 
   high = u64(n >> 64)
-  if high == 0 { u64(n).leading_zeros() + 63 } else { high.leading_zeros() - 1 }
+  width = if high == 0 { u64(n).bit_width() } else { high.bit_width() + 64 }
+  prove 1 <= width <= 127
+  prove 1 << (width - 1) <= n < 1 << width by { cases width }
+  proof top_bit_moves_up(n, width)
+  127 - width
+}
+
+proof fn top_bit_moves_up(n: Int, width: Int) {
+  require 1 <= width <= 127, 1 << (width - 1) <= n < 1 << width
+
+  claim 1 << 126 <= n << (127 - width) < 1 << 127
+
+  shift_of_sum(width - 1, 127 - width)
+  shift_of_sum(width, 127 - width)
+  mul_monotonic(1 << (width - 1), n, 1 << (127 - width))
+  mul_monotonic(n + 1, 1 << width, 1 << (127 - width))
 }
 
 // Returns the exact product, with an addition for each bit of the second factor.
@@ -20,7 +35,11 @@ pub fn product(long: u64, short: Int) -> i128 {
   for place in reverse 0..short.bit_width() {
     invariant total == long * (short >> place)
 
-    total += total + if ((short >> place) & 1) == 1 { long } else { 0 }
+    addend = if ((short >> place) & 1) == 1 { long } else { 0 }
+    prove short >> place == 2 * (short >> (place + 1)) + ((short >> place) & 1)
+    prove 2 * total + addend == long * (short >> place)
+    prove 0 <= total and 2 * total + addend < 1 << 127
+    total += total + addend
   }
 
   total
