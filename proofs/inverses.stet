@@ -1,98 +1,21 @@
-// Why arccosines and arcsines are as accurate as promised. The package finds half the angle, from a
-// vector of two square roots. Squaring that vector doubles its angle, and gives the wanted point.
+// Why arccosines and arcsines are as accurate as promised. The hard part is in halves.stet.
+import ../angle { Angle }
 import ../cordic { Cordic }
 import ../octant { Octant }
-import ../plan { Plan, guard_bits_for }
+import ../plan { Plan }
 import ../root as code_roots { is_whole_root, square_roots }
 import ./aims { aim_in_mirror, aim_more_loosely, aims, bulk, is_same_angle, tolerance }
-import ./descent { axis_error, landing, rounded, swept }
-import ./plane { Point, abs, on_axis, squares_keep_order }
+import ./descent
+import ./halves { Ratio, doubled, spare, target_is_on_circle }
+import ./plane { Point, abs, squares_keep_order }
 import ./promises { is_good_bearing }
 import ./quarters { unfolded }
 import ./steps { descended }
-import ./table { right_angle, tick_arc }
+import ./table { right_angle }
 import ./truth { fine, length, on_circle, root, swapped }
-import ./turns { chain, multiply, turns }
 import ./scaling
 
-// Whether these are the roots of 1 + c and 1 - c, scaled by 2 * one and rounded down.
-spec fn are_roots(roots: Point, c: Int, one: Int) -> Bool {
-  roots.x >= 0
-    and roots.y >= 0
-    and is_whole_root(roots.x, 4 * one * (one + c))
-    and is_whole_root(roots.y, 4 * one * (one - c))
-}
-
-proof fn roots_are_small(roots: Point, c: Int, one: Int) {
-  require 0 < c < one, are_roots(roots, c, one)
-
-  claim roots.length_squared() <= 8 * one * one
-  claim roots.y <= roots.x <= 3 * one and roots.x + roots.y <= 4 * one
-}
-
-proof fn product_of_roots(roots: Point, c: Int, one: Int) {
-  require 0 < c < one, are_roots(roots, c, one)
-
-  spec (a, b, height) = (roots.x, roots.y, on_circle(c, one).y)
-
-  claim a * b * fine <= 4 * one * (height + 1) and 4 * one * height <= (a + 1) * (b + 1) * fine
-
-  (above, below) = (4 * one * (one + c), 4 * one * (one - c))
-  square = (one * one - c * c) * fine * fine
-  squares_keep_order(c, one)
-  product_grows(a * a, b * b, above, below)
-  product_grows(above, below, (a + 1) * (a + 1), (b + 1) * (b + 1))
-  mul_monotonic(height * height, square, one * one)
-  squares_keep_order(a * b * fine, 4 * one * (height + 1))
-  squares_keep_order(4 * one * height, (a + 1) * (b + 1) * fine)
-}
-
-proof fn square_is_near_target(roots: Point, c: Int, one: Int) {
-  require 0 < c < one <= 1 << 52, are_roots(roots, c, one)
-
-  spec gap = roots.times(roots).scaled(fine).minus(on_circle(c, one).scaled(8 * one))
-
-  claim gap.is_within((10 * one + 2) * fine)
-
-  roots_are_small(roots, c, one)
-  product_of_roots(roots, c, one)
-  squares_keep_order(gap.x, 6 * one * fine)
-  squares_keep_order(gap.y, (8 * one + 2) * fine)
-}
-
-proof fn squaring_doubles(from: Point, size: Int, angle: Int, along: Int, error: Int, most: Int) {
-  require from.is_within(size), along >= 0, turns(from, angle, on_axis(along), error), error <= most
-
-  claim turns(from.times(from), 2 * angle, on_axis(along * along), error * (2 * size + most))
-
-  (to, middle) = (on_axis(along), from.scaled(along))
-  turns.keeps_length(from, angle, to, error, size)
-  multiply(from, angle, to, error, from, size)
-  multiply(from, angle, to, error, to, size + most)
-  chain(from.times(from), angle, middle, angle, to.times(to), error * size, error * (size + most))
-}
-
-proof fn target_is_on_circle(c: Int, one: Int, factor: Int) {
-  require 0 <= c <= one, one > 0, factor > 0
-
-  claim bulk(on_circle(c, one).scaled(factor)) >= (one * fine - 2) * factor
-
-  (target, radius) = (on_circle(c, one), one * fine)
-  squares_keep_order(target.y, radius)
-  mul_monotonic((radius - 2) * (radius - 2), target.length_squared(), factor * factor)
-  squares_keep_order((radius - 2) * factor, bulk(target.scaled(factor)))
-}
-
-// What the roots are multiplied by to fill the registers, and so how much their square is scaled
-// up.
-spec fn spare(bits: Int, width: Int) -> Int {
-  require 1 <= bits <= 52, bits + 6 <= width <= 61
-
-  claim result > 0
-
-  1 << (width - bits - 2)
-}
-
+// How much the square of the roots is scaled up, once they fill the registers.
 spec fn zoom(bits: Int, width: Int) -> Int {
   require 1 <= bits <= 52, bits + 6 <= width <= 61
 
@@ -101,148 +24,71 @@ spec fn zoom(bits: Int, width: Int) -> Int {
   (8 << bits) * spare(bits, width) * spare(bits, width)
 }
 
-// The length of the vector of roots, in the registers.
-spec fn size_at(width: Int) -> Int {
-  require 1 <= width <= 61
-
-  (1415 << (width - 1)) / 1000 + 1
-}
-
-// The loop's error has to be under a twelfth of that. It limits the error's own square.
-spec fn loop_limit(width: Int) -> Int {
-  require 1 <= width <= 61
-
-  size_at(width) * (fine / 12)
-}
-
-spec fn worst_error(bits: Int, width: Int) -> Int {
-  require 1 <= bits <= 52, bits + 6 <= width <= 61
-
-  in_loop = axis_error(width, bits + 2).at(size_at(width))
-  from_roots = ((10 << bits) + 2) * fine * fine * spare(bits, width) * spare(bits, width)
-  in_loop * (2 * size_at(width) * fine + loop_limit(width)) + from_roots
-}
-
-// The share that's left for the errors, once the rounding has had its half.
-spec fn allowance(bits: Int) -> Int {
-  require 1 <= bits <= 52
-
-  tolerance(bits) - (tick_arc << (65 - bits))
-}
-
-spec fn is_within_budget(bits: Int) -> Bool {
-  require 3 <= bits <= 52
-
-  width = bits + guard_bits_for(bits + 2)
-  bits + 6 <= width <= 61
-    and allowance(bits) >= 0
-    and axis_error(width, bits + 2).at(size_at(width)) <= loop_limit(width)
-    and worst_error(bits, width) <= ((fine << bits) - 2) * zoom(bits, width) * allowance(bits)
-}
-
-proof fn every_accuracy_is_within_budget() {
-  claim every bits in 3..53 { is_within_budget(bits) }
-}
-
-spec fn roots_of(plan: Plan, c: Int) -> Point {
+pub spec fn roots_of(plan: Plan, c: Int) -> Point {
   Point {
     x: root((4 << plan.bits) * ((1 << plan.bits) + c)),
     y: root((4 << plan.bits) * ((1 << plan.bits) - c)),
   }
 }
 
-spec fn start_for(plan: Plan, c: Int) -> Point {
-  roots_of(plan, c).scaled(spare(plan.bits, plan.width))
-}
-
 spec fn target_for(plan: Plan, c: Int) -> Point {
   on_circle(c, 1 << plan.bits).scaled(zoom(plan.bits, plan.width))
 }
 
-proof fn start_fits(plan: Plan, c: Int) {
+spec fn ratio_for(plan: Plan, c: Int) -> Ratio {
   require 0 < c < 1 << plan.bits
 
-  spec start = start_for(plan, c)
-
-  claim are_roots(roots_of(plan, c), c, 1 << plan.bits)
-  claim 0 <= start.y <= start.x and start.is_within(size_at(plan.width))
-
-  (roots, one, factor) = (roots_of(plan, c), 1 << plan.bits, spare(plan.bits, plan.width))
-  mul_monotonic(roots.y, roots.x, factor)
-  mul_monotonic(roots.length_squared(), 8 * one * one, factor * factor)
-  squares_keep_order(2830 * one * factor, 1000 * size_at(plan.width))
-}
-
-proof fn before_rounding(plan: Plan, c: Int) {
-  require 0 < c < 1 << plan.bits, plan.bits >= 3, is_within_budget(plan.bits)
-
-  spec start = start_for(plan, c)
-  spec (x, angle) = (landing(plan, start, plan.steps).x, swept(plan, start, plan.steps))
-  spec error = worst_error(plan.bits, plan.width)
-
-  claim turns(target_for(plan, c).scaled(fine), -2 * angle, on_axis(x * x), error)
-
-  (roots, one, factor) = (roots_of(plan, c), 1 << plan.bits, spare(plan.bits, plan.width))
-  (size, from) = (size_at(plan.width), start.scaled(fine))
-  in_loop = axis_error(plan.width, plan.steps).at(size)
-  start_fits(plan, c)
-  descent.lands_on_axis(plan, start, size, plan.steps)
-  squaring_doubles(from, size * fine, -angle, x, in_loop, loop_limit(plan.width))
-
-  square_is_near_target(roots, c, one)
-  gap = roots.times(roots).scaled(fine).minus(on_circle(c, one).scaled(8 * one))
-  (limit, to) = ((10 * one + 2) * fine, target_for(plan, c).scaled(fine))
-  plane.scale_cancels(gap, limit, fine * factor * factor)
-  prove from.times(from).minus(to) == gap.scaled(fine * factor * factor)
-  doubled = in_loop * (2 * size * fine + loop_limit(plan.width))
-  turns.move_start(
-    from.times(from),
-    -2 * angle,
-    on_axis(x * x),
-    doubled,
-    to,
-    limit * (fine * factor * factor),
-  )
+  Ratio { side: c, hypotenuse: 1 << plan.bits, up: 4 << plan.bits, down: 1 }
 }
 
 // The answer for a cosine from 0 to 1, in ticks, and a place on the axis that it leads to.
 spec fn answer(plan: Plan, c: Int) -> Int {
   if c == 0 { return right_angle }
   if c == 1 << plan.bits { return 0 }
-  rounded(plan, 2 * descended(plan, start_for(plan, c), plan.steps).angle)
+  doubled(plan, roots_of(plan, c))
 }
 
 spec fn is_coarse(plan: Plan, c: Int) -> Bool { c == 0 or c == 1 << plan.bits or plan.bits <= 2 }
 
 spec fn place(plan: Plan, c: Int) -> Int {
-  (target, x) = (target_for(plan, c), landing(plan, start_for(plan, c), plan.steps).x)
-  if not is_coarse(plan, c) { return x * x }
+  require 0 <= c <= 1 << plan.bits
+
+  if not is_coarse(plan, c) {
+    return halves.place(plan, ratio_for(plan, c), roots_of(plan, c))
+  }
+
+  target = target_for(plan, c)
   (if answer(plan, c) == 0 { target.x } else { target.y }) * fine
 }
 
 proof fn between_the_axes(plan: Plan, c: Int) {
   require 0 < c < 1 << plan.bits, plan.bits >= 3
 
-  claim aims(target_for(plan, c), answer(plan, c), place(plan, c), tolerance(plan.bits))
+  claim aims(target_for(plan, c), answer(plan, c), place(plan, c), tolerance(plan.bits) + 8)
 
-  (start, target, share) = (start_for(plan, c), target_for(plan, c), allowance(plan.bits))
-  (angle, factor) = (2 * swept(plan, start, plan.steps), zoom(plan.bits, plan.width))
-  every_accuracy_is_within_budget()
-  before_rounding(plan, c)
-  target_is_on_circle(c, 1 << plan.bits, factor)
-  mul_monotonic(((fine << plan.bits) - 2) * factor, bulk(target), share)
-  aims.aim_of(target, angle, place(plan, c), worst_error(plan.bits, plan.width), share)
-  descent.rounding_adds_a_half(plan, 2 * descended(plan, start, plan.steps).angle)
-  aims.aim_nearby(target, angle, place(plan, c), share, answer(plan, c), 1 << (65 - plan.bits))
+  halves.doubled_bearing_aims(plan, ratio_for(plan, c), roots_of(plan, c))
+  prove ratio_for(plan, c).enlarged(spare(plan.bits, plan.width)).target() == target_for(plan, c)
+  share = tolerance(plan.bits)
+  aim_more_loosely(target_for(plan, c), answer(plan, c), place(plan, c), share, share + 8)
 }
 
-// With 1 or 2 bits there are four cosines between 0 and 1, and each rounds to an axis.
+// With 1 or 2 bits, every answer is on an axis.
+pub proof fn coarse_roots(plan: Plan, roots: Point) {
+  require 0 <= roots.y, plan.bits == 2
+
+  claim doubled(plan, roots) == 0 or doubled(plan, roots) == right_angle
+}
+
 proof fn coarse_answers(plan: Plan, c: Int) {
   require 0 < c < 1 << plan.bits, plan.bits <= 2
 
-  claim answer(plan, c) == 0 or answer(plan, c) == right_angle
+  claim answer(plan, c) == 0 or (plan.bits == 2 and answer(plan, c) == right_angle)
 
-  start_fits(plan, c)
+  if plan.bits == 2 {
+    coarse_roots(plan, roots_of(plan, c))
+  } else {
+    prove roots_of(plan, c) == Point { x: 4, y: 2 }
+  }
 }
 
 // Whether both coordinates of the target are small enough for either axis to be a good bearing.
@@ -280,20 +126,20 @@ proof fn near_an_axis(plan: Plan, c: Int) {
   }
 }
 
-proof fn roots_are_unique(found: Int, n: Int) {
+pub proof fn roots_are_unique(found: Int, n: Int) {
   require found >= 0, is_whole_root(found, n)
 
   claim found == root(n)
 }
 
 // The rest of this file ties all that to the code.
-proof fn what_square_roots_do(plan: Plan, c: Int) {
+pub proof fn what_square_roots_do(plan: Plan, c: Int) {
   require 0 < c < 1 << plan.bits
 
-  spec (one, spare_bits) = (1 << plan.bits, plan.guard_bits() - 2)
+  spec one = 1 << plan.bits
 
   claim if square_roots(one + c, one - c, plan.bits) returns (x, y) {
-    Point { x: x << spare_bits, y: y << spare_bits } == start_for(plan, c)
+    Point { x, y } == roots_of(plan, c)
   }
 
   if square_roots(one + c, one - c, plan.bits) returns (x, y) {
@@ -309,18 +155,45 @@ proof fn half_angle_fits(plan: Plan, start: Point) {
   prove steps.half_unit(plan.width) >= 2
 }
 
-proof fn what_acute_acos_does(trig: Cordic, c: Int) {
-  require 0 < c < trig.one()
+pub proof fn what_doubled_bearing_does(trig: Cordic, x: Int, y: Int) {
+  require 0 <= x < 4 << trig.bits(), 0 <= y < 4 << trig.bits()
 
-  spec half = descended(trig.plan, start_for(trig.plan, c), trig.plan.steps).angle
+  spec angle = doubled(trig.plan, Point { x, y })
 
-  claim if trig.acute_acos(c) returns found { found == trig.rounded_angle(2 * half) }
+  claim if trig.bits() >= 2 { abs(angle) < 2 * right_angle }
+  claim if abs(angle) < 2 * right_angle { is_same_angle(trig.doubled_bearing(x, y), angle) }
 
-  what_square_roots_do(trig.plan, c)
-  half_angle_fits(trig.plan, start_for(trig.plan, c))
+  (plan, spare_bits) = (trig.plan, trig.guard_bits() - 2)
+  start = Point { x, y }.scaled(spare(plan.bits, plan.width))
+  half = descended(plan, start, plan.steps).angle
+  half_angle_fits(plan, start)
+  prove start == Point { x: x << spare_bits, y: y << spare_bits }
+  prove trig.doubled_bearing(x, y) == trig.rounded_angle(2 * half)
+  descent.what_rounding_does(trig, 2 * half)
+  descent.rounding_adds_a_half(plan, 2 * half)
+  descent.sweep_is_limited(plan, start, plan.steps)
+  if plan.bits == 2 { coarse_roots(plan, Point { x, y }) }
 }
 
-spec fn mirrors_for(value: Int) -> Octant {
+pub proof fn what_acute_acos_does(trig: Cordic, c: Int) {
+  require 0 < c < trig.one()
+
+  spec angle = answer(trig.plan, c)
+
+  claim if trig.acute_acos(c) returns found {
+    abs(angle) < 2 * right_angle and is_same_angle(found, angle)
+  }
+
+  claim if trig.bits() == 1 and trig.acute_acos(c) returns found { found.units == 0 }
+
+  what_square_roots_do(trig.plan, c)
+  if trig.bits() <= 2 { coarse_answers(trig.plan, c) }
+  if square_roots(trig.one() + c, trig.one() - c, trig.plan.bits) returns (x, y) {
+    what_doubled_bearing_does(trig, x, y)
+  }
+}
+
+pub spec fn mirrors_for(value: Int) -> Octant {
   Octant { flips_y: false, flips_x: value < 0, swaps: false }
 }
 
@@ -332,34 +205,7 @@ proof fn what_inverses_do(trig: Cordic, value: Int) {
   claim is_same_angle(trig.acos(value), angle)
     and is_same_angle(trig.asin(value), right_angle - angle)
 
-  (plan, c) = (trig.plan, abs(value))
-  if 0 < c < trig.one() {
-    half = descended(plan, start_for(plan, c), plan.steps).angle
-    what_acute_acos_does(trig, c)
-    half_angle_fits(plan, start_for(plan, c))
-    descent.what_rounding_does(trig, 2 * half)
-    descent.rounding_adds_a_half(plan, 2 * half)
-    descent.sweep_is_limited(plan, start_for(plan, c), plan.steps)
-    if plan.bits <= 2 { coarse_answers(plan, c) }
-    prove abs(answer(plan, c)) < 2 * right_angle
-  }
-}
-
-proof fn any_value_aims(plan: Plan, value: Int) {
-  require abs(value) <= 1 << plan.bits
-
-  spec (target, along) = (target_for(plan, value), place(plan, abs(value)))
-  spec angle = unfolded(answer(plan, abs(value)), mirrors_for(value))
-
-  claim aims(target, angle, along, tolerance(plan.bits) + 100)
-  claim aims(swapped(target), right_angle - angle, along, tolerance(plan.bits) + 100)
-
-  (c, share) = (abs(value), tolerance(plan.bits))
-  if is_coarse(plan, c) { near_an_axis(plan, c) } else { between_the_axes(plan, c) }
-
-  aims.aim_unfolded(target_for(plan, c), answer(plan, c), along, share + 8, mirrors_for(value))
-  aim_in_mirror(target, angle, along, share + 32, 1)
-  aim_more_loosely(swapped(target), right_angle - angle, along, share + 40, share + 100)
+  if 0 < abs(value) < trig.one() { what_acute_acos_does(trig, abs(value)) }
 }
 
 proof fn target_is_long(value: Int, one: Int, factor: Int) {
@@ -374,6 +220,38 @@ proof fn target_is_long(value: Int, one: Int, factor: Int) {
   scaling.length_is_right(target)
 }
 
+// A good aim for a side's magnitude gives both of the side's angles, whatever its sign.
+pub proof fn both_are_good(
+  side: Int,
+  hypotenuse: Int,
+  factor: Int,
+  acute: Int,
+  along: Int,
+  acos: Angle,
+  asin: Angle,
+  bits: Int,
+) {
+  spec (target, angle) = (on_circle(side, hypotenuse), unfolded(acute, mirrors_for(side)))
+
+  require 1 <= bits <= 52, abs(side) <= hypotenuse, hypotenuse > 0, factor > 0
+  require aims(on_circle(abs(side), hypotenuse).scaled(factor), acute, along, tolerance(bits) + 8)
+  require is_same_angle(acos, angle), is_same_angle(asin, right_angle - angle)
+
+  claim is_good_bearing(acos, target, bits) and is_good_bearing(asin, swapped(target), bits)
+
+  (large, share) = (target.scaled(factor), tolerance(bits))
+  folded = on_circle(abs(side), hypotenuse).scaled(factor)
+  aims.aim_unfolded(folded, acute, along, share + 8, mirrors_for(side))
+  prove aims.unfolded_point(folded, mirrors_for(side)) == large
+  aim_more_loosely(large, angle, along, share + 32, share + 100)
+  aim_in_mirror(large, angle, along, share + 32, 1)
+  aim_more_loosely(swapped(large), right_angle - angle, along, share + 40, share + 100)
+
+  target_is_long(side, hypotenuse, factor)
+  aims.aim_is_good(target, factor, acos, angle, along, bits)
+  aims.aim_is_good(swapped(target), factor, asin, right_angle - angle, along, bits)
+}
+
 pub proof fn of_any_value(trig: Cordic, value: Int) {
   require -trig.one() <= value <= trig.one()
 
@@ -382,16 +260,12 @@ pub proof fn of_any_value(trig: Cordic, value: Int) {
   claim is_good_bearing(trig.acos(value), target, trig.bits())
   claim is_good_bearing(trig.asin(value), swapped(target), trig.bits())
 
-  (plan, factor) = (trig.plan, zoom(trig.plan.bits, trig.plan.width))
-  (angle, along) = (unfolded(answer(plan, abs(value)), mirrors_for(value)), place(plan, abs(value)))
-  any_value_aims(plan, value)
-  what_inverses_do(trig, value)
-  target_is_long(value, 1 << plan.bits, factor)
-  if trig.acos(value) returns found {
-    aims.aim_is_good(target, factor, found, angle, along, plan.bits)
-  }
+  (plan, c, factor) = (trig.plan, abs(value), zoom(trig.plan.bits, trig.plan.width))
+  (acute, along) = (answer(plan, c), place(plan, c))
+  if is_coarse(plan, c) { near_an_axis(plan, c) } else { between_the_axes(plan, c) }
 
-  if trig.asin(value) returns found {
-    aims.aim_is_good(swapped(target), factor, found, right_angle - angle, along, plan.bits)
+  what_inverses_do(trig, value)
+  if trig.acos(value) returns acos and trig.asin(value) returns asin {
+    both_are_good(value, 1 << plan.bits, factor, acute, along, acos, asin, plan.bits)
   }
 }
