@@ -5,7 +5,7 @@ import ./proofs/counts
 import ./proofs/inverses
 import ./proofs/lengths
 import ./proofs/promises { is_good_coordinate, is_good_sine, is_good_vector, is_near_limit }
-import ./proofs/promises { is_good_bearing, may_not_fit, point, ticks }
+import ./proofs/promises { is_good_angle, is_good_bearing, may_not_fit, point, ticks }
 import ./proofs/ratios
 import ./proofs/rotated
 import ./proofs/sines
@@ -376,6 +376,38 @@ pub proof fn a_length_along_an_axis_is_exact(trig: Cordic, n: Int) {
   } else {
     (trig.length(across) fails _) and (trig.length(up) fails _)
   }
+}
+
+pub proof fn angles_of_a_ratio_are_accurate(trig: Cordic, side: Int, hypotenuse: Int) {
+  require is_right_triangle(side, hypotenuse)
+
+  spec target = truth.on_circle(side, hypotenuse)
+
+  claim is_good_angle(trig.acos_ratio(side, hypotenuse), target, trig.bits())
+  claim is_good_angle(trig.asin_ratio(side, hypotenuse), truth.swapped(target), trig.bits())
+
+  ratios.of_any_ratio(trig, side, hypotenuse)
+}
+
+// The true corner is the one that the law of cosines gives.
+pub proof fn corners_are_accurate(trig: Cordic, a: Int, b: Int, c: Int) {
+  require is_triangle(a, b, c)
+
+  spec (side, hypotenuse) = (a * a + b * b - c * c, 2 * a * b)
+
+  claim is_good_angle(trig.corner(a, b, c), truth.on_circle(side, hypotenuse), trig.bits())
+
+  ratios.what_corner_does(trig, a, b, c)
+  ratios.of_any_ratio(trig, side, hypotenuse)
+}
+
+pub proof fn a_hypotenuse_of_one_gives_what_the_inverses_do(trig: Cordic, value: Int) {
+  require -trig.one() <= value <= trig.one()
+
+  claim trig.acos_ratio(value, trig.one()) == trig.acos(value)
+  claim trig.asin_ratio(value, trig.one()) == trig.asin(value)
+
+  if 0 < value.abs() < trig.one() { ratios.one_gives_what_acos_does(trig, value.abs()) }
 }
 
 pub proof fn a_ratios_two_angles_make_a_quarter_turn(trig: Cordic, side: Int, hypotenuse: Int) {

@@ -62,3 +62,15 @@ pub spec fn is_good_bearing(found: Angle, target: Point, bits: Int) -> Bool {
   last_bit = 1 << (66 - max(bits, 2))
   left.x > 0 and 1000 * abs(left.y) * fine <= 999 * length(target) * sine(last_bit)
 }
+
+// The same promise for a triangle's angle. At 1 or 2 bits that's an axis, which can be off by all
+// but a sliver of a quarter turn. A coordinate's sign shows that exactly, with nothing in hand.
+pub spec fn is_good_angle(found: Angle, target: Point, bits: Int) -> Bool {
+  require 1 <= bits <= 52
+
+  if bits > 2 { return is_good_bearing(found, target, bits) }
+  (found.units == 0 and target.x > 0)
+    or (found.units == 1 << 62 and target.y > 0)
+    or (found.units == 2 << 62 and target.x < 0)
+    or (found.units == 3 << 62 and target.y < 0)
+}
