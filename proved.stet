@@ -7,6 +7,7 @@ import ./proofs/lengths
 import ./proofs/promises { is_good_coordinate, is_good_sine, is_good_vector, is_near_limit }
 import ./proofs/promises { is_good_angle, is_good_bearing, may_not_fit, point, ticks }
 import ./proofs/ratios
+import ./proofs/remaining
 import ./proofs/rotated
 import ./proofs/sines
 import ./proofs/truth
@@ -387,6 +388,17 @@ pub proof fn angles_of_a_ratio_are_accurate(trig: Cordic, side: Int, hypotenuse:
   claim is_good_angle(trig.asin_ratio(side, hypotenuse), truth.swapped(target), trig.bits())
 
   ratios.of_any_ratio(trig, side, hypotenuse)
+}
+
+pub proof fn remaining_sides_are_accurate(trig: Cordic, side: Int, hypotenuse: Int) {
+  require is_right_triangle(side, hypotenuse)
+
+  spec exact = truth.on_circle(side, hypotenuse).y
+
+  claim is_good_coordinate(trig.remaining_side(side, hypotenuse), exact, exact, trig.bits())
+  claim 0 <= trig.remaining_side(side, hypotenuse) <= hypotenuse
+
+  remaining.of_any_side(trig, side, hypotenuse)
 }
 
 // The true corner is the one that the law of cosines gives.
