@@ -6,7 +6,7 @@ import ../vector { Vector }
 import ./descent { descent_error, folded, landing, swept }
 import ./plane { Point, abs }
 import ./promises { is_good_coordinate, is_near_limit, point }
-import ./scaling { Zoom, fits, is_affordable, shrunk, zoom_for }
+import ./scaling { Zoom, fits, is_affordable, is_close_coordinate, shrunk, zoom_for }
 import ./steps as loops { Bound, both_off, descended }
 import ./truth { fine, length }
 import ./turns { go_back, keeps_length }
@@ -89,16 +89,16 @@ proof fn lengths_match(v: Point, up: Int, angle: Int, end: Point, error: Int, li
 }
 
 // The answer, whether or not it fits.
-spec fn answer(plan: Plan, vector: Vector) -> Int {
+pub spec fn answer(plan: Plan, vector: Vector) -> Int {
   (v, zoom) = (folded(vector), zoom_for(plan, vector))
   if v.y == 0 { return v.x }
   zoom.unload(shrunk(descended(plan, zoom.loaded(v), plan.bits / 2 + 1).x, plan.width))
 }
 
-proof fn answer_is_good(plan: Plan, vector: Vector) {
+pub proof fn answer_is_good(plan: Plan, vector: Vector) {
   spec exact = length(folded(vector))
 
-  claim is_good_coordinate(answer(plan, vector), exact, exact, plan.bits)
+  claim is_close_coordinate(answer(plan, vector), exact, exact, plan.bits)
 
   (v, zoom, steps) = (folded(vector), zoom_for(plan, vector), plan.bits / 2 + 1)
   if v.y == 0 {
@@ -113,7 +113,7 @@ proof fn answer_is_good(plan: Plan, vector: Vector) {
 }
 
 // This is what ties the rest to the code.
-proof fn what_length_does(trig: Cordic, vector: Vector) {
+pub proof fn what_length_does(trig: Cordic, vector: Vector) {
   claim if trig.length(vector) returns found { found == answer(trig.plan, vector) }
   claim if trig.length(vector) fails _ { not fits(answer(trig.plan, vector)) }
 

@@ -9,9 +9,10 @@ import ./aims { unfolded_point }
 import ./descent { folded }
 import ./images { extent, is_near, reverses, speck }
 import ./plane { Point, abs }
-import ./promises { is_good_coordinate, is_good_vector, may_not_fit, point, ticks }
+import ./promises { is_good_vector, may_not_fit, point, ticks }
 import ./quarters { only_right_angles, quarter_turned }
 import ./scaling { Zoom, fits, is_affordable, shift_noise, shrink, shrunk, shrunk_error, zoom_for }
+import ./scaling { is_close_coordinate }
 import ./steps { Bound, both_off, point_in, turning_error }
 import ./table { right_angle }
 import ./truth { fine, length, swapped, turned }
@@ -220,8 +221,8 @@ proof fn near_is_good_enough(plan: Plan, zoom: Zoom, v: Point, angle: Int, end: 
   require zoom.suits(v), zoom.width == plan.width
   require is_near(end, zoom.loaded(v), angle, looped_error(plan, zoom.size(v)) + 5 * speck)
 
-  claim is_good_coordinate(zoom.unload(end.x), turned(v, angle).x, length(v), plan.bits)
-  claim is_good_coordinate(zoom.unload(end.y), turned(v, angle).y, length(v), plan.bits)
+  claim is_close_coordinate(zoom.unload(end.x), turned(v, angle).x, length(v), plan.bits)
+  claim is_close_coordinate(zoom.unload(end.y), turned(v, angle).y, length(v), plan.bits)
 
   (to, down) = (turned(zoom.loaded(v), angle), zoom.down())
   turns.truth_is_near(zoom.loaded(v), angle)
@@ -238,11 +239,11 @@ proof fn near_is_good_enough(plan: Plan, zoom: Zoom, v: Point, angle: Int, end: 
   scaling.register_is_good(zoom, v, end.y, turned(v, angle).y, bound, plan.bits)
 }
 
-proof fn answer_is_good(plan: Plan, vector: Vector, angle: Angle) {
+pub proof fn answer_is_good(plan: Plan, vector: Vector, angle: Angle) {
   spec (v, found) = (point(vector), answer(plan, vector, angle))
 
-  claim is_good_coordinate(found.x, turned(v, ticks(angle)).x, length(v), plan.bits)
-  claim is_good_coordinate(found.y, turned(v, ticks(angle)).y, length(v), plan.bits)
+  claim is_close_coordinate(found.x, turned(v, ticks(angle)).x, length(v), plan.bits)
+  claim is_close_coordinate(found.y, turned(v, ticks(angle)).y, length(v), plan.bits)
 
   if nearest_quarter(angle).1 == 0 {
     prove found == quarter_turned(v, quarters_in(angle))

@@ -215,7 +215,20 @@ pub proof fn take_off_gain(
   rescale(start.scaled(fine), ticks, end.scaled(factor), total, fine)
 }
 
-// How far off a register may be before it's unloaded, which is 0.998 of length / 2^bits.
+// Whether a coordinate or a length is good, with a tenth of length / 2^bits to spare. A triangle's
+// opposite side needs that, since it compounds a turn's error and a length's.
+pub spec fn is_close_coordinate(found: Int, exact: Int, length: Int, bits: Int) -> Bool {
+  opaque
+
+  require 1 <= bits <= 52
+
+  claim if result and length >= 0 { is_good_coordinate(found, exact, length, bits) }
+
+  beyond_half = abs(found * fine - exact) - fine / 2
+  (1000 * beyond_half) << bits <= 900 * length
+}
+
+// How far off a register may be before it's unloaded, which is 0.899 of length / 2^bits.
 pub spec fn allowance(size: Int, bits: Int) -> Int {
   require 1 <= bits <= 52
 
@@ -225,7 +238,7 @@ pub spec fn allowance(size: Int, bits: Int) -> Int {
 spec fn share(bits: Int) -> Int {
   require 1 <= bits <= 52
 
-  (fine >> bits) / 1000 * 998
+  (fine >> bits) / 1000 * 899
 }
 
 // Whether this error, the loading's and the gain's shifts all fit, however long the vector is.
@@ -264,7 +277,7 @@ proof fn unloading(zoom: Zoom, v: Point, n: Int, exact: Int, bits: Int) {
   require abs(n * fine * zoom.down() - exact * zoom.up())
     <= allowance(zoom.size(v), bits) * zoom.down() + 2 * zoom.up()
 
-  claim is_good_coordinate(zoom.unload(n), exact, length(v), bits)
+  claim is_close_coordinate(zoom.unload(n), exact, length(v), bits)
 
   (found, reach, room) = (zoom.unload(n), max(length(v), fine), (zoom.size(v) - 3) * zoom.down())
   length_is_right(v)
@@ -272,16 +285,16 @@ proof fn unloading(zoom: Zoom, v: Point, n: Int, exact: Int, bits: Int) {
   beyond_half = abs(found * fine - exact) - fine / 2
   prove (beyond_half - 2) * zoom.up() <= room * share(bits)
   share_of_length(beyond_half - 2, zoom.up(), room, reach, bits)
-  prove (1000 * beyond_half) << bits <= 999 * length(v)
+  prove (1000 * beyond_half) << bits <= 900 * length(v)
 }
 
 proof fn share_of_length(error: Int, up: Int, room: Int, reach: Int, bits: Int) {
   require 1 <= bits <= 52, up > 0, room >= 0
   require error * up <= room * share(bits), room * fine <= reach * up
 
-  claim (1000 * error) << bits <= 998 * reach
+  claim (1000 * error) << bits <= 899 * reach
 
-  prove ((1000 * error) << bits) * up <= 998 * reach * up by { cases bits }
+  prove ((1000 * error) << bits) * up <= 899 * reach * up by { cases bits }
 }
 
 // A register whose error is affordable gives a good coordinate, or a good length.
@@ -292,7 +305,7 @@ pub proof fn register_is_good(zoom: Zoom, v: Point, n: Int, exact: Int, error: B
   require if v.x == 0 and v.y == 0 { exact == 0 }
   require abs(n * fine * zoom.down() - exact * zoom.up()) <= total * zoom.down() + 2 * zoom.up()
 
-  claim is_good_coordinate(zoom.unload(n), exact, length(v), bits)
+  claim is_close_coordinate(zoom.unload(n), exact, length(v), bits)
 
   loading(zoom, v)
   mul_monotonic(total, allowance(zoom.size(v), bits), zoom.down())
@@ -306,7 +319,7 @@ pub proof fn result_is_good(zoom: Zoom, v: Point, n: Int, exact: Int, error: Bou
   require abs(n * shrink(zoom.width) * zoom.down() - exact * zoom.up())
     <= (error.at(zoom.size(v)) + both_off) * zoom.down() + 2 * zoom.up()
 
-  claim is_good_coordinate(zoom.unload(shrunk(n, zoom.width)), exact, length(v), bits)
+  claim is_close_coordinate(zoom.unload(shrunk(n, zoom.width)), exact, length(v), bits)
 
   width = zoom.width
   shrinking_is_a_product(n, width)
