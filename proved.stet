@@ -4,11 +4,13 @@ import ./proofs/bearings
 import ./proofs/counts
 import ./proofs/inverses
 import ./proofs/lengths
+import ./proofs/opposites
 import ./proofs/promises { is_good_coordinate, is_good_sine, is_good_vector, is_near_limit }
 import ./proofs/promises { is_good_angle, is_good_bearing, may_not_fit, point, ticks }
 import ./proofs/ratios
 import ./proofs/remaining
 import ./proofs/rotated
+import ./proofs/scaling
 import ./proofs/sines
 import ./proofs/truth
 import ./proofs/waves
@@ -411,6 +413,51 @@ pub proof fn corners_are_accurate(trig: Cordic, a: Int, b: Int, c: Int) {
 
   ratios.what_corner_does(trig, a, b, c)
   ratios.of_any_ratio(trig, side, hypotenuse)
+}
+
+// An opposite side is as accurate as promised, and only refused if it really might not fit.
+pub proof fn opposite_sides_are_accurate(trig: Cordic, a: Int, b: Int, corner: Angle) {
+  require a > 0 and b > 0
+
+  spec exact = truth.opposite_side(max(a, b), min(a, b), ticks(corner))
+  spec perimeter = (a + b) * truth.fine + exact
+
+  claim if trig.opposite_side(a, b, corner) returns found {
+    is_good_coordinate(found, exact, perimeter, trig.bits())
+  }
+
+  claim if trig.opposite_side(a, b, corner) fails _ {
+    is_near_limit(exact, perimeter, trig.bits()) and a + b > Int.max_value()
+  }
+
+  side = opposites.answer(trig.plan, max(a, b), min(a, b), corner)
+  opposites.what_opposite_side_does(trig, a, b, corner)
+  opposites.answer_is_good(trig.plan, max(a, b), min(a, b), corner)
+  scaling.too_large_is_near_limit(side, exact, perimeter, trig.bits())
+}
+
+// Otherwise an arm could be told that its own hand is out of reach. The accuracies needn't match.
+pub proof fn a_side_is_accepted_back(trig: Cordic, other: Cordic, a: Int, b: Int, corner: Angle) {
+  claim if trig.opposite_side(a, b, corner) returns found {
+    is_triangle(a, b, found) and not (other.corner(a, b, found) fails _)
+  }
+
+  if a > 0 and b > 0 {
+    opposites.what_opposite_side_does(trig, a, b, corner)
+    opposites.answer_is_good(trig.plan, max(a, b), min(a, b), corner)
+  }
+}
+
+pub proof fn negating_a_corner_keeps_its_side(trig: Cordic, a: Int, b: Int, corner: Angle) {
+  claim if trig.opposite_side(a, b, corner) returns found {
+    trig.opposite_side(a, b, corner.negated()) returns other and other == found
+  }
+
+  if a > 0 and b > 0 {
+    opposites.what_opposite_side_does(trig, a, b, corner)
+    opposites.what_opposite_side_does(trig, a, b, corner.negated())
+    opposites.answer_is_even(trig.plan, max(a, b), min(a, b), corner)
+  }
 }
 
 pub proof fn a_hypotenuse_of_one_gives_what_the_inverses_do(trig: Cordic, value: Int) {

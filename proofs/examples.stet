@@ -3,8 +3,11 @@
 import ../angle { Angle }
 import ./plane { Point, abs }
 import ./promises { is_good_bearing, is_good_coordinate, is_good_sine, is_near_limit, ticks }
+import ./promises { is_good_angle }
+import ./quarters
 import ./table { is_near_estimate }
-import ./truth { cosine, fine, length, on_circle, sine }
+import ./truth { cosine, fine, length, on_circle, opposite_side, sine }
+import ./turns
 
 // The values are from mpmath. One angle is in the first eighth, and the other far beyond it.
 pub proof fn true_sines_are_right() {
@@ -23,6 +26,27 @@ pub proof fn true_sines_are_right() {
 pub proof fn three_four_five() {
   claim length(Point { x: -3, y: 4 }) == 5 * fine
   claim on_circle(-3, 5) == Point { x: -3 * fine, y: 4 * fine }
+  claim abs(opposite_side(4, 3, 1 << 64) - 5 * fine) <= 50
+
+  quarters.only_right_angles(Point { x: 3, y: 0 }, 3, 1)
+  turns.is_near_truth(Point { x: 3, y: 0 }, 1 << 64, Point { x: 0, y: 3 * fine }, 24)
+  end = truth.turned(Point { x: 3, y: 0 }, 1 << 64)
+  is_near_five(Point { x: 4 * fine - end.x, y: -end.y })
+}
+
+proof fn is_near_five(p: Point) {
+  require abs(p.x - 4 * fine) <= 24, abs(p.y + 3 * fine) <= 24
+
+  spec size = truth.root(p.length_squared())
+
+  claim abs(size - 5 * fine) <= 50
+
+  plane.squares_keep_order(p.x, 4 * fine + 24)
+  plane.squares_keep_order(4 * fine - 24, p.x)
+  plane.squares_keep_order(p.y, 3 * fine + 24)
+  plane.squares_keep_order(3 * fine - 24, -p.y)
+  plane.squares_keep_order(size, 5 * fine + 50)
+  plane.squares_keep_order(5 * fine - 49, size + 1)
 }
 
 // An answer that's off by the whole of the promised error is a bad one.
@@ -47,6 +71,7 @@ pub proof fn bearings_are_no_looser_than_the_readme() {
   claim not is_good_bearing(Angle { units: 1 << 48 }, east, 16)
   claim not is_good_bearing(Angle { units: 0xffff << 48 }, east, 16)
   claim not is_good_bearing(Angle { units: 1 << 63 }, east, 16)
+  claim not is_good_angle(Angle { units: 1 << 62 }, east, 2)
 
   plane.squares_keep_order(length(east), fine)
   plane.squares_keep_order(length(east) + 1, fine)

@@ -67,3 +67,8 @@ pub spec fn on_circle(x: Int, radius: Int) -> Point {
 
 // A point's image in the diagonal, which exchanges its cosine and its sine.
 pub spec fn swapped(point: Point) -> Point { Point { x: point.y, y: point.x } }
+
+// The distance between the far ends of two sides that meet at this angle, with 120 fraction bits.
+pub spec fn opposite_side(a: Int, b: Int, ticks: Int) -> Int {
+  root(Point { x: a * fine, y: 0 }.minus(turned(Point { x: b, y: 0 }, ticks)).length_squared())
+}
