@@ -1,7 +1,7 @@
 // Runs whole ranges of inputs through the built package, and compares the results with floats. It
 // prints each sweep's worst error as a share of the promised one, and fails if that reaches 1.
 // Vectors come very close, since a short one's allowance is nearly all for rounding.
-import cordic { Angle, Cordic, Vector }
+import cordic { Angle, Cordic, Overflow, Vector }
 import math { tau }
 import random
 
@@ -70,14 +70,24 @@ fn every_short_vector(trig: Cordic) -> F64 {
   worst
 }
 
+// The root of larger² - smaller². They're subtracted as integers, so a thin triangle loses nothing.
+fn leg(larger: i128, smaller: i128) -> F64 {
+  (F64(larger + smaller) * F64(larger - smaller)).sqrt()
+}
+
+fn right_triangle_error(trig: Cordic, side: Int, hypotenuse: Int) -> F64 {
+  (x, y) = (F64(side), leg(hypotenuse, side))
+  acos_error = angle_error(trig, trig.acos_ratio(side, hypotenuse), y.atan2(x))
+  asin_error = angle_error(trig, trig.asin_ratio(side, hypotenuse), x.atan2(y))
+  side_error = coordinate_error(trig, trig.remaining_side(side, hypotenuse), y, y)
+  max(max(acos_error, asin_error), side_error)
+}
+
 fn every_short_right_triangle(trig: Cordic) -> F64 {
   var worst = 0.0
   for hypotenuse in 1..=256 {
     for side in -hypotenuse..=hypotenuse {
-      (x, y) = (F64(side), F64(hypotenuse * hypotenuse - side * side).sqrt())
-      worst = max(worst, angle_error(trig, trig.acos_ratio(side, hypotenuse), y.atan2(x)))
-      worst = max(worst, angle_error(trig, trig.asin_ratio(side, hypotenuse), x.atan2(y)))
-      worst = max(worst, coordinate_error(trig, trig.remaining_side(side, hypotenuse), y, y))
+      worst = max(worst, right_triangle_error(trig, side, hypotenuse))
     }
   }
 
@@ -87,10 +97,18 @@ fn every_short_right_triangle(trig: Cordic) -> F64 {
 // Finds a triangle's corner, and then the side that's opposite that answer.
 fn triangle_error(trig: Cordic, a: Int, b: Int, c: Int) -> F64 {
   corner = trig.corner(a, b, c)
-  true_corner = 2.0 * F64(c * c - (a - b).pow(2)).sqrt().atan2(F64((a + b).pow(2) - c * c).sqrt())
+  true_corner = 2.0 * leg(c, a - b).atan2(leg(i128(a) + b, c))
   true_side = (F64(a) - F64(b) * radians(corner).cos()).hypot(F64(b) * radians(corner).sin())
-  perimeter = F64(a + b) + true_side
-  side_error = coordinate_error(trig, trig.opposite_side(a, b, corner), true_side, perimeter)
+  perimeter = F64(a) + F64(b) + true_side
+  side_error = coordinate_error(
+    trig,
+    trig.opposite_side(a, b, corner),
+    true_side,
+    perimeter,
+  ) catch Overflow(_) {
+    (F64(Int.max_value()) - true_side) / (perimeter / F64(trig.one()))
+  }
+
   max(angle_error(trig, corner, true_corner), side_error)
 }
 
@@ -100,6 +118,20 @@ fn every_short_triangle(trig: Cordic) -> F64 {
     for b in 1..=a {
       for c in a - b..=a + b { worst = max(worst, triangle_error(trig, a, b, c)) }
     }
+  }
+
+  worst
+}
+
+fn longest_triangles(trig: Cordic) -> F64 {
+  var rng = random.new(trig.bits()), worst = 0.0
+  for _ in 0..20_000 {
+    a = Int.max_value() - (rng.below(1 << 62) >> rng.below(63))
+    gap = rng.below(a) >> rng.below(63)
+    b = if rng.chance(0.5) { gap + 1 } else { a - gap }
+    c = a - b + (rng.below(b) >> rng.below(b.bit_width()))
+    worst = max(worst, max(triangle_error(trig, a, b, c), triangle_error(trig, b, c + 1, a)))
+    worst = max(worst, right_triangle_error(trig, b, a))
   }
 
   worst
@@ -133,6 +165,7 @@ fn main() -> u8 {
     holds("every short vector", 40, every_short_vector),
     holds("every short right triangle", 40, every_short_right_triangle),
     holds("every short triangle", 40, every_short_triangle),
+    holds("the longest triangles", 40, longest_triangles),
     holds("random inputs", 40, random_inputs),
   ]
 
