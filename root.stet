@@ -40,11 +40,9 @@ pub fn half_angle_roots(side: i128, hypotenuse: i128, bits: Bits) -> (Int, Int) 
   claim is_root_of_ratio(result.1, (hypotenuse - side) * up, down)
 
   zeros = headroom(hypotenuse)
-  proof mul_monotonic(side, hypotenuse, up)
   (long, short) = (hypotenuse << zeros, side << zeros)
   half_gap = (long - short) >> 1
   half_sum = half_gap + short  // The whole sum might not fit.
-  prove down == 4 << (122 - 2 * bits)
   (leading_root(half_sum >> 1, bits), leading_root(half_gap >> 1, bits))
 }
 
@@ -63,10 +61,7 @@ pub proof fn even_shift_fits(square: i128, zeros: Int) {
 
   claim 0 <= zeros <= 62 and 1 << 124 <= square << (2 * zeros) < 1 << 126
 
-  prove 0 <= zeros <= 62
-
   shift_of_sum(2 * zeros, 1)
-  shift_of_sum(2 * zeros, 2)
 }
 
 // Returns the top bits + 2 of the 63 bits in a square root.
@@ -75,20 +70,7 @@ pub fn leading_root(n: i128, bits: Bits) -> Int {
 
   claim 0 <= result < 4 << bits and is_root_of_ratio(result, n, 1 << (122 - 2 * bits))
 
-  top = n >> (122 - 2 * bits)
-  prove 0 <= top >> (bits + 2) < 4 << bits by { cases bits }
-  root = wide_root(top, bits)
-  proof root_of_quotient(root, n, 122 - 2 * bits)
-  root
-}
-
-proof fn root_of_quotient(root: Int, n: Int, count: Int) {
-  require 0 <= count <= 126, is_whole_root(root, n >> count)
-
-  claim is_root_of_ratio(root, n, 1 << count)
-
-  mul_monotonic(root * root, n >> count, 1 << count)
-  mul_monotonic((n >> count) + 1, (root + 1) * (root + 1), 1 << count)
+  wide_root(n >> (122 - 2 * bits), bits)
 }
 
 // Returns a square root of up to bits + 2 bits, rounded down. A thin triangle's angle is all in
@@ -107,7 +89,6 @@ fn wide_root(n: i128, bits: Bits) -> Int {
     invariant partial.is_toward(high_part(n, left), 1 << left) and partial.remainder % 2 == 0
 
     digit = Int((low_bits >> left) & 1)
-    prove bit == 1 << left and 1 << (left + 1) == 2 * bit
     proof bringing_down_a_bit(n, left)
     proof trying_a_bit_closes_in(partial, high_part(n, left + 1), bit, digit)
     partial.remainder += digit
@@ -132,7 +113,7 @@ proof fn bringing_down_a_bit(n: i128, place: Int) {
 
   spec digit = (u64.wrap(n) >> place) & 1
 
-  claim high_part(n, place) == high_part(n, place + 1) + (digit << place) by { cases place }
+  claim high_part(n, place) == high_part(n, place + 1) + (digit << place)
 }
 
 proof fn trying_a_bit_closes_in(partial: Partial, n: Int, bit: Int, digit: Int) {

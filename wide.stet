@@ -10,19 +10,7 @@ pub inline fn headroom(n: i128) -> Int {
   width = if high == 0 { u64(n).bit_width() } else { high.bit_width() + 64 }
   prove 1 <= width <= 127
   prove 1 << (width - 1) <= n < 1 << width by { cases width }
-  proof top_bit_moves_up(n, width)
   127 - width
-}
-
-proof fn top_bit_moves_up(n: Int, width: Int) {
-  require 1 <= width <= 127, 1 << (width - 1) <= n < 1 << width
-
-  claim 1 << 126 <= n << (127 - width) < 1 << 127
-
-  shift_of_sum(width - 1, 127 - width)
-  shift_of_sum(width, 127 - width)
-  mul_monotonic(1 << (width - 1), n, 1 << (127 - width))
-  mul_monotonic(n + 1, 1 << width, 1 << (127 - width))
 }
 
 // Returns the exact product, with an addition for each bit of the second factor.

@@ -45,8 +45,6 @@ proof fn is_near_five(p: Point) {
   plane.squares_keep_order(4 * fine - 24, p.x)
   plane.squares_keep_order(p.y, 3 * fine + 24)
   plane.squares_keep_order(3 * fine - 24, -p.y)
-  plane.squares_keep_order(size, 5 * fine + 50)
-  plane.squares_keep_order(5 * fine - 49, size + 1)
 }
 
 // An answer that's off by the whole of the promised error is a bad one.

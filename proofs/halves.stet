@@ -64,9 +64,7 @@ proof fn roots_are_small(ratio: Ratio, p: Point, step: Int) {
   claim p.is_within(size) and p.x <= size and 1000 * (p.x + p.y) <= 1415 * size
 
   scaling_keeps_order(p.length_squared(), size * size, ratio.down)
-  squares_keep_order(p.x, size)
   prove (p.x - p.y) * (p.x - p.y) >= 0
-  squares_keep_order(1000 * (p.x + p.y), 1415 * size)
 }
 
 proof fn product_of_roots(ratio: Ratio, p: Point, step: Int) {
@@ -100,16 +98,13 @@ proof fn square_is_near_target(ratio: Ratio, p: Point, step: Int, share: Int) {
 
   scale = step * ratio.down * fine
   roots_are_small(ratio, p, step)
-  plane.coordinates_are_within(p, size)
   mul_monotonic(step * fine, size * share, size * ratio.down)
   mul_monotonic(100 * (2 * p.x + step), 205 * size, scale)
   mul_monotonic(100 * (2 * p.y + step), 205 * size, scale)
-  prove 100 * abs(gap.x) <= 205 * unit
 
   product_of_roots(ratio, p, step)
   mul_monotonic(200 * (p.x + p.y + step), 293 * size, scale)
   mul_monotonic(1, ratio.hypotenuse, ratio.up)
-  mul_monotonic(1000, share, size * size * ratio.down)
 }
 
 proof fn gap_is_short(gap: Point, unit: Int) {
@@ -157,8 +152,6 @@ proof fn target_is_nearly_size_squared(ratio: Ratio) {
   claim size * size * ratio.down * nearly_one <= bulk(ratio.target())
 
   target_is_on_circle(ratio.side, ratio.hypotenuse, 2 * ratio.up)
-  mul_monotonic(1, ratio.hypotenuse, ratio.up)
-  mul_monotonic(size * size * nearly_one, (size - 1) * (size - 1) * (fine - 2), ratio.down)
 }
 
 // What the loop's share of error and the roots' come to, with 240 fraction bits.
@@ -260,28 +253,18 @@ pub proof fn roots_are_in_order(ratio: Ratio, roots: Point, bits: Int) {
   require 1 <= bits <= 52, ratio.has_roots(roots, bits)
 
   claim 0 <= roots.y <= roots.x
-
-  mul_nonnegative(ratio.side, ratio.up)
-  scaling_keeps_order(roots.y * roots.y, (roots.x + 1) * (roots.x + 1), ratio.down)
-  squares_keep_order(roots.x + 1, roots.y)
 }
 
 proof fn roots_scale(found: Int, n: Int, down: Int, factor: Int) {
   require found >= 0, factor > 0, is_root_of_ratio(found, n, down)
 
   claim is_near_root(found * factor, n * factor * factor, down, factor)
-
-  scaling_keeps_order(found * found * down, n, factor * factor)
-  scaling_keeps_order(n, (found + 1) * (found + 1) * down, factor * factor)
 }
 
 proof fn size_is_a_diagonal(ratio: Ratio, edge: Int) {
   require edge * edge * ratio.down <= ratio.hypotenuse * ratio.up
 
   claim 1414 * edge <= 1000 * ratio.size()
-
-  scaling_keeps_order(2 * edge * edge, ratio.size() * ratio.size(), ratio.down)
-  squares_keep_order(1414 * edge, 1000 * ratio.size())
 }
 
 proof fn start_fits(plan: Plan, ratio: Ratio, roots: Point) {
@@ -294,7 +277,6 @@ proof fn start_fits(plan: Plan, ratio: Ratio, roots: Point) {
   claim large.size() >= shortest(plan.width)
 
   roots_are_in_order(ratio, roots, plan.bits)
-  mul_monotonic(roots.y, roots.x, step)
   roots_scale(roots.x, ratio.sum(), ratio.down, step)
   roots_scale(roots.y, ratio.gap(), ratio.down, step)
   edge = 2 << plan.bits
@@ -310,6 +292,8 @@ proof fn shares_are_enough(bits: Int, width: Int, size: Int) {
   claim spare(bits, width) * fine <= size * root_share(bits, width)
 
   mul_monotonic(shortest(width), size, share_of(axis_error(width, bits + 2).fixed, width))
+
+  // The roots' step is a fixed error too.
   mul_monotonic(shortest(width), size, share_of(spare(bits, width) * fine, width))
 }
 

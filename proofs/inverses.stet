@@ -72,7 +72,7 @@ proof fn between_the_axes(plan: Plan, c: Int) {
   aim_more_loosely(target_for(plan, c), answer(plan, c), place(plan, c), share, share + 8)
 }
 
-// With 1 or 2 bits, every answer is on an axis.
+// With 2 bits, every answer is on an axis.
 pub proof fn coarse_roots(plan: Plan, roots: Point) {
   require 0 <= roots.y, plan.bits == 2
 
@@ -242,8 +242,6 @@ pub proof fn both_are_good(
   (large, share) = (target.scaled(factor), tolerance(bits))
   folded = on_circle(abs(side), hypotenuse).scaled(factor)
   aims.aim_unfolded(folded, acute, along, share + 8, mirrors_for(side))
-  prove aims.unfolded_point(folded, mirrors_for(side)) == large
-  aim_more_loosely(large, angle, along, share + 32, share + 100)
   aim_in_mirror(large, angle, along, share + 32, 1)
   aim_more_loosely(swapped(large), right_angle - angle, along, share + 40, share + 100)
 

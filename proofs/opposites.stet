@@ -37,8 +37,6 @@ proof fn loading(a: Int, b: Int) {
 
   claim 0 <= short <= long < 1 << 61 and zoom.down() == 8
   claim 0 <= a * zoom.up() - 8 * long < 8 and 0 <= b * zoom.up() - 8 * short < 8
-
-  mul_monotonic(b, a, zoom.up())
 }
 
 // More than a close coordinate can be off by.
@@ -51,7 +49,7 @@ spec fn leeway(size: Int, bits: Bits) -> Int {
 proof fn close_is_within_leeway(found: Int, exact: Int, size: Int, bits: Bits) {
   require is_close_coordinate(found, exact, size, bits), size >= 0
 
-  claim abs(found * fine - exact) <= leeway(size, bits) by { cases bits }
+  claim abs(found * fine - exact) <= leeway(size, bits)
 }
 
 // The same for a point, both of whose coordinates may be off.
@@ -67,7 +65,6 @@ proof fn spans_are_near(p: Point, p_scale: Int, q: Point, q_scale: Int, gap: Int
 
   claim span_of(p) * p_scale <= limit
 
-  scale_cancels(q, span_of(q) + 1, q_scale)
   between = p.scaled(p_scale).minus(q.scaled(q_scale))
   sum_is_within(q.scaled(q_scale), between, (span_of(q) + 1) * q_scale, gap)
   prove p.scaled(p_scale).is_within(limit)
@@ -96,9 +93,6 @@ proof fn axis_has_its_span(n: Int) {
   require n >= 0
 
   claim span_of(on_axis(n)) == n
-
-  squares_keep_order(span_of(on_axis(n)), n)
-  squares_keep_order(span_of(on_axis(n)) + 1, n)
 }
 
 // Where the package turns the loaded shorter side to, and how far that is from the longer's end.
@@ -170,8 +164,6 @@ proof fn gap_is_near(plan: Plan, a: Int, b: Int, up: Int, long: Int, short: Int,
   dropped = (a * up - 8 * long) * fine
   plane.axis_is_within(dropped, 8 * fine)
   sum_is_within(miss, on_axis(dropped), error, 8 * fine)
-  prove miss.plus(on_axis(dropped)) == exact.scaled(up).minus(found.scaled(8))
-  prove size == span_of(found)
   spans_are_near(exact, up, found, 8, error + 8 * fine)
   spans_are_near(found, 8, exact, up, error + 8 * fine)
 }
@@ -187,7 +179,6 @@ proof fn distance_is_near(plan: Plan, long: Int, short: Int, corner: Angle) {
   gap = gap_of(plan, long, short, corner)
   unfold distance(plan, long, short, corner)
   lengths.answer_is_good(plan, gap)
-  prove length(descent.folded(gap)) == size
   close_is_within_leeway(found, size, size, plan.bits)
   gap_is_short(point(gap))
   leeway_is_under_half(size, plan.bits)
@@ -200,13 +191,12 @@ proof fn gap_is_short(gap: Point) {
 
   squares_keep_order(gap.x, 1 << 62)
   squares_keep_order(gap.y, 1 << 61)
-  squares_keep_order(length(gap), (5 << 60) * fine)
 }
 
 proof fn leeway_is_under_half(size: Int, bits: Bits) {
   require size >= 0
 
-  claim leeway(size, bits) <= fine + size / 2 by { cases bits }
+  claim leeway(size, bits) <= fine + size / 2
 }
 
 // This is the budget. The error and the true sides are scaled as the registers are, times 8.
@@ -216,10 +206,7 @@ proof fn errors_add_up(error: Int, a: Int, b: Int, c: Int, short: Int, size: Int
   require 0 <= 8 * short <= b <= a, a >= fine << 63, c >= 0, 0 <= 8 * size <= c + from_turn
   require error <= max(from_turn + 8 * leeway(size, bits), 17 * fine)
 
-  claim (1000 * error) << bits <= 999 * (a + b + c) by { cases bits }
-
-  unfold leeway(short, bits)
-  unfold leeway(size, bits)
+  claim (1000 * error) << bits <= 999 * (a + b + c)
 }
 
 proof fn unloading(found: Int, n: Int, exact: Int, perimeter: Int, up: Int, bits: Bits) {
@@ -229,9 +216,7 @@ proof fn unloading(found: Int, n: Int, exact: Int, perimeter: Int, up: Int, bits
   claim is_good_coordinate(found, exact, perimeter, bits)
 
   (beyond_half, error) = (abs(found * fine - exact) - fine / 2, abs(8 * n * fine - exact * up))
-  prove beyond_half * up <= error
   mul_monotonic(beyond_half * up, error, 1 << bits)
-  scaling_keeps_order((1000 * beyond_half) << bits, 999 * perimeter, up)
 }
 
 // The answer before it's held to the difference of the sides, whether or not it fits.
@@ -254,15 +239,12 @@ proof fn unloaded_is_good(plan: Plan, a: Int, b: Int, corner: Angle) {
 
   (zoom, up) = (zoom_for(a), zoom_for(a).up())
   (long, short) = (zoom.load(a), zoom.load(b))
-  loading(a, b)
   size = length(point(gap_of(plan, long, short, corner)))
   n = min(distance(plan, long, short, corner), long + short)
-  prove found == zoom.unload(n)
   gap_is_near(plan, a, b, up, long, short, corner)
   distance_is_near(plan, long, short, corner)
   truth_makes_a_triangle(a, b, ticks(corner))
   mul_monotonic(exact, (a + b) * fine + 3, up)
-  mul_monotonic(b, a, up)
 
   error = abs(8 * n * fine - exact * up)
   errors_add_up(error, a * up * fine, b * up * fine, exact * up, short * fine, size, plan.bits)
@@ -283,7 +265,7 @@ proof fn nearer_is_good(found: Int, other: Int, exact: Int, perimeter: Int, bits
   require is_good_coordinate(found, exact, perimeter, bits), perimeter >= 0
   require abs(other * fine - exact) <= max(abs(found * fine - exact), fine / 2)
 
-  claim is_good_coordinate(other, exact, perimeter, bits) by { cases bits }
+  claim is_good_coordinate(other, exact, perimeter, bits)
 }
 
 proof fn nearest_is_good(found: Int, exact: Int, perimeter: Int, bits: Bits) {
@@ -333,8 +315,6 @@ proof fn distance_is_even(plan: Plan, long: Int, short: Int, corner: Angle) {
 
   waves.answer_is_mirrored(plan, Vector { x: short, y: 0 }, Vector { x: short, y: 0 }, corner)
   prove end_of(plan, short, corner.negated()) == end_of(plan, short, corner).mirrored()
-  unfold distance(plan, long, short, corner)
-  unfold distance(plan, long, short, corner.negated())
 }
 
 pub proof fn answer_is_even(plan: Plan, a: Int, b: Int, corner: Angle) {
@@ -342,9 +322,7 @@ pub proof fn answer_is_even(plan: Plan, a: Int, b: Int, corner: Angle) {
 
   claim answer(plan, a, b, corner.negated()) == answer(plan, a, b, corner)
 
-  loading(a, b)
   distance_is_even(plan, zoom_for(a).load(a), zoom_for(a).load(b), corner)
-  prove unloaded(plan, a, b, corner.negated()) == unloaded(plan, a, b, corner)
 }
 
 // These are what tie the rest to the code.
@@ -356,9 +334,6 @@ proof fn what_unload_does(a: Int, n: Int) {
   claim exact >= 0
   claim if scale.unload(n) returns found { found == exact }
   claim if scale.unload(n) fails _ { not fits(exact) }
-
-  prove scale.zeros == zoom_for(a).zeros
-  unfold zoom_for(a).unload(n)
 }
 
 proof fn what_from_polar_does(trig: Cordic, polar: Polar) {
@@ -391,10 +366,8 @@ proof fn what_span_does(trig: Cordic, a: Int, b: Int, corner: Angle) {
   what_from_polar_does(trig, Polar { length: short, angle: corner })
   lengths.what_length_does(trig, gap)
   distance_is_near(plan, long, short, corner)
-  prove far == lengths.answer(plan, gap)
 
   n = min(far, long + short)
-  prove unloaded(plan, a, b, corner) == zoom.unload(n)
   if n >= 0 { what_unload_does(a, n) }
 }
 

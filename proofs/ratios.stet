@@ -39,10 +39,6 @@ proof fn roots_suit_their_ratio(side: i128, hypotenuse: i128, bits: Bits) {
   require 0 < side < hypotenuse
 
   claim ratio_for(side, hypotenuse, bits).has_roots(roots_for(side, hypotenuse, bits), bits)
-
-  unfold ratio_for(side, hypotenuse, bits)
-  unfold roots_for(side, hypotenuse, bits)
-  prove (2 << bits) * (2 << bits) * (1 << (124 - 2 * bits)) == 1 << 126 by { cases bits }
 }
 
 // The answer for a side that isn't negative, in ticks.
@@ -89,7 +85,6 @@ pub proof fn height_is_exact_at_the_ends(side: Int, hypotenuse: Int) {
   claim (height == 0) == (abs(side) == hypotenuse)
   claim if side == 0 { height == hypotenuse * fine }
 
-  squares_keep_order(hypotenuse, abs(side))
   squares_keep_order(height, hypotenuse * fine)
   squares_keep_order(height + 1, hypotenuse * fine)
 }
@@ -104,7 +99,6 @@ proof fn on_an_axis(side: Int, hypotenuse: Int, acos: Angle, asin: Angle, bits: 
 
   (flat, along) = (on_axis(hypotenuse * fine), hypotenuse * fine * fine)
   height_is_exact_at_the_ends(abs(side), hypotenuse)
-  aims.tolerance_is_under_the_sine(bits)
   if side == 0 {
     aims.aim_along_axis(flat, tolerance(bits))
     aims.aim_in_mirror(flat, 0, along, tolerance(bits), 1)
@@ -138,7 +132,6 @@ proof fn what_wide_acute_acos_does(trig: Cordic, side: i128, hypotenuse: i128) {
 
   if side < hypotenuse and trig.plan.bits > 1 {
     (x, y) = half_angle_roots(side, hypotenuse, trig.plan.bits)
-    prove roots_for(side, hypotenuse, trig.plan.bits) == Point { x, y }
     inverses.what_doubled_bearing_does(trig, x, y)
   }
 }
@@ -179,13 +172,11 @@ proof fn one_has_the_same_roots(trig: Cordic, c: Int) {
   claim half_angle_roots(c, one, bits) == square_roots(one + c, one - c, bits)
 
   (x, y) = half_angle_roots(c, one, bits)
-  prove headroom(one) == 126 - bits by { cases bits }
   shift_of_sum(bits + 2, 124 - 2 * bits)
   divisor_cancels(x, (4 << bits) * (one + c), 1 << (124 - 2 * bits))
   divisor_cancels(y, (4 << bits) * (one - c), 1 << (124 - 2 * bits))
   inverses.roots_are_unique(x, (4 << bits) * (one + c))
-  inverses.roots_are_unique(y, (4 << bits) * (one - c))
-  prove Point { x, y } == roots_of(trig.plan, c)
+  inverses.roots_are_unique(y, (4 << bits) * (one - c))  // So both are `square_roots`'s.
   inverses.what_square_roots_do(trig.plan, c)
 }
 
@@ -216,8 +207,8 @@ pub proof fn what_corner_does(trig: Cordic, a: Int, b: Int, c: Int) {
   claim 0 < hypotenuse < 1 << 127 and abs(side) <= hypotenuse
   claim trig.corner(a, b, c) == trig.wide_acos(side, hypotenuse)
 
-  squares_keep_order(a - b, c)
-  squares_keep_order(c, a + b)
+  squares_keep_order(a - b, c)  // The cosine is at most 1,
+  squares_keep_order(c, a + b)  // and at least -1.
   prove 2 * product(u64(max(a, b)), min(a, b)) == hypotenuse
   prove difference_of_squares(c, abs(a - b)) == hypotenuse - side
 }

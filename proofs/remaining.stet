@@ -29,15 +29,12 @@ proof fn root_is_good(found: Int, square: Int, up: Int, large: Int, bits: Bits) 
   claim is_good_coordinate(found, exact, exact, bits)
 
   step = 1 << (61 - bits)
-  mul_monotonic(exact * exact, square * fine * fine, up * up)
   mul_monotonic(square * fine * fine, (exact + 1) * (exact + 1), up * up)
   squares_keep_order(large * fine, (exact + 1) * up)
-  squares_keep_order(fine << 62, (exact + 1) * up)
   squares_keep_order(exact * up, (large + step) * fine)
 
   beyond_half = abs(found * fine - exact) - fine / 2
   prove beyond_half * up <= step * fine
-  prove exact * up >= (fine << 62) - up
   step_is_a_share(beyond_half, exact, up, bits)
 }
 
@@ -46,7 +43,7 @@ proof fn step_is_a_share(error: Int, exact: Int, up: Int, bits: Bits) {
 
   claim (1000 * error) << bits <= 999 * exact
 
-  prove ((1000 * error) << bits) * up <= 999 * exact * up by { cases bits }
+  prove ((1000 * error) << bits) * up <= 999 * exact * up
 }
 
 proof fn root_is_within(found: Int, square: Int, up: Int, large: Int, step: Int, limit: Int) {
@@ -54,7 +51,6 @@ proof fn root_is_within(found: Int, square: Int, up: Int, large: Int, step: Int,
 
   claim 0 <= found <= limit
 
-  mul_monotonic(square, limit * limit, up * up)
   squares_keep_order(large, limit * up)
 }
 
@@ -69,11 +65,9 @@ proof fn of_any_square(square: i128, limit: Int, bits: Bits) {
   code_roots.even_shift_fits(square, zeros)
   (up, step) = (1 << zeros, 1 << (61 - bits))
   large = leading_root(square << (2 * zeros), bits) << (61 - bits)
-  shift_of_sum(zeros, zeros)
   shift_of_sum(61 - bits, 61 - bits)
   if zeros > 0 { scaling.nearest_is_within_half(large, zeros) }
   prove 2 * abs(found * up - large) <= up
-  prove is_rounded_root(found, square, up, large, step)
   root_is_good(found, square, up, large, bits)
   root_is_within(found, square, up, large, step, limit)
 }
@@ -87,7 +81,6 @@ pub proof fn of_any_side(trig: Cordic, side: Int, hypotenuse: Int) {
 
   if 0 < abs(side) < hypotenuse {
     square = difference_of_squares(hypotenuse, abs(side))
-    squares_keep_order(hypotenuse, abs(side))
     prove square == hypotenuse * hypotenuse - side * side
     of_any_square(square, hypotenuse, trig.plan.bits)
   } else {
