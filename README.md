@@ -1,7 +1,7 @@
 # cordic
-Sines, arctangents and vector lengths for controllers without floating point. You say how many good
-bits you need, from 1 to 52, and the package picks the number of CORDIC steps, the guard bits and
-the angle table. A calculator's calls use shifts, additions and bit operations, with no
+Sines, arctangents, vector lengths and triangles for controllers without floating point. You say how
+many good bits you need, from 1 to 52, and the package picks the number of CORDIC steps, the guard
+bits and the angle table. A calculator's calls use shifts, additions and bit operations, with no
 multiplication, division or heap.
 
 Add it to your project with `stet add PATH/TO/THIS/FOLDER trig/cordic`, and then:
@@ -66,15 +66,45 @@ an x86-64 server.
 | 32 | 34 | 9 | 93 | 126 | 102 | 56 | 114 | 226 |
 | 52 | 54 | 9 | 140 | 189 | 168 | 96 | 174 | 343 |
 
+## Triangles
+These calls take measured lengths, which can be any Ints in any one unit. Their sums and squares
+needn't fit. Errors are measured from the true answer for exactly those lengths, however thin the
+triangle is.
+
+| Call | Gives | Off by less than |
+|-|-|-|
+| `asin_ratio(side, hypotenuse)` | The arcsine, from -90° to 90° | 2^-bits of a turn |
+| `acos_ratio(side, hypotenuse)` | The arccosine, from 0° to 180° | 2^-bits of a turn |
+| `remaining_side(side, hypotenuse)` | A right triangle's other side | 1/2 + its length / 2^bits |
+| `corner(a, b, opposite)` | The angle between a and b, from 0° to 180° | 2^-bits of a turn |
+| `opposite_side(a, b, corner)` | The side across from that corner | 1/2 + perimeter / 2^bits |
+
+- `hypotenuse` has to be positive. `side` may be negative, but no larger in magnitude.
+- `a` and `b` have to be positive, and `opposite` from the size of their difference to their sum,
+  ends included. `corner` can be any angle.
+
+Other lengths fail with `InvalidTriangle`, which holds them in the order that you gave them, as
+`first`, `second` and, from `corner` alone, `third`. `opposite_side` can also fail with `Overflow`.
+
+These are nanoseconds a call, in the best round of bench/triangles.stet on an x86-64 server. Two of
+the calls take an addition for each bit of a length, so they have one time for sides of up to a
+million, and another for sides of up to 2^62.
+
+| Good bits | `asin_ratio` | `acos_ratio` | `remaining_side` | `corner` | `opposite_side` |
+|-:|-:|-:|-:|-:|-:|
+| 16 | 157 | 156 | 88 to 147 | 228 to 343 | 96 |
+| 32 | 299 | 299 | 135 to 187 | 369 to 485 | 171 |
+| 52 | 473 | 465 | 186 to 255 | 536 to 666 | 267 |
+
 ## What's proved
 For every accuracy and every input (proved.stet, and the claims beside the code):
-- **Every error bound in the table of calls.** The proofs are about the calls themselves, so they
-  cover the steps that each one takes, the guard bits, the angle table and all the rounding.
+- **Every error bound in the two tables of calls.** The proofs are about the calls themselves, so
+  they cover the steps that each one takes, the guard bits, the angle table and all the rounding.
 - An accuracy is refused exactly when it's outside 1 to 52, `asin` and `acos` refuse exactly the
   values beyond ±`one()`, and a `per_turn` is refused exactly when it isn't positive. Each refusal
   holds the value that was refused.
 - `Overflow` only comes if the true answer is beyond an Int's limits, or within length / 2^bits of
-  them.
+  them. For `opposite_side` that margin is perimeter / 2^bits, and it never comes if a + b fits.
 - No sine or cosine is beyond ±`one()`. `sin_cos` gives exactly what `sin` and `cos` do,
   `to_polar` what `length` and `atan2` do, `from_polar` what `rotate` does from the x axis, and
   `atan` what `atan2` does with an x of `one()`.
@@ -94,6 +124,16 @@ For every accuracy and every input (proved.stet, and the claims beside the code)
   its angle. These leave out the lowest Int, which can't be negated.
 - Sums of angles wrap, and adding a whole turn to a count gives the same angle. A count gives the
   nearest angle, an angle gives the nearest count, and a count comes back less any whole turns.
+- `InvalidTriangle` comes exactly when the lengths break the terms above, and it holds them.
+- `asin_ratio` and `acos_ratio` add up to exactly a quarter turn, and over a hypotenuse of `one()`
+  they give exactly what `asin` and `acos` do. Negating the side negates the arcsine, and a side of
+  zero or ± the hypotenuse gives exact quarter turns.
+- A remaining side is from zero to the hypotenuse, and is the hypotenuse for a side of zero. The
+  side's sign changes nothing.
+- A flat triangle's corner is exactly 0° or 180°, and a true right angle is exactly 90°.
+- An opposite side is from the size of the sides' difference to their sum, so `corner` accepts it
+  back at any accuracy. It's exactly those at 0° and 180°, if the sum fits.
+- Swapping a and b changes no corner or opposite side, and nor does negating the corner.
 - No call of a calculator, an `Angle` or a `Vector` panics, allocates or loops forever. The
   registers don't overflow, and scaling a result back up fails rather than lose its top bits.
 
@@ -118,16 +158,21 @@ change to a call's steps needs the same change there, even if the bound would st
 | steps, scaling, descent | What the loops, and getting into and out of the registers, can cost |
 | sines, rotated, lengths, bearings, inverses | Each call's costs add up to less than its bound |
 | waves | Turned vectors are symmetric, and a wave stays within its amplitude |
+| halves, ratios | Twice the bearing of two square roots is the arccosine of any ratio |
+| remaining, opposites | A triangle's sides are within their bounds and their ranges |
 | counts | A count rounds the same way on both sides of zero |
 
 ## What's only tested
-- That a calculator never multiplies, divides or uses a float. test/shifts_and_adds.sh reads the
-  machine code for x86-64 and AArch64, and not for any other processor.
-- That `asin` and `atan` stay from -90° to 90°, and `acos` from 0° to 180°. This follows from their
-  bounds and their having no spare bits, but no claim says it.
+- That a calculator never multiplies, divides or uses a float, and nor does the demo in finding a
+  pose. test/shifts_and_adds.sh reads the machine code for x86-64 and AArch64, and not for any other
+  processor.
+- That `asin`, `asin_ratio` and `atan` stay from -90° to 90°, and `acos`, `acos_ratio` and `corner`
+  from 0° to 180°. This follows from their bounds and their having no spare bits, but no claim says
+  it.
 - The words in a refusal, and the numbers that `steps()` and `guard_bits()` report.
 
 The bounds are tested too, in ways that share nothing with the proofs' definitions. Results are
 compared with a 120-bit Taylor series at every accuracy. test/sweep.stet compares them with floats,
-for every angle at up to 16 bits and every `asin` and `acos` at up to 20. tests/budget.tests adds up
-each plan's worst case by hand, and doesn't look at the calls.
+for every angle at up to 16 bits, every `asin` and `acos` at up to 20, and every short triangle and a
+sample of the longest at up to 40. tests/budget.tests adds up each plan's worst case by hand, leaving
+out the triangles, and doesn't look at the calls.

@@ -1,4 +1,4 @@
-// Sines, arctangents and vector lengths from shifts and additions, as accurate as you ask for.
+// Sines, arctangents, lengths and triangles from shifts and additions, as accurate as you ask for.
 
 pub module
 
