@@ -77,6 +77,14 @@ pub fn Cordic.sin_cos(self, angle: Angle) -> SinCos {
 pub fn Cordic.sin(self, angle: Angle) -> Int { @sin_cos(angle).sin }
 pub fn Cordic.cos(self, angle: Angle) -> Int { @sin_cos(angle).cos }
 
+// Returns what `sin_cos` does, for a signed word of bits + 1 bits, such as Q15 at 15 bits. one()
+// doesn't fit that, so one() - 1 stands for it. The sine stops as far short of -one(), so that
+// negating an angle still negates it. Each is at most one unit from its true value.
+pub fn Cordic.sin_cos_saturated(self, angle: Angle) -> SinCos {
+  (found, largest) = (@sin_cos(angle), @one() - 1)
+  SinCos { sin: found.sin.clamp(-largest, largest), cos: min(found.cos, largest) }
+}
+
 // The two ends of the eighth lie on mirrors, so their points have to be their own images.
 inline fn Cordic.point_in_first_eighth(self, units: Int) -> (Int, Int) {
   if units == 0 { return (@one(), 0) }

@@ -540,7 +540,7 @@ pub fn every_call_is_safe(bits: Int, angle: Angle, vector: Vector, polar: Polar,
 
   trig = Cordic.new(bits) catch _ { return }
   _ = (trig.bits(), trig.steps(), trig.guard_bits(), trig.one())
-  _ = (trig.sin_cos(angle), trig.sin(angle), trig.cos(angle))
+  _ = (trig.sin_cos(angle), trig.sin(angle), trig.cos(angle), trig.sin_cos_saturated(angle))
   _ = (trig.atan2(vector.y, vector.x), trig.atan(value))
   _ = trig.asin(value) catch _ {}
   _ = trig.acos(value) catch _ {}

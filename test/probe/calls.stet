@@ -9,7 +9,8 @@ export fn every_call(bits: Int, units: u64, x: Int, y: Int) -> u64
   (trig, angle, vector) = (Cordic.new(bits), Angle { units }, Vector { x, y })
   (both, polar) = (trig.sin_cos(angle), trig.to_polar(vector))
   (turned, placed) = (trig.rotate(vector, angle), trig.from_polar(Polar { length: x, angle }))
-  sines = both.sin +% both.cos +% trig.sin(angle) +% trig.cos(angle)
+  word = trig.sin_cos_saturated(angle)
+  sines = both.sin +% both.cos +% trig.sin(angle) +% trig.cos(angle) +% word.sin +% word.cos
   lengths = polar.length +% trig.length(vector) +% turned.x +% turned.y +% placed.x +% placed.y
   bearings = polar.angle.plus(trig.atan2(y, x)).plus(trig.atan(y))
   inverses = trig.asin(y).plus(trig.acos(x))
