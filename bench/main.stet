@@ -17,6 +17,7 @@ fn main() {
     sines = timing.inputs(List.filled_by(input_count, _ => rng.between(-trig.one(), trig.one())))
     report = timing.run((edit bench) => {
       bench.time("sin_cos", angles, angle => trig.sin_cos(angle))
+      bench.time("sin_cos_saturated", angles, angle => trig.sin_cos_saturated(angle))
       bench.time("rotate", angles, angle => trig.rotate(Vector { x: 30_000, y: -7000 }, angle))
       bench.time("atan2", vectors, vector => trig.atan2(vector.y, vector.x))
       bench.time("length", vectors, vector => trig.length(vector))
