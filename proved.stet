@@ -7,6 +7,7 @@ import ./proofs/lengths
 import ./proofs/opposites
 import ./proofs/promises { is_good_coordinate, is_good_sine, is_good_vector, is_near_limit }
 import ./proofs/promises { is_good_angle, is_good_bearing, may_not_fit, point, ticks }
+import ./proofs/promises { is_good_saturated_sine }
 import ./proofs/ratios
 import ./proofs/remaining
 import ./proofs/rotated
@@ -171,6 +172,56 @@ pub proof fn opposite_angles_cancel(trig: Cordic, angle: Angle) {
 
 pub proof fn sin_cos_gives_both(trig: Cordic, angle: Angle) {
   claim trig.sin_cos(angle) == SinCos { sin: trig.sin(angle), cos: trig.cos(angle) }
+}
+
+// Otherwise a phase would wrap in its register, and flip at its peak.
+pub proof fn saturated_sines_fit_their_word(trig: Cordic, angle: Angle) {
+  spec (found, limit) = (trig.sin_cos_saturated(angle), 1 << trig.bits())
+
+  claim -limit <= found.sin < limit and -limit <= found.cos < limit
+
+  no_sine_is_beyond_one(trig, angle)
+}
+
+pub proof fn saturated_sines_are_accurate(trig: Cordic, angle: Angle) {
+  spec found = trig.sin_cos_saturated(angle)
+
+  claim is_good_saturated_sine(found.sin, truth.sine(ticks(angle)), trig.bits())
+  claim is_good_saturated_sine(found.cos, truth.cosine(ticks(angle)), trig.bits())
+
+  sines_are_accurate(trig, angle)
+  only_peaks_are_saturated(trig, angle)
+  sines.truth_is_within_one(ticks(angle))
+  sines.peaks_are_near_one(truth.sine(ticks(angle)), trig.bits())
+  sines.peaks_are_near_one(truth.cosine(ticks(angle)), trig.bits())
+}
+
+pub proof fn only_peaks_are_saturated(trig: Cordic, angle: Angle) {
+  spec (found, one) = (trig.sin_cos_saturated(angle), 1 << trig.bits())
+  spec (sin, cos) = (trig.sin(angle), trig.cos(angle))
+
+  claim found.sin == if sin == one { one - 1 } else if sin == -one { 1 - one } else { sin }
+  claim found.cos == if cos == one { one - 1 } else { cos }
+
+  no_sine_is_beyond_one(trig, angle)
+}
+
+pub proof fn saturated_quarter_turns_are_exact(trig: Cordic) {
+  spec largest = (1 << trig.bits()) - 1
+
+  claim trig.sin_cos_saturated(eighths(0)) == SinCos { sin: 0, cos: largest }
+  claim trig.sin_cos_saturated(eighths(2)) == SinCos { sin: largest, cos: 0 }
+  claim trig.sin_cos_saturated(eighths(4)) == SinCos { sin: 0, cos: -largest - 1 }
+  claim trig.sin_cos_saturated(eighths(6)) == SinCos { sin: -largest, cos: 0 }
+}
+
+// This is why the sine never takes the word's lowest value.
+pub proof fn negating_an_angle_negates_its_saturated_sine(trig: Cordic, angle: Angle) {
+  spec found = trig.sin_cos_saturated(angle)
+
+  claim trig.sin_cos_saturated(angle.negated()) == SinCos { sin: -found.sin, cos: found.cos }
+
+  negating_an_angle_negates_its_sine(trig, angle)
 }
 
 pub proof fn a_whole_turn_changes_nothing(count: Int, per_turn: Int) {

@@ -3,7 +3,7 @@
 import ../angle { Angle }
 import ./plane { Point, abs }
 import ./promises { is_good_bearing, is_good_coordinate, is_good_sine, is_near_limit, ticks }
-import ./promises { is_good_angle }
+import ./promises { is_good_angle, is_good_saturated_sine }
 import ./quarters
 import ./table { is_near_estimate }
 import ./truth { cosine, fine, length, on_circle, opposite_side, sine }
@@ -76,4 +76,14 @@ pub proof fn bearings_are_no_looser_than_the_readme() {
   is_near_estimate(1 << 50)
   is_near_estimate(0xffff << 50)
   is_near_estimate(1 << 65)
+}
+
+// A saturated value may be off by a whole unit at a peak, but by no more, and nowhere else.
+pub proof fn saturated_sines_are_no_looser_than_the_readme() {
+  claim is_good_saturated_sine(32_767, fine, 15) and is_good_saturated_sine(-32_767, -fine, 15)
+  claim not is_good_saturated_sine(32_766, fine, 15)
+  claim not is_good_saturated_sine(32_767, -fine, 15)
+  claim not is_good_saturated_sine(32_767, fine - (fine >> 14), 15)
+  claim not is_good_saturated_sine(-32_767, (fine >> 14) - fine, 15)
+  claim not is_good_saturated_sine(16_383, fine / 2, 15)
 }

@@ -1,7 +1,8 @@
 // README.md's error bounds, in the words that proved.stet uses for them.
 //
 // Each keeps a thousandth of its allowance in hand. That's far more than the true values could be
-// off by, so the real error is strictly less than the promised one.
+// off by, so the real error is strictly less than the promised one. A saturated peak is the
+// exception, since it can be off by exactly what's promised.
 import ../angle { Angle }
 import ../vector { Vector }
 import ./plane { Point, abs }
@@ -17,6 +18,17 @@ pub spec fn is_good_sine(found: Int, exact: Int, bits: Int) -> Bool {
   require 1 <= bits <= 52
 
   1000 * abs(found * (fine >> bits) - exact) <= 999 * (fine >> bits)
+}
+
+// Whether a saturated sine or cosine is off by at most 2^-bits. Only the value next to plus or
+// minus one has nothing in hand, and only toward that limit, which no real sine can pass.
+pub spec fn is_good_saturated_sine(found: Int, exact: Int, bits: Int) -> Bool {
+  require 1 <= bits <= 52
+
+  (largest, last_bit) = ((1 << bits) - 1, fine >> bits)
+  is_good_sine(found, exact, bits)
+    or (found == largest and fine - last_bit <= exact <= fine)
+    or (found == -largest and -fine <= exact <= last_bit - fine)
 }
 
 // Whether a coordinate of a vector, or its length, is off by less than 1/2 + length / 2^bits.

@@ -185,15 +185,32 @@ pub proof fn all_around(trig: Cordic, angle: Angle) {
 }
 
 pub proof fn truth_is_within_one(angle: Int) {
-  claim abs(sine(angle)) <= fine + 2 and abs(cosine(angle)) <= fine + 2
+  claim abs(sine(angle)) <= fine and abs(cosine(angle)) <= fine
 
-  truth_is_near(on_axis(1), angle)
-  turns.keeps_length(on_axis(fine), angle, turned(on_axis(1), angle), 2, fine)
-  plane.coordinates_are_within(turned(on_axis(1), angle), fine + 2)
+  (ray, size) = (truth.ray(angle), truth.ray_length(angle))
+  long = on_axis(1).scaled(fine).times(ray)
+  turns.rays_have_their_length(angle)
+  plane.coordinates_are_within(ray, size)
+  quotient_is_within(long.x, size, fine)
+  quotient_is_within(long.y, size, fine)
+}
+
+proof fn quotient_is_within(n: Int, divisor: Int, limit: Int) {
+  require divisor > 0, abs(n) <= limit * divisor
+
+  claim abs(n.floor_div(divisor)) <= limit
 }
 
 pub proof fn good_sine_is_within_one(found: Int, exact: Int, bits: Int) {
   require 1 <= bits <= 52, is_good_sine(found, exact, bits), abs(exact) <= fine + 2
 
   claim -(1 << bits) <= found <= 1 << bits
+}
+
+// A good sine of plus or minus one has its true value within the last bit before that.
+pub proof fn peaks_are_near_one(exact: Int, bits: Int) {
+  require 1 <= bits <= 52
+
+  claim if is_good_sine(1 << bits, exact, bits) { exact >= fine - (fine >> bits) }
+  claim if is_good_sine(-(1 << bits), exact, bits) { exact <= (fine >> bits) - fine }
 }

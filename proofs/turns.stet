@@ -27,7 +27,7 @@ proof fn tick_powers_have_their_length(n: Int) {
   }
 }
 
-proof fn rays_have_their_length(ticks: Int) {
+pub proof fn rays_have_their_length(ticks: Int) {
   claim ray(ticks).length_squared() == ray_length(ticks) * ray_length(ticks)
   claim ray(ticks).is_within(ray_length(ticks))
   claim ray(-ticks) == ray(ticks).mirrored() and ray_length(-ticks) == ray_length(ticks)
