@@ -193,7 +193,7 @@ pub proof fn saturated_sines_are_accurate(trig: Cordic, angle: Angle) {
   only_peaks_are_saturated(trig, angle)
   sines.truth_is_within_one(ticks(angle))
   sines.peaks_are_near_one(truth.sine(ticks(angle)), trig.bits())
-  sines.peaks_are_near_one(truth.cosine(ticks(angle)), trig.bits())
+  sines.peaks_are_near_one(truth.cosine(ticks(angle)), trig.bits())  // Its peak is lowered too.
 }
 
 pub proof fn only_peaks_are_saturated(trig: Cordic, angle: Angle) {
