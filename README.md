@@ -66,6 +66,31 @@ an x86-64 server.
 | 32 | 34 | 9 | 93 | 126 | 102 | 56 | 114 | 226 |
 | 52 | 54 | 9 | 140 | 189 | 168 | 96 | 174 | 343 |
 
+## Q15 and other signed words
+`one()` doesn't fit a signed word of bits + 1 bits, which holds from -2^bits to 2^bits - 1.
+`sin_cos_saturated(angle)` gives a sine and a cosine that always do. For Q15, ask for 15 bits, and
+for Q31, ask for 31.
+
+```stet
+import trig/cordic { Angle, Cordic }
+
+const q15: Cordic = Cordic.new(15)
+
+fn main() {
+  encoder: u16 = 16_380
+  phase = q15.sin_cos_saturated(Angle { units: u64(encoder) <<% 48 })
+  (sin, cos) = (i16(phase.sin), i16(phase.cos))
+  Console.print("{sin}, {cos}")  // 32767, 13
+}
+```
+
+**Each value is off by at most 1,** which stands for 2^-bits. The call is never refused, and takes
+about 3 ns more than `sin_cos`. It gives the same values, other than these:
+- Where `sin_cos` gives `one()`, it gives `one() - 1`. So in Q15 the sine of 90° is 32767, which is
+  off by exactly 1.
+- Where the sine is `-one()`, it gives `1 - one()`, so that negating an angle still exactly negates
+  its sine. So the sine of -90° is -32767, while the cosine of 180° is -32768.
+
 ## Triangles
 These calls take measured lengths, which can be any Ints in any one unit. Their sums and squares
 needn't fit. Errors are measured from the true answer for exactly those lengths, however thin the
@@ -109,9 +134,13 @@ For every accuracy and every input (proved.stet, and the claims beside the code)
   `to_polar` what `length` and `atan2` do, `from_polar` what `rotate` does from the x axis, and
   `atan` what `atan2` does with an x of `one()`.
 - An angle that a calculator returns is a multiple of 2^-bits of a turn, or of 45° at 1 or 2 bits.
-- Quarter turns give exactly zero or ±`one()`, and those give exact quarter turns back.
-- Negating an angle exactly negates its sine, and keeps its cosine. A half turn negates the sine
-  too, and the cosine is exactly the sine of a quarter turn further.
+- From `sin` and `cos`, quarter turns give exactly zero or ±`one()`, and those give exact quarter
+  turns back.
+- Negating an angle exactly negates its `sin`, and keeps its `cos`. A half turn negates `sin` too,
+  and `cos` is exactly the `sin` of a quarter turn further.
+- Both values from `sin_cos_saturated` fit their word, and are off by at most 1. They're exactly
+  what `sin_cos` gives, but for the two changes above. Quarter turns give exactly zero or a wave's
+  peak or trough, and negating an angle exactly negates the sine and keeps the cosine.
 - Bearings along the axes and the diagonals are exact. So are lengths along the axes, and quarter
   turns by `rotate`, `from_polar` or `turned_by_quarters`, which are refused exactly when the answer
   doesn't fit.
@@ -143,7 +172,8 @@ For every accuracy and every input (proved.stet, and the claims beside the code)
   proofs/plane.stet. proofs/promises.stet states the bounds in those terms, and keeps a thousandth
   of each 2^-bits in hand for the difference. That this is enough isn't proved. It is proved that
   the truth's quarter turn is a right angle, that it agrees with mpmath at two angles, and that the
-  bounds refuse some answers that are just too far off (proofs/examples.stet).
+  bounds refuse some answers that are just too far off (proofs/examples.stet). A saturated peak has
+  nothing in hand, but only toward ±1, which no real sine can pass.
 - **The calls are listed by hand.** A new one needs its own laws in proved.stet, and a line in an
   `every_…_is_safe` there. test/every_call_is_listed.sh fails if that line is missing, but it can't
   tell if a law is.
@@ -165,7 +195,7 @@ change to a call's steps needs the same change there, even if the bound would st
 ## What's only tested
 - That a calculator never multiplies, divides or uses a float, and nor does the demo in finding a
   pose. test/shifts_and_adds.sh reads the machine code for x86-64 and AArch64, and not for any other
-  processor.
+  processor. This is the one rule of `sin_cos_saturated` that isn't proved.
 - That `asin`, `asin_ratio` and `atan` stay from -90° to 90°, and `acos`, `acos_ratio` and `corner`
   from 0° to 180°. This follows from their bounds and their having no spare bits, but no claim says
   it.
@@ -175,4 +205,5 @@ The bounds are tested too, in ways that share nothing with the proofs' definitio
 compared with a 120-bit Taylor series at every accuracy. test/sweep.stet compares them with floats,
 for every angle at up to 16 bits, every `asin` and `acos` at up to 20, and every short triangle and a
 sample of the longest at up to 40. tests/budget.tests adds up each plan's worst case by hand, leaving
-out the triangles, and doesn't look at the calls.
+out the triangles, and doesn't look at the calls. `sin_cos_saturated` is compared with the Taylor
+series, and with `sin_cos` at all of a 16-bit encoder's angles, but isn't in the sweep or budget.
