@@ -122,58 +122,72 @@ million, and another for sides of up to 2^62.
 | 52 | 473 | 465 | 186 to 255 | 536 to 666 | 267 |
 
 ## What's proved
-For every accuracy and every input (proved.stet, and the claims beside the code):
-- **Every error bound in the two tables of calls.** The proofs are about the calls themselves, so
-  they cover the steps that each one takes, the guard bits, the angle table and all the rounding.
-- An accuracy is refused exactly when it's outside 1 to 52, `asin` and `acos` refuse exactly the
-  values beyond ±`one()`, and a `per_turn` is refused exactly when it isn't positive. Each refusal
-  holds the value that was refused.
+These hold for every accuracy and every input. The claims are in proved.stet, and beside the code.
+
+**Errors and refusals**
+- **Every call is within the error that's given for it above.** The proofs are about the calls
+  themselves, so they cover the steps, the guard bits, the angle table and all the rounding.
+- No call of a calculator, an `Angle` or a `Vector` panics, allocates, loops forever or overflows
+  silently.
+- `UnsupportedAccuracy`, `OutOfRange`, `InvalidPerTurn` and `InvalidTriangle` come exactly when you
+  break the terms above. Each holds the values that were refused.
 - `Overflow` only comes if the true answer is beyond an Int's limits, or within length / 2^bits of
   them. For `opposite_side` that margin is perimeter / 2^bits, and it never comes if a + b fits.
-- No sine or cosine is beyond ±`one()`. `sin_cos` gives exactly what `sin` and `cos` do,
-  `to_polar` what `length` and `atan2` do, `from_polar` what `rotate` does from the x axis, and
-  `atan` what `atan2` does with an x of `one()`.
-- An angle that a calculator returns is a multiple of 2^-bits of a turn, or of 45° at 1 or 2 bits.
-- From `sin` and `cos`, quarter turns give exactly zero or ±`one()`, and those give exact quarter
-  turns back.
-- Negating an angle exactly negates its `sin`, and keeps its `cos`. A half turn negates `sin` too,
-  and `cos` is exactly the `sin` of a quarter turn further.
-- Both values from `sin_cos_saturated` fit their word, and are off by at most 1. They're exactly
-  what `sin_cos` gives, but for the two changes above. Quarter turns give exactly zero or a wave's
-  peak or trough, and negating an angle exactly negates the sine and keeps the cosine.
-- Bearings along the axes and the diagonals are exact. So are lengths along the axes, and quarter
-  turns by `rotate`, `from_polar` or `turned_by_quarters`, which are refused exactly when the answer
-  doesn't fit.
-- Mirroring what you ask of `rotate` or `from_polar`, or moving its angle or its vector on by a
-  quarter turn, does exactly that to the answer. If one such call is answered then so is the other.
-  This leaves out only a pair in which the lowest Int would have to be negated.
+
+**Sines and cosines**
+- No sine or cosine is beyond ±`one()`, and `sin_cos` gives exactly what `sin` and `cos` do.
+- At quarter turns, `sin` and `cos` give exactly zero or ±`one()`. For those three values, `asin`
+  and `acos` give exact quarter turns.
+- Negating an angle exactly negates its sine and keeps its cosine, in `sin_cos_saturated` too.
+- Adding a half turn exactly negates `sin`, and `cos` is exactly the `sin` of a quarter turn
+  further. The saturated cosine keeps neither rule at its trough, which is one unit deeper than its
+  peak is high.
+- Both values from `sin_cos_saturated` fit their word. They're exactly what `sin_cos` gives, except
+  that `one()` becomes `one() - 1`, and a sine of `-one()` becomes `1 - one()`.
+
+**Vectors**
+- `to_polar` gives exactly what `length` and `atan2` do, `from_polar` what `rotate` does to
+  (length, 0), and `atan` what `atan2` does with an x of `one()`.
+- Bearings along the axes and the diagonals are exact.
+- Lengths along the axes are exact, and so are quarter turns by `rotate`, `from_polar` or
+  `turned_by_quarters`. These are refused only when the answer doesn't fit an Int.
+- `rotate` and `from_polar` have the exact symmetries that are given under Calls. If one call of
+  such a pair is answered, then so is the other.
 - No coordinate from `from_polar` is larger in magnitude than its length, and it refuses no length
   other than the lowest Int.
-- Negating y negates a bearing, negating a sine negates its arcsine, and negating a count negates
-  its angle. These leave out the lowest Int, which can't be negated.
-- Sums of angles wrap, and adding a whole turn to a count gives the same angle. A count gives the
-  nearest angle, an angle gives the nearest count, and a count comes back less any whole turns.
-- `InvalidTriangle` comes exactly when the lengths break the terms above, and it holds them.
+
+**Angles**
+- An angle that a calculator returns is a multiple of 2^-bits of a turn, or of 45° at 1 or 2 bits.
+- Negating y negates `atan2`, negating a sine negates `asin`, and negating a count negates its
+  angle.
+- Sums of angles wrap, and adding a whole turn to a count gives the same angle.
+- A count gives the nearest angle, and an angle gives the nearest count. Turning a count into an
+  angle and back gives the same count, less any whole turns.
+
+**Triangles**
 - `asin_ratio` and `acos_ratio` add up to exactly a quarter turn, and over a hypotenuse of `one()`
   they give exactly what `asin` and `acos` do. Negating the side negates the arcsine, and a side of
   zero or ± the hypotenuse gives exact quarter turns.
 - A remaining side is from zero to the hypotenuse, and is the hypotenuse for a side of zero. The
   side's sign changes nothing.
 - A flat triangle's corner is exactly 0° or 180°, and a true right angle is exactly 90°.
-- An opposite side is from the size of the sides' difference to their sum, so `corner` accepts it
-  back at any accuracy. It's exactly those at 0° and 180°, if the sum fits.
-- Swapping a and b changes no corner or opposite side, and nor does negating the corner.
-- No call of a calculator, an `Angle` or a `Vector` panics, allocates or loops forever. The
-  registers don't overflow, and scaling a result back up fails rather than lose its top bits.
+- An opposite side is from |a - b| to a + b, so `corner` accepts it back at any accuracy. It's
+  exactly |a - b| at 0°, and exactly a + b at 180° if that fits an Int.
+- Swapping a and b changes no corner or opposite side. Negating a corner keeps its opposite side.
+
+The symmetries leave out any case that would have to negate the lowest Int.
 
 ## Where the proofs stop
-- **They take two definitions on trust.** The prover has no real numbers, so proofs/truth.stet
-  defines the true answers in whole ones, to 120 fraction bits, with the points of
-  proofs/plane.stet. proofs/promises.stet states the bounds in those terms, and keeps a thousandth
-  of each 2^-bits in hand for the difference. That this is enough isn't proved. It is proved that
-  the truth's quarter turn is a right angle, that it agrees with mpmath at two angles, and that the
-  bounds refuse some answers that are just too far off (proofs/examples.stet). A saturated peak has
-  nothing in hand, but only toward ±1, which no real sine can pass.
+- **A result is within its error, but isn't always the nearest.** A rising sine may step back by one
+  unit, and `length` may be under a vector's larger coordinate. At 16 bits it gives 249999 for
+  (250000, 100), which `asin_ratio` and `acos_ratio` refuse as a hypotenuse for 250000.
+- **The true answers and the error bounds are defined by hand.** The prover has no real numbers, so
+  proofs/truth.stet and proofs/plane.stet define the true answers in whole ones, to 120 fraction
+  bits. To allow for that rounding, proofs/promises.stet makes each bound tighter by a thousandth of
+  its 2^-bits. That this is enough isn't proved. A saturated peak's bound isn't tightened toward ±1,
+  which no real sine can pass. As checks on the definitions, it's proved that their quarter turn is
+  a right angle, that they agree with mpmath at two angles, and that they refuse some answers that
+  are just too far off (proofs/examples.stet).
 - **The calls are listed by hand.** A new one needs its own laws in proved.stet, and a line in an
   `every_…_is_safe` there. test/every_call_is_listed.sh fails if that line is missing, but it can't
   tell if a law is.
@@ -197,8 +211,7 @@ change to a call's steps needs the same change there, even if the bound would st
   pose. test/shifts_and_adds.sh reads the machine code for x86-64 and AArch64, and not for any other
   processor. This is the one rule of `sin_cos_saturated` that isn't proved.
 - That `asin`, `asin_ratio` and `atan` stay from -90° to 90°, and `acos`, `acos_ratio` and `corner`
-  from 0° to 180°. This follows from their bounds and their having no spare bits, but no claim says
-  it.
+  from 0° to 180°.
 - The words in a refusal, and the numbers that `steps()` and `guard_bits()` report.
 
 The bounds are tested too, in ways that share nothing with the proofs' definitions. Results are
