@@ -32,3 +32,45 @@ NOTES.md allows each of these, but each could hurt a user. The worst is first.
    bits I found no such case for a 16-bit register, in 131,000 tries each.
 5. **A rising sine can step back.** At 15 bits it's 12925 at 67662/2^20 of a turn, and 12924 at the
    next count. It never does for a 16-bit encoder at 8, 12, 15 or 16 bits.
+
+## 2027-01-07, at 86c996a
+**No bug found.** This review looked where the one above didn't.
+
+### What I tried
+- The same 2.5 million calls, at every accuracy, in plain, `--dev`, `--debug` and `--min` builds, in
+  JavaScript and in Wasm. All gave the same answers. A smaller set gave the same answers as
+  constants and at run time, and so did four C threads at once. I couldn't run AArch64 or RISC-V.
+- The inverses' ranges, which are only tested, on 17 million inputs. Those had the flat and steep
+  ends at every accuracy, and every small ratio and triangle at 1 to 8 bits. None was out of range.
+- Answers fed back in. `atan2` of `sin` and `cos` gives back every multiple of 2^-bits of a turn, at
+  8, 12, 15 and 16 bits. Quarter turns that are added up from degrees have exact sines and cosines.
+- The Q15 recipe under `must not panic`, in a user's project. A release proves that it fits an i16,
+  though a plain `stet prove` didn't. A constant of 53 bits stops the build, a user can't replace a
+  calculator's plan, and each refusal's words are right.
+- The machine code of a freestanding C release and of `--min` builds, which never multiplies.
+- The demo on 300,000 targets, most at the edges of its reach. It refused none that it can reach,
+  and its angles put the hand within 0.53 µm. Both benchmarks are close to the README's times.
+
+### For the owner to decide
+Each answer here is within its promised error, but could hurt a user. The worst is first.
+1. **A vector that's turned again and again keeps growing,** since `rotate`'s errors in length lean
+   one way. At 15 bits, turning (30000, 0) by 1° at a time takes it out of a 16-bit register at call
+   68,518, and after 100,000 calls it's 34360 long. A vector of 10^9 grows by 13% too, so it isn't
+   the rounding to whole numbers. At 12 bits the first one triples, and at 24 it stays within 0.1%.
+   Should the README tell users to add up the angle, and turn the first vector by that?
+2. **A small turn can go the wrong way.** At 8 bits, turning (1000000, 0) by 1/65536 of a turn gives
+   a y of -288, where the true one is 96. That shows next to a quarter turn too. Three angles of 30°
+   add up to one unit less than 90°, so at 16 bits `from_polar` takes a length of 1000000 there to
+   (-4, 1000000), and not to (0, 1000000).
+3. **Left and right can differ by a count.** At 16 bits and 4096 counts a turn, `to_signed_count`
+   gives 420 for the bearing of (4, 3), and -419 for that of (4, -3). NOTES.md sends a tie
+   counterclockwise, but a calculator's angles are often ties. This happens for 6% of the vectors
+   with coordinates from 1 to 300.
+4. **Some builds do multiply.** The README says that the calls never do, and tests that for x86-64
+   and AArch64. For riscv64-linux-gnu, `asin_ratio`, `acos_ratio` and `remaining_side` can have one
+   `mul`, by 2, if the calculator is made at run time. A `--dev` build for x86-64 has two in
+   `to_polar`. I don't count these as bugs, since Stet calls that target unsupported and a `--dev`
+   build isn't shipped.
+5. **It can't yet be built for a microcontroller.** Stet has no target for one, or for any 32-bit
+   processor (`stet doc LOW-LEVEL`). The README offers the package to controllers without floating
+   point, and doesn't say so.
