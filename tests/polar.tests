@@ -81,6 +81,38 @@ test "the zero vector has no length, and a bearing of zero" {
   expect Cordic.new(16).to_polar(Vector { x: 0, y: 0 }) == Polar { length: 0, angle: zero_angle }
 }
 
+test "a vector just off an axis is as long as its larger coordinate" {
+  (bits, x, y, length) = each(
+    (16, 250_000, 100, 250_000),
+    (16, -100, -250_000, 250_000),
+    (12, 30_000, 1, 30_000),
+    (8, 4089, -58, 4089),
+    (16, Int.max_value(), 1, Int.max_value()),
+  )
+
+  (trig, vector) = (Cordic.new(bits), Vector { x, y })
+  expect trig.length(vector) == length and trig.to_polar(vector).length == length
+}
+
+test "a vector's own length is accepted as its hypotenuse" {
+  trig = Cordic.new(16)
+  polar = trig.to_polar(Vector { x: 250_000, y: 100 })
+  expect trig.acos_ratio(250_000, polar.length) == zero_angle
+  expect polar.angle == Angle.from_count(4, 65_536)
+}
+
+test "a length that's beyond both coordinates isn't raised, even if it's a little short" {
+  trig = Cordic.new(16)
+  expect trig.length(Vector { x: 3000, y: 4000 }) == 5000
+  expect trig.length(Vector { x: 1_000_000, y: 1_000_000 }) == 1_414_212
+}
+
+test "a vector with the lowest Int as a coordinate is too long" {
+  (trig, vector) = (Cordic.new(16), Vector { x: Int.min_value(), y: 1 })
+  expect trig.length(vector) fails Overflow {}
+  expect trig.to_polar(vector) fails Overflow {}
+}
+
 test "a length that doesn't fit is refused" {
   trig = Cordic.new(16)
   expect trig.length(Vector { x: Int.min_value(), y: 0 }) fails Overflow {}
