@@ -89,6 +89,31 @@ pub proof fn lengths_are_accurate(trig: Cordic, vector: Vector) {
   lengths.of_any_vector(trig, vector)
 }
 
+pub proof fn no_length_is_under_a_coordinate(trig: Cordic, vector: Vector) {
+  claim if trig.length(vector) returns found {
+    -found <= vector.x <= found and -found <= vector.y <= found
+  }
+
+  claim if trig.to_polar(vector) returns found {
+    -found.length <= vector.x <= found.length and -found.length <= vector.y <= found.length
+  }
+}
+
+// Otherwise a vector could be told that it makes no triangle. The accuracies needn't match.
+pub proof fn a_length_is_accepted_as_a_hypotenuse(trig: Cordic, other: Cordic, vector: Vector) {
+  require vector.x != 0 or vector.y != 0
+
+  claim if trig.length(vector) returns found {
+    every side in [vector.x, vector.y] {
+      not (other.acos_ratio(side, found) fails _)
+        and not (other.asin_ratio(side, found) fails _)
+        and not (other.remaining_side(side, found) fails _)
+    }
+  }
+
+  no_length_is_under_a_coordinate(trig, vector)
+}
+
 pub proof fn bearings_are_accurate(trig: Cordic, x: Int, y: Int) {
   claim if x == 0 and y == 0 {
     trig.atan2(y, x) == eighths(0)

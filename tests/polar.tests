@@ -18,7 +18,8 @@ fn has_good_length(trig: Cordic, x: Int, y: Int) -> Bool {
     return reference.may_overflow(reference.length(x, y), x, y, trig.bits())
   }
 
-  found >= 0 and reference.length_error(x, y, trig.bits(), found) < 1.0
+  found >= max(i128(x).abs(), i128(y).abs())
+    and reference.length_error(x, y, trig.bits(), found) < 1.0
 }
 
 // Whether `to_polar` gives what `length` and `atan2` do, and is refused only if `length` is.
