@@ -30,10 +30,11 @@
    side that I'm given is accepted back with its two sides.
 10. Both values from `sin_cos_saturated` fit a signed word of bits + 1 bits.
 11. Neither of them is more than one unit from its true value times 2^bits.
+12. A vector's length is never less than the magnitude of either coordinate.
 
 ## Other rules
 - A result is within its error, but isn't always the nearest. So a sine may step back by one unit
-  as its angle grows, and a long vector's length may be a little under its larger coordinate.
+  as its angle grows.
 - `Overflow` goes by the calculated answer, so next to an Int's limits it can go either way. At 16
   bits, `length` gives a number for (2^63 - 1, 2^40), though the true one is just too large.
 - The zero vector's bearing is zero, as with C's `atan2`, and isn't refused.

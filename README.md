@@ -49,6 +49,9 @@ unit. `bits()`, `steps()` and `guard_bits()` say what was chosen.
 | `to_polar(vector)` | as `length` and `atan2` | `Overflow` |
 | `rotate(vector, angle)`, `from_polar(polar)` | 1/2 + length / 2^bits, in each coordinate | `Overflow` |
 
+A length is never less than the magnitude of either coordinate, so the triangle calls accept it as
+their hypotenuse, unless it's zero.
+
 `rotate` and `from_polar` are exactly symmetric. If turning (x, y) by an angle gives (p, q), then
 turning (x, -y) by the negated angle gives (p, -q). Turning (x, y) by a quarter turn more gives
 (-q, p), and so does turning (-y, x) by the same angle. No coordinate from `from_polar` is larger in
@@ -148,6 +151,8 @@ These hold for every accuracy and every input. The claims are in proved.stet, an
 **Vectors**
 - `to_polar` gives exactly what `length` and `atan2` do, `from_polar` what `rotate` does to
   (length, 0), and `atan` what `atan2` does with an x of `one()`.
+- No length from `length` or `to_polar` is less than the magnitude of either coordinate. Unless it's
+  zero, `asin_ratio`, `acos_ratio` and `remaining_side` accept it as the hypotenuse for either one.
 - Bearings along the axes and the diagonals are exact.
 - Lengths along the axes are exact, and so are quarter turns by `rotate`, `from_polar` or
   `turned_by_quarters`. These are refused only when the answer doesn't fit an Int.
@@ -179,8 +184,7 @@ The symmetries leave out any case that would have to negate the lowest Int.
 
 ## Where the proofs stop
 - **A result is within its error, but isn't always the nearest.** A rising sine may step back by one
-  unit, and `length` may be under a vector's larger coordinate. At 16 bits it gives 249999 for
-  (250000, 100), which `asin_ratio` and `acos_ratio` refuse as a hypotenuse for 250000.
+  unit.
 - **The true answers and the error bounds are defined by hand.** The prover has no real numbers, so
   proofs/truth.stet and proofs/plane.stet define the true answers in whole ones, to 120 fraction
   bits. To allow for that rounding, proofs/promises.stet makes each bound tighter by a thousandth of

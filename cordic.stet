@@ -149,8 +149,8 @@ pub fn Cordic.atan2(self, y: Int, x: Int) -> Angle {
 // Returns the angle whose tangent is tangent / one(), to within 2^-bits of a turn.
 pub fn Cordic.atan(self, tangent: Int) -> Angle { @atan2(tangent, @one()) }
 
-// Returns a vector's length, which is off by less than 1/2 + length / 2^bits. A length along an
-// axis is exact.
+// Returns a vector's length, which is off by less than 1/2 + length / 2^bits. It's never less than
+// the magnitude of either coordinate, and a length along an axis is exact.
 pub fn Cordic.length(self, vector: Vector) -> Int fails Overflow {
   claim if succeeds { result >= 0 }
 
@@ -339,8 +339,12 @@ inline fn Cordic.descent(self, folded: Folded, steps: Steps) -> Descent {
 }
 
 inline fn Cordic.length_after(self, folded: Folded, descent: Descent) -> Int fails Overflow {
-  if folded.y == 0 { return Int.of(folded.x) else fail Overflow {} }
-  Scale.new(folded.x, @plan.width).unload(rotations.without_gain(@plan, descent.x))
+  larger = Int.of(folded.x) else fail Overflow {}
+  if folded.y == 0 { return larger }
+  measured = Scale.new(folded.x, @plan.width).unload(rotations.without_gain(@plan, descent.x))
+
+  // No true length is under a coordinate, so this only ever takes away error.
+  max(measured, larger)
 }
 
 inline fn Cordic.bearing_after(self, folded: Folded, descent: Descent) -> Angle {

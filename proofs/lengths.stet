@@ -1,6 +1,6 @@
 // Why a length is as accurate as promised.
 import ../cordic { Cordic }
-import ../plan { Plan, guard_bits_for }
+import ../plan { Bits, Plan, guard_bits_for }
 import ../rotations { without_gain }
 import ../vector { Vector }
 import ./descent { descent_error, folded, landing, swept }
@@ -88,11 +88,17 @@ proof fn lengths_match(v: Point, up: Int, angle: Int, end: Point, error: Int, li
   }
 }
 
+proof fn raising_keeps_it_close(found: Int, least: Int, exact: Int, bits: Bits) {
+  require is_close_coordinate(found, exact, exact, bits), least * fine <= exact
+
+  claim is_close_coordinate(max(found, least), exact, exact, bits)
+}
+
 // The answer, whether or not it fits.
 pub spec fn answer(plan: Plan, vector: Vector) -> Int {
   (v, zoom) = (folded(vector), zoom_for(plan, vector))
   if v.y == 0 { return v.x }
-  zoom.unload(shrunk(descended(plan, zoom.loaded(v), plan.bits / 2 + 1).x, plan.width))
+  max(zoom.unload(shrunk(descended(plan, zoom.loaded(v), plan.bits / 2 + 1).x, plan.width)), v.x)
 }
 
 pub proof fn answer_is_good(plan: Plan, vector: Vector) {
@@ -101,14 +107,15 @@ pub proof fn answer_is_good(plan: Plan, vector: Vector) {
   claim is_close_coordinate(answer(plan, vector), exact, exact, plan.bits)
 
   (v, zoom, steps) = (folded(vector), zoom_for(plan, vector), plan.bits / 2 + 1)
+  scaling.length_is_right(v)
   if v.y == 0 {
-    scaling.length_is_right(v)
     plane.squares_keep_order(exact, v.x * fine)
   } else {
     x_is_the_length(plan, zoom, v, steps)
     every_accuracy_is_within_budget()
     x = descended(plan, zoom.loaded(v), steps).x
     scaling.result_is_good(zoom, v, x, exact, worst_error(plan.width, steps), plan.bits)
+    raising_keeps_it_close(zoom.unload(shrunk(x, plan.width)), v.x, exact, plan.bits)
   }
 }
 
