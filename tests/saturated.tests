@@ -28,10 +28,11 @@ test "the word's largest value stands for one" {
   expect at_count(16_380) == (32_767, 13) and at_count(3) == (9, 32_767)
 }
 
-test "the plain sine still reaches one" {
+test "the plain waves still reach plus and minus one" {
   trig = Cordic.new(15)
   expect trig.sin(Angle.from_degrees(90)) == 32_768
   expect trig.sin(Angle.from_count(16_380, 65_536)) == 32_768
+  expect trig.cos(half_turn) == -32_768
 }
 
 test "values away from the peaks keep their scale" {
@@ -49,9 +50,16 @@ test "other accuracies fill other words" {
   expect at_degrees(52, 90) == (4_503_599_627_370_495, 0)
 }
 
-test "the sine's trough mirrors its peak, and the cosine's is the word's lowest value" {
+test "each wave's trough mirrors its peak" {
   expect at_degrees(15, -90) == (-32_767, 0) and at_count(-16_380) == (-32_767, 13)
-  expect at_degrees(15, 180) == (0, -32_768) and at_count(32_765) == (9, -32_768)
+  expect at_degrees(15, 180) == (0, -32_767)
+  expect at_count(32_765) == (9, -32_767) and at_count(32_771) == (-9, -32_767)
+  expect at_degrees(31, 180) == (0, -2_147_483_647) and at_degrees(1, 180) == (0, -1)
+}
+
+test "each wave adds up to zero over an encoder's turn" {
+  phases = List.filled_by(65_536, count => at_count(count))
+  expect phases.sum(((sin, _)) => sin) == 0 and phases.sum(((_, cos)) => cos) == 0
 }
 
 test "quarter turns are exact in every word" {
@@ -59,7 +67,7 @@ test "quarter turns are exact in every word" {
   largest = (1 << trig.bits()) - 1
   expect trig.sin_cos_saturated(zero_angle) == SinCos { sin: 0, cos: largest }
   expect trig.sin_cos_saturated(quarter_turn) == SinCos { sin: largest, cos: 0 }
-  expect trig.sin_cos_saturated(half_turn) == SinCos { sin: 0, cos: -largest - 1 }
+  expect trig.sin_cos_saturated(half_turn) == SinCos { sin: 0, cos: -largest }
   expect trig.sin_cos_saturated(quarter_turn.negated()) == SinCos { sin: -largest, cos: 0 }
 }
 
@@ -73,15 +81,15 @@ test "all of an encoder's angles fit 16-bit registers, and only the peaks change
     if plain.sin == 32_768 or plain.cos == 32_768 {
       lowered += 1
       expect found == SinCos { sin: min(plain.sin, 32_767), cos: min(plain.cos, 32_767) }
-    } else if plain.sin == -32_768 {
+    } else if plain.sin == -32_768 or plain.cos == -32_768 {
       raised += 1
-      expect found == SinCos { sin: -32_767, cos: plain.cos }
+      expect found == SinCos { sin: max(plain.sin, -32_767), cos: max(plain.cos, -32_767) }
     } else {
       expect found == plain
     }
   }
 
-  expect lowered == 238 and raised == 119
+  expect lowered == 238 and raised == 238
 }
 
 test "values fit, are within a unit and mirror exactly at every accuracy" {
