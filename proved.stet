@@ -199,11 +199,12 @@ pub proof fn sin_cos_gives_both(trig: Cordic, angle: Angle) {
   claim trig.sin_cos(angle) == SinCos { sin: trig.sin(angle), cos: trig.cos(angle) }
 }
 
-// Otherwise a phase would wrap in its register, and flip at its peak.
+// Otherwise a phase, or its negation, would wrap in its register, and flip at its peak.
 pub proof fn saturated_sines_fit_their_word(trig: Cordic, angle: Angle) {
   spec (found, limit) = (trig.sin_cos_saturated(angle), 1 << trig.bits())
 
   claim -limit <= found.sin < limit and -limit <= found.cos < limit
+  claim -limit <= -found.sin < limit and -limit <= -found.cos < limit
 
   no_sine_is_beyond_one(trig, angle)
 }
@@ -226,7 +227,7 @@ pub proof fn only_peaks_are_saturated(trig: Cordic, angle: Angle) {
   spec (sin, cos) = (trig.sin(angle), trig.cos(angle))
 
   claim found.sin == if sin == one { one - 1 } else if sin == -one { 1 - one } else { sin }
-  claim found.cos == if cos == one { one - 1 } else { cos }
+  claim found.cos == if cos == one { one - 1 } else if cos == -one { 1 - one } else { cos }
 
   no_sine_is_beyond_one(trig, angle)
 }
@@ -236,17 +237,30 @@ pub proof fn saturated_quarter_turns_are_exact(trig: Cordic) {
 
   claim trig.sin_cos_saturated(eighths(0)) == SinCos { sin: 0, cos: largest }
   claim trig.sin_cos_saturated(eighths(2)) == SinCos { sin: largest, cos: 0 }
-  claim trig.sin_cos_saturated(eighths(4)) == SinCos { sin: 0, cos: -largest - 1 }
+  claim trig.sin_cos_saturated(eighths(4)) == SinCos { sin: 0, cos: -largest }
   claim trig.sin_cos_saturated(eighths(6)) == SinCos { sin: -largest, cos: 0 }
 }
 
-// This is why the sine never takes the word's lowest value.
 pub proof fn negating_an_angle_negates_its_saturated_sine(trig: Cordic, angle: Angle) {
   spec found = trig.sin_cos_saturated(angle)
 
   claim trig.sin_cos_saturated(angle.negated()) == SinCos { sin: -found.sin, cos: found.cos }
 
   negating_an_angle_negates_its_sine(trig, angle)
+}
+
+pub proof fn saturated_cosine_is_sine_a_quarter_turn_on(trig: Cordic, angle: Angle) {
+  claim trig.sin_cos_saturated(angle).cos == trig.sin_cos_saturated(angle.plus(eighths(2))).sin
+
+  cosine_is_sine_a_quarter_turn_on(trig, angle)
+}
+
+// Otherwise an integrator would drift.
+pub proof fn opposite_saturated_angles_cancel(trig: Cordic, angle: Angle) {
+  spec found = trig.sin_cos_saturated(angle)
+  spec opposite = trig.sin_cos_saturated(angle.plus(eighths(4)))
+
+  claim found.sin + opposite.sin == 0 and found.cos + opposite.cos == 0
 }
 
 pub proof fn a_whole_turn_changes_nothing(count: Int, per_turn: Int) {

@@ -16,10 +16,11 @@ fn at_count(count: Int) -> (Int, Int) {
 
 fn keeps_the_rules(trig: Cordic, angle: Angle) -> Bool {
   (found, limit) = (trig.sin_cos_saturated(angle), 1 << trig.bits())
-  -limit <= found.sin < limit
-    and -limit <= found.cos < limit
+  -limit < found.sin < limit
+    and -limit < found.cos < limit
     and reference.sin_cos_error(angle.units, trig.bits(), found.sin, found.cos) <= 1.0
     and trig.sin_cos_saturated(angle.negated()) == SinCos { sin: -found.sin, cos: found.cos }
+    and trig.sin_cos_saturated(angle.plus(quarter_turn)).sin == found.cos
 }
 
 test "the word's largest value stands for one" {
