@@ -1,19 +1,13 @@
 # Notes
 
 ## Open questions
-- **Should the sine from `sin_cos_saturated` reach the word's lowest value?** Its ticket keeps any
-  value that fits, so at 15 bits the sine would be 32767 at 90° and -32768 at -90°. That breaks rule
-  4, which the ticket doesn't lift. So the rule is kept, and the sine is -32767 wherever `sin` gives
-  -32768, which is at 119 of a 16-bit encoder's angles.
-- **Should its cosine stop at -32767 too?** No rule asks for that, so it follows the ticket, and is
-  -32768 at 180°. The two waves then differ by one unit at their troughs, and the cosine's trough
-  is one unit deeper than its peak is high.
+None.
 
 ## Rules that must always hold
 1. Every result is within the error promised for the accuracy that I chose.
 2. If my accuracy can't be met, I'm refused, and never given a worse one.
 3. Quarter turns give exactly zero, one or minus one. In `sin_cos_saturated`, the word's largest
-   value stands for one. Minus one is that negated in its sine, and -2^bits in its cosine.
+   value stands for one, and that negated for minus one.
 4. Negating an angle exactly negates its sine.
 5. Angles wrap: going a whole turn further changes nothing.
 6. No input crashes my controller or overflows silently. If there's no answer, I'm told. Any number
@@ -28,8 +22,9 @@
 9. I'm never given an angle for lengths that can't make a triangle, and never refused one for
    lengths that meet the call's terms. That's decided exactly, whatever my accuracy, so any opposite
    side that I'm given is accepted back with its two sides.
-10. Both values from `sin_cos_saturated` fit a signed word of bits + 1 bits.
-11. Neither of them is more than one unit from its true value times 2^bits.
+10. Both values from `sin_cos_saturated` fit a signed word of bits + 1 bits, and still do when I
+    negate them. Its cosine is exactly its sine of a quarter turn further.
+11. Neither of those values is more than one unit from its true value times 2^bits.
 12. A vector's length is never less than the magnitude of either coordinate.
 
 ## Other rules

@@ -71,8 +71,8 @@ an x86-64 server.
 
 ## Q15 and other signed words
 `one()` doesn't fit a signed word of bits + 1 bits, which holds from -2^bits to 2^bits - 1.
-`sin_cos_saturated(angle)` gives a sine and a cosine that always do. For Q15, ask for 15 bits, and
-for Q31, ask for 31.
+`sin_cos_saturated(angle)` gives a sine and a cosine that always do, even when they're negated. For
+Q15, ask for 15 bits, and for Q31, ask for 31.
 
 ```stet
 import trig/cordic { Angle, Cordic }
@@ -91,8 +91,8 @@ fn main() {
 about 3 ns more than `sin_cos`. It gives the same values, other than these:
 - Where `sin_cos` gives `one()`, it gives `one() - 1`. So in Q15 the sine of 90° is 32767, which is
   off by exactly 1.
-- Where the sine is `-one()`, it gives `1 - one()`, so that negating an angle still exactly negates
-  its sine. So the sine of -90° is -32767, while the cosine of 180° is -32768.
+- Where `sin_cos` gives `-one()`, it gives `1 - one()`, so that each wave's trough mirrors its peak.
+  So the sine of -90° and the cosine of 180° are both -32767.
 
 ## Triangles
 These calls take measured lengths, which can be any Ints in any one unit. Their sums and squares
@@ -143,10 +143,10 @@ These hold for every accuracy and every input. The claims are in proved.stet, an
   and `acos` give exact quarter turns.
 - Negating an angle exactly negates its sine and keeps its cosine, in `sin_cos_saturated` too.
 - Adding a half turn exactly negates `sin`, and `cos` is exactly the `sin` of a quarter turn
-  further. The saturated cosine keeps neither rule at its trough, which is one unit deeper than its
-  peak is high.
-- Both values from `sin_cos_saturated` fit their word. They're exactly what `sin_cos` gives, except
-  that `one()` becomes `one() - 1`, and a sine of `-one()` becomes `1 - one()`.
+  further. Both rules hold in `sin_cos_saturated` too, where a half turn negates both values.
+- Both values from `sin_cos_saturated` fit their word, and still do when they're negated. They're
+  exactly what `sin_cos` gives, except that `one()` becomes `one() - 1`, and `-one()` becomes
+  `1 - one()`.
 
 **Vectors**
 - `to_polar` gives exactly what `length` and `atan2` do, `from_polar` what `rotate` does to

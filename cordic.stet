@@ -78,11 +78,11 @@ pub fn Cordic.sin(self, angle: Angle) -> Int { @sin_cos(angle).sin }
 pub fn Cordic.cos(self, angle: Angle) -> Int { @sin_cos(angle).cos }
 
 // Returns what `sin_cos` does, for a signed word of bits + 1 bits, such as Q15 at 15 bits. one()
-// doesn't fit that, so one() - 1 stands for it. The sine stops as far short of -one(), so that
-// negating an angle still negates it. Each is at most one unit from its true value.
+// doesn't fit that, so one() - 1 stands for it. Both stop as far short of -one(), so that they
+// still fit when they're negated. Each is at most one unit from its true value.
 pub fn Cordic.sin_cos_saturated(self, angle: Angle) -> SinCos {
   (found, largest) = (@sin_cos(angle), @one() - 1)
-  SinCos { sin: found.sin.clamp(-largest, largest), cos: min(found.cos, largest) }
+  SinCos { sin: found.sin.clamp(-largest, largest), cos: found.cos.clamp(-largest, largest) }
 }
 
 // The two ends of the eighth lie on mirrors, so their points have to be their own images.
