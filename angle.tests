@@ -34,6 +34,23 @@ test "a count goes to the nearest mark, and the last half mark wraps to 0" {
   expect half_turn.to_signed_count(1) == 0
 }
 
+fn counts(angle: Angle, per_turn: PerTurn) -> (Int, Int) {
+  (angle.to_count(per_turn), angle.to_signed_count(per_turn))
+}
+
+test "an angle that's halfway between two marks goes away from 0°" {
+  expect counts(Angle.from_degrees(45), 4) == (1, 1)
+  expect counts(Angle.from_degrees(-45), 4) == (3, -1)
+  expect counts(Angle.from_degrees(-45).plus(Angle { units: 1 }), 4) == (0, 0)
+  expect counts(Angle.from_degrees(each(135, -135)), 4) == (2, -2)
+  expect Angle.from_count(1, 16).to_signed_count(360) == 23
+  expect Angle.from_count(-1, 16).to_signed_count(360) == -23
+}
+
+test "a half turn that's halfway between two marks goes counterclockwise" {
+  expect counts(half_turn, 3) == (2, -1)
+}
+
 test "a turn of no counts, or fewer, is refused" {
   per_turn = each(0, -1, -360, Int.min_value())
   expect Angle.from_count(5, per_turn) fails InvalidPerTurn { per_turn }

@@ -78,6 +78,13 @@ test "the axes and the diagonals have exact bearings" {
   }
 }
 
+test "mirrored bearings give mirrored counts" {
+  trig = Cordic.new(16)
+  (left, right) = (trig.atan2(3, 4), trig.atan2(-3, 4))
+  expect left.to_signed_count(4096) == 420 and right.to_signed_count(4096) == -420
+  expect right.to_count(4096) == 3676
+}
+
 test "the zero vector has no length, and a bearing of zero" {
   expect Cordic.new(16).to_polar(Vector { x: 0, y: 0 }) == Polar { length: 0, angle: zero_angle }
 }
