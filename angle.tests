@@ -72,3 +72,13 @@ test "the largest counts come back too" {
 test "negating a count exactly negates its angle" (count: i32, per_turn: PerTurn) {
   expect Angle.from_count(-Int(count), per_turn) == Angle.from_count(count, per_turn).negated()
 }
+
+// These angles have few bits, as a calculator's do, so that many of them are ties.
+test "negating an angle negates its count, other than at 180°" {
+  per_turn = each(1, 2, 3, 4, 360, 1000, 2048, 4096, Int.max_value() - 2047, Int.max_value())
+  for step in 0..2048 {
+    angle = Angle.from_count(step, 4096)
+    count = angle.to_count(per_turn)
+    expect angle.negated().to_count(per_turn) == (-count).floor_mod(per_turn)
+  }
+}

@@ -297,7 +297,7 @@ pub proof fn negating_a_count_negates_its_angle(count: Int, per_turn: Int) {
   }
 }
 
-// The gap is in units of 2^-64 of a mark, and a tie goes counterclockwise.
+// The gap is in units of 2^-64 of a mark. A tie goes away from 0°, and counterclockwise at 180°.
 pub proof fn an_angle_gives_the_nearest_count(angle: Angle, per_turn: Int) {
   require per_turn > 0
 
@@ -305,7 +305,18 @@ pub proof fn an_angle_gives_the_nearest_count(angle: Angle, per_turn: Int) {
   spec mark = if count == 0 and angle.units >= 1 << 63 { per_turn } else { count }
   spec gap = (mark << 64) - angle.units * per_turn
 
-  claim -(1 << 63) < gap <= 1 << 63
+  claim -(1 << 63) <= gap <= 1 << 63
+  claim if angle.units <= 1 << 63 { gap != -(1 << 63) } else { gap != 1 << 63 }
+}
+
+// Otherwise mirrored bearings could differ by a count. A mark at the half turn is its own image.
+pub proof fn negating_an_angle_negates_its_count(angle: Angle, per_turn: Int) {
+  require per_turn > 0 and angle != eighths(4)
+
+  spec (signed, image) = (angle.to_signed_count(per_turn), angle.negated())
+
+  claim image.to_count(per_turn) == (-angle.to_count(per_turn)).floor_mod(per_turn)
+  claim image.to_signed_count(per_turn) == if 2 * signed == -per_turn { signed } else { -signed }
 }
 
 pub proof fn a_count_comes_back(count: Int, per_turn: Int) {
