@@ -26,6 +26,8 @@ None.
     negate them. Its cosine is exactly its sine of a quarter turn further.
 11. Neither of those values is more than one unit from its true value times 2^bits.
 12. A vector's length is never less than the magnitude of either coordinate.
+13. Negating an angle negates its count, give or take whole turns, for every angle other than exactly
+    180°.
 
 ## Other rules
 - A result is within its error, but isn't always the nearest. So a sine may step back by one unit
@@ -42,4 +44,3 @@ None.
 - `rotate` keeps any vector that's on an axis within its length, as `from_polar` does. Another
   vector's coordinate may come out a little over its length, within the promised error.
 - A negative length in `from_polar` points the opposite way.
-- `to_count` sends a tie counterclockwise, and `to_signed_count` counts a half turn as negative.

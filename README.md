@@ -35,6 +35,10 @@ An `Angle` is a fraction of a turn, counterclockwise from the x axis. Its `units
 or divide, and a `per_turn` that isn't positive fails with `InvalidPerTurn`. A 16-bit binary angle
 `a`, signed or not, needs only a shift: `Angle { units: u64.wrap(a) <<% 48 }`.
 
+An angle that's halfway between two marks goes away from 0°, so left and right give mirrored counts.
+At exactly 180° it goes counterclockwise. Signed and unsigned counts name the same mark, and a mark
+at the half turn counts as negative.
+
 ## Calls
 `Cordic.new(bits)` makes a calculator, or fails with `UnsupportedAccuracy`. Its sines, cosines and
 tangents are Ints in which `one()`, or 2^bits, stands for 1. Coordinates can be any Ints, in any
@@ -166,8 +170,9 @@ These hold for every accuracy and every input. The claims are in proved.stet, an
 - Negating y negates `atan2`, negating a sine negates `asin`, and negating a count negates its
   angle.
 - Sums of angles wrap, and adding a whole turn to a count gives the same angle.
-- A count gives the nearest angle, and an angle gives the nearest count. Turning a count into an
-  angle and back gives the same count, less any whole turns.
+- A count gives the nearest angle, and an angle gives the nearest count, with ties as under Angles.
+  Turning a count into an angle and back gives the same count, less any whole turns.
+- Negating any angle other than 180° negates its count, signed or not, give or take whole turns.
 
 **Triangles**
 - `asin_ratio` and `acos_ratio` add up to exactly a quarter turn, and over a hypotenuse of `one()`

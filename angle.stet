@@ -52,14 +52,16 @@ fn nearest_angle(count: Int, per_turn: Int) -> Angle {
 }
 
 // Returns the nearest of per_turn equal marks around the circle, numbered from 0. An angle that's
-// halfway between two marks goes to the counterclockwise one.
+// halfway between two marks goes away from 0°, so that negating an angle negates its count. At
+// exactly 180° it goes counterclockwise.
 pub fn Angle.to_count(self, per_turn: Int) -> Int fails InvalidPerTurn {
   claim fails == (per_turn <= 0)
   claim if fails InvalidPerTurn(refusal) { refusal.per_turn == per_turn }
   claim if succeeds { 0 <= result < per_turn }
 
   if per_turn <= 0 { fail InvalidPerTurn { per_turn } }
-  nearest = (i128(@units) * per_turn + (1 << 63)) >> 64
+  half_mark: i128 = if @units <= half_turn.units { 1 << 63 } else { (1 << 63) - 1 }
+  nearest = (i128(@units) * per_turn + half_mark) >> 64
   if nearest == per_turn { 0 } else { Int(nearest) }
 }
 
