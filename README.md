@@ -73,6 +73,32 @@ an x86-64 server.
 | 32 | 34 | 9 | 93 | 126 | 102 | 56 | 114 | 226 |
 | 52 | 54 | 9 | 140 | 189 | 168 | 96 | 174 | 343 |
 
+## Turning a vector again and again
+**Errors add up if you turn each answer again, and those in length lean one way.** Each answer is
+within its error, but tends to be a little longer than the vector that went in. At 15 bits,
+(30000, 0) that's turned by 1° at a time leaves a 16-bit register at the 68,518th turn. More bits
+only slow that down.
+
+So add up the angle, and turn the first vector by the total. Sums of angles are exact, and wrap, so
+each answer then has the error of just one call.
+
+```stet
+import trig/cordic { Angle, Cordic, Vector, zero_angle }
+
+const trig: Cordic = Cordic.new(15)
+
+fn main() {
+  (first, step) = (Vector { x: 30_000, y: 0 }, Angle.from_degrees(1))
+  var total = zero_angle, turned = first
+  for _ in 0..100_000 {
+    total = total.plus(step)
+    turned = trig.rotate(first, total)
+  }
+
+  Console.print("({turned.x}, {turned.y})")  // (5210, -29544)
+}
+```
+
 ## Q15 and other signed words
 `one()` doesn't fit a signed word of bits + 1 bits, which holds from -2^bits to 2^bits - 1.
 `sin_cos_saturated(angle)` gives a sine and a cosine that always do, even when they're negated. For
@@ -221,6 +247,8 @@ change to a call's steps needs the same change there, even if the bound would st
   processor. This is the one rule of `sin_cos_saturated` that isn't proved.
 - That `asin`, `asin_ratio` and `atan` stay from -90° to 90°, and `acos`, `acos_ratio` and `corner`
   from 0° to 180°.
+- That the examples on this page print what they say, and that the true length of the vector
+  that's turned by a total stays less than 1 from 30000.
 - The words in a refusal, and the numbers that `steps()` and `guard_bits()` report.
 
 The bounds are tested too, in ways that share nothing with the proofs' definitions. Results are

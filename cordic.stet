@@ -99,6 +99,9 @@ inline fn Cordic.point_in_first_eighth(self, units: Int) -> (Int, Int) {
 // Turns a vector counterclockwise. Each coordinate is off by less than 1/2 + length / 2^bits, and
 // whole quarter turns are exact. Mirroring the vector and the angle exactly mirrors the answer, and
 // adding a quarter turn to either adds exactly that to the answer.
+//
+// Errors add up if an answer is turned again, and the vector tends to grow. To keep one turning,
+// add up the angle, and turn the first vector by the total.
 pub fn Cordic.rotate(self, vector: Vector, angle: Angle) -> Vector fails Overflow {
   if angles.nearest_quarter(angle) is (whole, 0) { return vector.turned_by_quarters(whole) }
 

@@ -146,6 +146,19 @@ test "a count of quarter turns wraps, and a negative one turns clockwise" {
   expect vector.turned_by_quarters(Int.max_value()) == Vector { x: 4, y: -3 }
 }
 
+// This is README.md's recipe.
+test "a vector that's turned by a running total keeps its length" {
+  (trig, first) = (Cordic.new(15), Vector { x: 30_000, y: 0 })
+  var total = zero_angle, turned = first
+  for _ in 0..100_000 {
+    total = total.plus(Angle.from_degrees(1))
+    turned = trig.rotate(first, total)
+    expect 29_999 * 29_999 < turned.x * turned.x + turned.y * turned.y < 30_001 * 30_001
+  }
+
+  expect turned == Vector { x: 5210, y: -29_544 }
+}
+
 test "a result that doesn't fit is refused" {
   trig = Cordic.new(16)
   corner = Vector { x: Int.max_value(), y: Int.max_value() }
