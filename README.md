@@ -1,8 +1,17 @@
 # cordic
-Sines, arctangents, vector lengths and triangles for controllers without floating point. You say how
-many good bits you need, from 1 to 52, and the package picks the number of CORDIC steps, the guard
-bits and the angle table. A calculator's calls use shifts, additions and bit operations, with no
-multiplication, division or heap.
+Sines, arctangents, vector lengths and triangles without floating point. You say how many good bits
+you need, from 1 to 52, and the package picks the number of CORDIC steps, the guard bits and the
+angle table. A calculator's calls are written with shifts, additions and bit operations, and use no
+heap.
+
+**It can't yet be built for a microcontroller, or for any 32-bit processor,** since Stet has no
+target for one. Today it runs on x86-64 and AArch64 processors, and as JavaScript or Wasm, though
+its tests have only been run on x86-64 Linux. It also builds for 64-bit RISC-V, which Stet calls
+unsupported.
+
+**That a calculator never multiplies or divides is only checked for a plain `stet build`, for x86-64
+and AArch64 Linux.** It isn't checked for a release, or for any other build or processor, and there
+the compiler may multiply. A development build (`--dev`) for x86-64 does so twice in `to_polar`.
 
 Add it to your project with `stet add PATH/TO/THIS/FOLDER trig/cordic`, and then:
 
@@ -243,8 +252,9 @@ change to a call's steps needs the same change there, even if the bound would st
 
 ## What's only tested
 - That a calculator never multiplies, divides or uses a float, and nor does the demo in finding a
-  pose. test/shifts_and_adds.sh reads the machine code for x86-64 and AArch64, and not for any other
-  processor. This is the one rule of `sin_cos_saturated` that isn't proved.
+  pose. test/shifts_and_adds.sh reads the machine code of a plain build, as a C library for x86-64
+  and AArch64 Linux, and not of any other build or processor. This is the one rule of
+  `sin_cos_saturated` that isn't proved.
 - That `asin`, `asin_ratio` and `atan` stay from -90° to 90°, and `acos`, `acos_ratio` and `corner`
   from 0° to 180°.
 - That the examples on this page print what they say, and that the true length of the vector
