@@ -26,12 +26,10 @@ None.
     negate them. Its cosine is exactly its sine of a quarter turn further.
 11. Neither of those values is more than one unit from its true value times 2^bits.
 12. A vector's length is never less than the magnitude of either coordinate.
-13. Negating an angle negates its count, give or take whole turns, for every angle other than exactly
-    180°.
+13. Negating an angle negates its count, give or take whole turns, for every angle other than
+    exactly 180°.
 
 ## Other rules
-- A result is within its error, but isn't always the nearest. So a sine may step back by one unit
-  as its angle grows.
 - `Overflow` goes by the calculated answer, so next to an Int's limits it can go either way. At 16
   bits, `length` gives a number for (2^63 - 1, 2^40), though the true one is just too large.
 - The zero vector's bearing is zero, as with C's `atan2`, and isn't refused.
@@ -41,6 +39,5 @@ None.
 - At 1 bit, `acos_ratio` and `corner` give 0° for any acute angle and 180° for any obtuse one, as
   `acos` does. Only a true right angle gives 90°.
 - `opposite_side` is never refused as an overflow if the sum of its two sides fits an Int.
-- `rotate` keeps any vector that's on an axis within its length, as `from_polar` does. Another
-  vector's coordinate may come out a little over its length, within the promised error.
+- `rotate` keeps any vector that's on an axis within its length, as `from_polar` does.
 - A negative length in `from_polar` points the opposite way.

@@ -223,8 +223,14 @@ These hold for every accuracy and every input. The claims are in proved.stet, an
 The symmetries leave out any case that would have to negate the lowest Int.
 
 ## Where the proofs stop
-- **A result is within its error, but isn't always the nearest.** A rising sine may step back by one
-  unit.
+- **A result is within its error, but isn't always the nearest.** These three can be a surprise:
+  - A rising sine may step back by one unit. At 15 bits it's 12925 at 67662/2^20 of a turn, and
+    12924 at the next count.
+  - A very small turn may go the wrong way. At 8 bits, turning (1000000, 0) by 1/65536 of a turn
+    gives a y of -288, where the true one is 96.
+  - A vector that's off the axes may be turned to a coordinate that's a little over its length. At 8
+    bits, (19660, 26213) is 32766.4 long, and turning it by 55796/65536 of a turn gives an x of
+    32773.
 - **The true answers and the error bounds are defined by hand.** The prover has no real numbers, so
   proofs/truth.stet and proofs/plane.stet define the true answers in whole ones, to 120 fraction
   bits. To allow for that rounding, proofs/promises.stet makes each bound tighter by a thousandth of
