@@ -111,7 +111,7 @@ pub proof fn a_length_is_accepted_as_a_hypotenuse(trig: Cordic, other: Cordic, v
     }
   }
 
-  no_length_is_under_a_coordinate(trig, vector)
+  no_length_is_under_a_coordinate(trig, vector)  // That's all that a hypotenuse needs.
 }
 
 pub proof fn bearings_are_accurate(trig: Cordic, x: Int, y: Int) {
@@ -159,7 +159,7 @@ pub proof fn bearings_have_only_good_bits(trig: Cordic, x: Int, y: Int) {
   spec last_bit = 1 << (64 - max(trig.bits(), 3))
 
   claim trig.atan2(y, x).units % last_bit == 0 by { cases trig.bits() }
-  claim trig.atan(y).units % last_bit == 0 by { cases trig.bits() }
+  claim trig.atan(y).units % last_bit == 0
 }
 
 pub proof fn inverses_have_only_good_bits(trig: Cordic, value: Int) {
@@ -205,8 +205,6 @@ pub proof fn saturated_sines_fit_their_word(trig: Cordic, angle: Angle) {
 
   claim -limit <= found.sin < limit and -limit <= found.cos < limit
   claim -limit <= -found.sin < limit and -limit <= -found.cos < limit
-
-  no_sine_is_beyond_one(trig, angle)
 }
 
 pub proof fn saturated_sines_are_accurate(trig: Cordic, angle: Angle) {
@@ -218,8 +216,8 @@ pub proof fn saturated_sines_are_accurate(trig: Cordic, angle: Angle) {
   sines_are_accurate(trig, angle)
   only_peaks_are_saturated(trig, angle)
   sines.truth_is_within_one(ticks(angle))
-  sines.peaks_are_near_one(truth.sine(ticks(angle)), trig.bits())
-  sines.peaks_are_near_one(truth.cosine(ticks(angle)), trig.bits())  // Its peak is lowered too.
+  sines.peaks_are_near_one(truth.sine(ticks(angle)), trig.bits())    // Only its peaks are moved.
+  sines.peaks_are_near_one(truth.cosine(ticks(angle)), trig.bits())  // So are the cosine's.
 }
 
 pub proof fn only_peaks_are_saturated(trig: Cordic, angle: Angle) {
@@ -289,7 +287,7 @@ pub proof fn negating_a_count_negates_its_angle(count: Int, per_turn: Int) {
 
   // Each is the nearest angle, and there's never a tie to break.
   a_count_gives_the_nearest_angle(count, per_turn)
-  a_count_gives_the_nearest_angle(-count, per_turn)
+  a_count_gives_the_nearest_angle(-count, per_turn)  // This is the one behind.
   within_turn = count.floor_mod(per_turn)
   prove (-count).floor_mod(per_turn) == if within_turn == 0 { 0 } else { per_turn - within_turn }
   if within_turn != 0 {

@@ -64,7 +64,6 @@ proof fn roots_are_small(ratio: Ratio, p: Point, step: Int) {
   claim p.is_within(size) and p.x <= size and 1000 * (p.x + p.y) <= 1415 * size
 
   scaling_keeps_order(p.length_squared(), size * size, ratio.down)
-  prove (p.x - p.y) * (p.x - p.y) >= 0
 }
 
 proof fn product_of_roots(ratio: Ratio, p: Point, step: Int) {
@@ -291,6 +290,7 @@ proof fn shares_are_enough(bits: Int, width: Int, size: Int) {
   claim axis_error(width, bits + 2).at(size) <= size * loop_share(bits, width)
   claim spare(bits, width) * fine <= size * root_share(bits, width)
 
+  // A fixed error is the largest share of the shortest vector.
   mul_monotonic(shortest(width), size, share_of(axis_error(width, bits + 2).fixed, width))
 
   // The roots' step is a fixed error too.

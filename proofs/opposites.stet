@@ -250,7 +250,6 @@ proof fn unloaded_is_good(plan: Plan, a: Int, b: Int, corner: Angle) {
   errors_add_up(error, a * up * fine, b * up * fine, exact * up, short * fine, size, plan.bits)
   scaling.unload_rounds(zoom, n)
   unloading(found, n, exact, (a + b) * fine + exact, up, plan.bits)
-  scaling_keeps_order(found, a + b + 1, up)
 }
 
 pub spec fn answer(plan: Plan, a: Int, b: Int, corner: Angle) -> Int {

@@ -254,7 +254,6 @@ pub proof fn answer_is_good(plan: Plan, vector: Vector, angle: Angle) {
     mirrors = fold_vector(vector).mirrors
     start_is_in_first_eighth(plan, vector)
     scaling.loading(zoom, v)
-    images.unfolding_keeps_length(start, zoom.size(v), mirrors)
     registers_are_near(plan, start, zoom.size(v), mirrors, angle)
     near_is_good_enough(plan, zoom, v, ticks(angle), in_registers(plan, start, mirrors, angle))
   }
@@ -273,13 +272,12 @@ pub proof fn what_rotate_does(trig: Cordic, vector: Vector, angle: Angle) {
   claim if trig.rotate(vector, angle) returns found { point(found) == exact }
   claim if trig.rotate(vector, angle) fails _ { not (fits(exact.x) and fits(exact.y)) }
 
-  unfold answer(trig.plan, vector, angle)
   if nearest_quarter(angle).1 != 0 {
     (plan, image, scale) = (trig.plan, fold_vector(vector), scaling.scale_for(trig.plan, vector))
     turn = image.mirrors.fold_turn(angle)
     (quarters, rest) = nearest_quarter(turn)
     start_is_in_first_eighth(plan, vector)
-    scaling.what_load_magnitude_does(plan, vector, image.x)
+    scaling.what_load_magnitude_does(plan, vector, image.x)  // This one sets the scale.
     scaling.what_load_magnitude_does(plan, vector, image.y)  // It's loaded at the same scale.
     start = Vector { x: scale.load_magnitude(image.x), y: scale.load_magnitude(image.y) }
     prove point(start) == start_for(plan, vector)

@@ -69,8 +69,6 @@ proof fn mirrors_give_the_rest(plan: Plan, vector: Vector, angle: Angle) {
   claim if v.y == v.x { behind == swapped(ahead) }
 
   (zoom, start) = (zoom_for(plan, vector), start_for(plan, vector))
-  unfold in_registers(plan, start, mirrors, angle)
-  unfold folded_answer(plan, vector, angle.negated())
   opposite_angles_are_images(plan, start, angle)
   end = around(plan, start, mirrors.fold_turn(angle))
   scaling.signs_are_alike(zoom, end.x)
@@ -83,7 +81,6 @@ pub proof fn answer_is_mirrored(plan: Plan, vector: Vector, image: Vector, angle
   claim answer(plan, image, angle.negated()) == answer(plan, vector, angle).mirrored()
 
   if nearest_quarter(angle).1 != 0 {
-    prove angle.negated().negated() == angle
     images_share_an_answer(plan, vector, image, angle)  // Only their mirrors differ.
     images_share_an_answer(plan, vector, image, angle.negated())
     mirrors_give_the_rest(plan, vector, angle)
