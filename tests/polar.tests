@@ -78,6 +78,13 @@ test "the axes and the diagonals have exact bearings" {
   }
 }
 
+test "at 2 bits, the diagonal stays exact and its neighbors go to the axes" {
+  trig = Cordic.new(2)
+  expect trig.atan2(4, 5) == zero_angle
+  expect trig.atan2(5, 5) == eighth_turn
+  expect trig.atan2(6, 5) == quarter_turn
+}
+
 test "mirrored bearings give mirrored counts" {
   trig = Cordic.new(16)
   (left, right) = (trig.atan2(3, 4), trig.atan2(-3, 4))
@@ -125,6 +132,12 @@ test "a length that doesn't fit is refused" {
   trig = Cordic.new(16)
   expect trig.length(Vector { x: Int.min_value(), y: 0 }) fails Overflow {}
   expect trig.to_polar(Vector { x: Int.max_value(), y: Int.max_value() }) fails Overflow {}
+}
+
+test "whether a length that's just too large is refused depends on the accuracy" {
+  vector = Vector { x: Int.max_value(), y: 1 << 40 }
+  expect Cordic.new(16).length(vector) == Int.max_value()
+  expect Cordic.new(52).length(vector) fails Overflow {}
 }
 
 test "a negative length points the opposite way" {

@@ -34,6 +34,19 @@ test "the thinnest right triangle keeps its angle" {
   expect marks(trig, trig.acos_ratio(longest - 1, longest)) is 333_772 | 333_773
 }
 
+test "at 1 bit, only a side of zero gives a right angle" {
+  trig = Cordic.new(1)
+  expect trig.acos_ratio(1, 1000) == zero_angle
+  expect trig.acos_ratio(0, 1000) == quarter_turn
+  expect trig.acos_ratio(-1, 1000) == half_turn
+}
+
+test "the cosine next to one has the same angle as a ratio of longer sides" {
+  trig = Cordic.new(16)
+  expect trig.acos(65_535) == Angle.from_count(58, 65_536)
+  expect trig.acos_ratio(65_535_000, 65_536_000) == Angle.from_count(58, 65_536)
+}
+
 test "every small right triangle has good angles at the low accuracies" {
   trig = Cordic.new(each(1..=8))
   for hypotenuse in 1..=24 {
@@ -84,6 +97,11 @@ test "a side and a hypotenuse give the remaining side" {
   expect trig.remaining_side(7, 7) == 0
   expect trig.remaining_side(0, longest) == longest
   expect Cordic.new(52).remaining_side(longest - 1, longest) == 4_294_967_296
+}
+
+test "a remaining side gets closer with more bits" {
+  (bits, side) = each((8, 1_730_560), (16, 1_732_048), (24, 1_732_051))
+  expect Cordic.new(bits).remaining_side(1_000_000, 2_000_000) == side
 }
 
 test "every small right triangle has a good remaining side at the low accuracies" {

@@ -52,6 +52,16 @@ test "the largest and smallest vectors are turned as promised" {
   }
 }
 
+test "a very small turn can go the wrong way" {
+  found = Cordic.new(8).rotate(Vector { x: 1_000_000, y: 0 }, Angle.from_count(1, 65_536))
+  expect found == Vector { x: 1_000_000, y: -288 }
+}
+
+test "a vector that's off the axes can get a coordinate that's a little over its length" {
+  found = Cordic.new(8).rotate(Vector { x: 19_660, y: 26_213 }, Angle.from_count(55_796, 65_536))
+  expect found == Vector { x: 32_773, y: -179 }
+}
+
 test "polar coordinates of every size are placed as promised at every accuracy" {
   trig = Cordic.new(each(1..=52))
   var rng = random.new(trig.bits())
@@ -82,6 +92,14 @@ test "a wave for a 16-bit register stays in it" {
   trig = Cordic.new(8)
   for k in 0..4096 {
     expect is_within_amplitude(trig, 32_767, Angle.from_count(k, 4096))
+  }
+}
+
+test "a vector on an axis stays in a 16-bit register that its length fits" {
+  trig = Cordic.new(8)
+  for k in 0..4096 {
+    found = trig.rotate(Vector { x: 0, y: -32_767 }, Angle.from_count(k, 4096))
+    expect found.x.abs() <= 32_767 and found.y.abs() <= 32_767
   }
 }
 
@@ -144,6 +162,25 @@ test "a count of quarter turns wraps, and a negative one turns clockwise" {
   expect vector.turned_by_quarters(4) == vector
   expect vector.turned_by_quarters(Int.min_value()) == vector
   expect vector.turned_by_quarters(Int.max_value()) == Vector { x: 4, y: -3 }
+}
+
+test "a count of quarter turns is refused only where it would negate the lowest Int" {
+  vector = Vector { x: Int.min_value(), y: 5 }
+  expect vector.turned_by_quarters(0) == vector
+  expect vector.turned_by_quarters(1) == Vector { x: -5, y: Int.min_value() }
+  expect vector.turned_by_quarters(each(2, 3)) fails Overflow {}
+}
+
+// This is README.md's warning.
+test "a vector grows out of a 16-bit register if each answer is turned again" {
+  (trig, step) = (Cordic.new(15), Angle.from_degrees(1))
+  var turned = Vector { x: 30_000, y: 0 }
+  for _ in 1..68_518 {
+    turned = trig.rotate(turned, step)
+    expect i16.of(turned.x) is not none and i16.of(turned.y) is not none
+  }
+
+  expect trig.rotate(turned, step) == Vector { x: -7, y: 32_769 }
 }
 
 // This is README.md's recipe.

@@ -37,6 +37,12 @@ test "they're within one unit on each side of every multiple of 45°" {
   }
 }
 
+test "a rising sine can step back by one unit" {
+  trig = Cordic.new(15)
+  expect trig.sin(Angle.from_count(67_662, 1 << 20)) == 12_925
+  expect trig.sin(Angle.from_count(67_663, 1 << 20)) == 12_924
+}
+
 test "quarter turns give exactly zero or plus or minus one" {
   trig = Cordic.new(each(1..=52))
   one = 1 << trig.bits()

@@ -31,6 +31,11 @@ test "sides whose sum doesn't fit still give their corner" {
   expect marks is 750_599_937_895_082 | 750_599_937_895_083
 }
 
+test "a small triangle and a huge one of the same shape have the same corner" {
+  n = each(1, 100_000_000_000_000_000)
+  expect Cordic.new(16).corner(5 * n, 7 * n, 8 * n) == Angle.from_count(14_889, 65_536)
+}
+
 test "right angles and flat triangles are exact at every accuracy" {
   (trig, n) = (Cordic.new(each(1..=52)), each(1, 1_000_003, longest / 29))
   expect trig.corner(3 * n, 4 * n, 5 * n) == quarter_turn
@@ -109,6 +114,11 @@ test "an arm's reach is found from its elbow" {
   expect trig.opposite_side(150_000, 250_000, Angle.from_degrees(120)) == reach
   expect trig.opposite_side(250_000, 150_000, zero_angle) == 100_000
   expect trig.opposite_side(250_000, 150_000, half_turn) == 400_000
+}
+
+test "an opposite side gets closer with more bits" {
+  (bits, side) = each((16, 291_547), (24, 291_548))
+  expect Cordic.new(bits).opposite_side(250_000, 150_000, quarter_turn) == side
 }
 
 test "the longest sides have an opposite side for as long as it fits" {
