@@ -1,8 +1,13 @@
 // Sines, arctangents, lengths and triangles from shifts and additions, as accurate as you ask for.
+//
+// This file has the public calls, by subject. Each heading names the file that has their workings.
 
 pub module
 
 must only panic explicitly
+
+part workings/sines, workings/arccosine, workings/measuring, workings/turning
+part workings/opposite_side
 
 import ./angle as angles
 import ./octant { Folded }
@@ -10,7 +15,7 @@ import ./plan as plans { Bits, Plan, Steps, max_width, shift_rounded }
 import ./root { half_angle_roots, rounded_root, square_roots }
 import ./rotations { Descent }
 import ./triangle { makes_right_triangle, makes_triangle }
-import ./vector as vectors { Scale, magnitude }
+import ./vector as vectors { Scale }
 import ./wide { difference_of_squares, product }
 
 pub type Angle = angles.Angle
@@ -23,6 +28,8 @@ pub const zero_angle: Angle = angles.zero
 pub const eighth_turn: Angle = angles.eighth_turn
 pub const quarter_turn: Angle = angles.quarter_turn
 pub const half_turn: Angle = angles.half_turn
+
+// ## Making a calculator (plan.stet)
 
 // The best accuracy that 64-bit registers can meet.
 pub const max_bits = plans.max_bits
@@ -63,6 +70,8 @@ pub fn Cordic.one(self) -> Int {
   1 << @plan.bits
 }
 
+// ## Sines and cosines (workings/sines.stet)
+
 // Both are scaled so that `Cordic.one()` stands for 1.
 pub data SinCos { sin: Int, cos: Int }
 
@@ -85,60 +94,35 @@ pub fn Cordic.sin_cos_saturated(self, angle: Angle) -> SinCos {
   SinCos { sin: found.sin.clamp(-largest, largest), cos: found.cos.clamp(-largest, largest) }
 }
 
-// The two ends of the eighth lie on mirrors, so their points have to be their own images.
-inline fn Cordic.point_in_first_eighth(self, units: Int) -> (Int, Int) {
-  if units == 0 { return (@one(), 0) }
+// ## Arcsines and arccosines (workings/arccosine.stet)
 
-  // The vector starts short, so that the steps stretch it to a length of 1.
-  start = (1 << @plan.width) - @plan.excess
-  (x, y) = rotations.turn_by(@plan, start, 0, units)
-  cos = shift_rounded(x, @guard_bits())
-  (cos, if units == eighth_turn.units { cos } else { shift_rounded(y, @guard_bits()) })
+// A sine or a cosine was beyond plus or minus one, so no angle has it.
+pub data OutOfRange { value: Int }
+
+OutOfRange is Shown {
+  fn text(self) -> Text { "no angle has a sine or cosine of {@value} at this accuracy" }
 }
 
-// Turns a vector counterclockwise. Each coordinate is off by less than 1/2 + length / 2^bits, and
-// whole quarter turns are exact. Mirroring the vector and the angle exactly mirrors the answer, and
-// adding a quarter turn to either adds exactly that to the answer.
-//
-// Errors add up if an answer is turned again, and the vector tends to grow. To keep one turning,
-// add up the angle, and turn the first vector by the total.
-pub fn Cordic.rotate(self, vector: Vector, angle: Angle) -> Vector fails Overflow {
-  if angles.nearest_quarter(angle) is (whole, 0) { return vector.turned_by_quarters(whole) }
+// Returns the angle from 0° to 180° whose cosine is cosine / one(), to within 2^-bits of a turn.
+pub fn Cordic.acos(self, cosine: Int) -> Angle fails OutOfRange {
+  claim fails == (cosine < -@one() or cosine > @one())
+  claim if fails OutOfRange(refusal) { refusal.value == cosine }
 
-  folded = octant.fold_vector(vector)
-  (quarters, rest) = angles.nearest_quarter(folded.mirrors.fold_turn(angle))
-  scale = Scale.new(folded.x, @plan.width)
-  start = Vector { x: scale.load_magnitude(folded.x), y: scale.load_magnitude(folded.y) }
-  end = @turned_evenly(start, rest).turned_by_quarters(quarters)
-  (x, y) = folded.mirrors.unfold_point(end.x, end.y)
-  Vector { x: scale.unload(x), y: scale.unload(y) }
+  if cosine < -@one() or cosine > @one() { fail OutOfRange { value: cosine } }
+  if cosine == 0 { return quarter_turn }
+  acute = @acute_acos(cosine.abs())
+  if cosine < 0 { half_turn.minus(acute) } else { acute }
 }
 
-// Turns a loaded vector in the first eighth by up to an eighth of a turn either way. One that lies
-// on a mirror is its own image, so its two ways have to be each other's images. A whole eighth
-// takes it to the next mirror, and it has to land exactly on that.
-internal inline fn Cordic.turned_evenly(self, start: Vector, units: Int) -> Vector {
-  proved require 0 <= start.y <= start.x < 1 << 61 and -(1 << 61) <= units <= 1 << 61
+// Returns the angle from -90° to 90° whose sine is sine / one(), to within 2^-bits of a turn.
+pub fn Cordic.asin(self, sine: Int) -> Angle fails OutOfRange {
+  claim fails == (sine < -@one() or sine > @one())
+  claim if fails OutOfRange(refusal) { refusal.value == sine }
 
-  claim result.x > Int.min_value() and result.y > Int.min_value()
-
-  (is_on_axis, is_on_diagonal) = (start.y == 0, start.y == start.x)
-  is_whole_eighth = units.abs() == eighth_turn.units
-  turn = if is_on_axis or is_on_diagonal { units.abs() } else { units }
-  (long_x, long_y) = rotations.turn_by(@plan, start.x, start.y, turn)
-  var x = rotations.without_gain(@plan, long_x), y = rotations.without_gain(@plan, long_y)
-  if is_on_axis {
-    // No true coordinate is beyond the length, so this only ever takes away error.
-    (x, y) = (x.clamp(-start.x, start.x), y.clamp(-start.x, start.x))
-    if is_whole_eighth { y = x }
-    if units < 0 { y = -y }
-  } else if is_on_diagonal {
-    if is_whole_eighth { x = 0 }
-    if units < 0 { (x, y) = (y, x) }
-  }
-
-  Vector { x, y }
+  quarter_turn.minus(@acos(sine))
 }
+
+// ## Bearings and lengths (workings/measuring.stet)
 
 pub data Polar { length: Int, angle: Angle }
 
@@ -169,6 +153,26 @@ pub fn Cordic.to_polar(self, vector: Vector) -> Polar fails Overflow {
   Polar { length: @length_after(folded, halfway), angle: @bearing_after(folded, finished) }
 }
 
+// ## Turning vectors (workings/turning.stet)
+
+// Turns a vector counterclockwise. Each coordinate is off by less than 1/2 + length / 2^bits, and
+// whole quarter turns are exact. Mirroring the vector and the angle exactly mirrors the answer, and
+// adding a quarter turn to either adds exactly that to the answer.
+//
+// Errors add up if an answer is turned again, and the vector tends to grow. To keep one turning,
+// add up the angle, and turn the first vector by the total.
+pub fn Cordic.rotate(self, vector: Vector, angle: Angle) -> Vector fails Overflow {
+  if angles.nearest_quarter(angle) is (whole, 0) { return vector.turned_by_quarters(whole) }
+
+  folded = octant.fold_vector(vector)
+  (quarters, rest) = angles.nearest_quarter(folded.mirrors.fold_turn(angle))
+  scale = Scale.new(folded.x, @plan.width)
+  start = Vector { x: scale.load_magnitude(folded.x), y: scale.load_magnitude(folded.y) }
+  end = @turned_evenly(start, rest).turned_by_quarters(quarters)
+  (x, y) = folded.mirrors.unfold_point(end.x, end.y)
+  Vector { x: scale.unload(x), y: scale.unload(y) }
+}
+
 // Returns the vector with this length and bearing, as accurately as `rotate` does. A negative
 // length points the opposite way. Neither coordinate is larger in magnitude than the length, so
 // only the lowest Int can be refused.
@@ -176,41 +180,7 @@ pub fn Cordic.from_polar(self, polar: Polar) -> Vector fails Overflow {
   @rotate(Vector { x: polar.length, y: 0 }, polar.angle)
 }
 
-// A sine or a cosine was beyond plus or minus one, so no angle has it.
-pub data OutOfRange { value: Int }
-
-OutOfRange is Shown {
-  fn text(self) -> Text { "no angle has a sine or cosine of {@value} at this accuracy" }
-}
-
-// Returns the angle from 0° to 180° whose cosine is cosine / one(), to within 2^-bits of a turn.
-pub fn Cordic.acos(self, cosine: Int) -> Angle fails OutOfRange {
-  claim fails == (cosine < -@one() or cosine > @one())
-  claim if fails OutOfRange(refusal) { refusal.value == cosine }
-
-  if cosine < -@one() or cosine > @one() { fail OutOfRange { value: cosine } }
-  if cosine == 0 { return quarter_turn }
-  acute = @acute_acos(cosine.abs())
-  if cosine < 0 { half_turn.minus(acute) } else { acute }
-}
-
-// Returns the angle from -90° to 90° whose sine is sine / one(), to within 2^-bits of a turn.
-pub fn Cordic.asin(self, sine: Int) -> Angle fails OutOfRange {
-  claim fails == (sine < -@one() or sine > @one())
-  claim if fails OutOfRange(refusal) { refusal.value == sine }
-
-  quarter_turn.minus(@acos(sine))
-}
-
-// Half of acos(c) is the bearing of (sqrt(1 + c), sqrt(1 - c)). That needs no multiplication, and
-// stays accurate next to 1, where the cosine is too flat for a search to find the angle.
-internal inline fn Cordic.acute_acos(self, cosine: Int) -> Angle {
-  require 0 < cosine <= @one()
-
-  if cosine == @one() { return zero_angle }
-  (x, y) = square_roots(@one() + cosine, @one() - cosine, @plan.bits)
-  @doubled_bearing(x, y)
-}
+// ## Triangles (workings/arccosine.stet and workings/opposite_side.stet)
 
 // Returns the angle from 0° to 180° whose cosine is side / hypotenuse, to within 2^-bits of a turn.
 // The hypotenuse has to be positive, and the side no larger in magnitude.
@@ -286,85 +256,4 @@ pub fn Cordic.opposite_side(self, a: Int, b: Int, corner: Angle) -> Int
   if corner == zero_angle { return longer - shorter }
   if corner == half_turn { return longer.checked_add(shorter) else fail Overflow {} }
   @span(longer, shorter, corner)
-}
-
-// Returns the distance between the far ends of two sides. It's the shorter that's turned, since a
-// turn's error grows with its vector. Both are scaled first, so that only the last rounding counts.
-internal fn Cordic.span(self, longer: Int, shorter: Int, corner: Angle) -> Int fails Overflow {
-  // A `proved require` would leave a guard on the shorter's shift, and that guard multiplies.
-  require 0 < shorter <= longer
-
-  scale = Scale.new(u64(longer), max_width)
-  (long, short) = (scale.load_magnitude(u64(longer)), scale.load_magnitude(u64(shorter)))
-
-  // The scale leaves these three so much room that they never fail, as proofs/opposites.stet shows.
-  end = @from_polar(Polar { length: short, angle: corner })
-  across = long.checked_sub(end.x) else fail Overflow {}
-  distance = @length(Vector { x: across, y: end.y })
-
-  // No true side is beyond the sum or short of the difference, so these only take away error.
-  max(scale.unload(min(distance, long + short)), longer - shorter)
-}
-
-// Works as `acos` does. A bearing doesn't depend on its vector's scale, so nothing is divided.
-internal fn Cordic.wide_acos(self, side: i128, hypotenuse: i128) -> Angle {
-  proved require hypotenuse > 0 and -hypotenuse <= side <= hypotenuse
-
-  if side == 0 { return quarter_turn }
-  acute = @wide_acute_acos(side.abs(), hypotenuse)
-  if side < 0 { half_turn.minus(acute) } else { acute }
-}
-
-internal inline fn Cordic.wide_acute_acos(self, side: i128, hypotenuse: i128) -> Angle {
-  proved require 0 < side <= hypotenuse
-
-  // At 1 bit every acute angle rounds to zero, but the steps could overshoot 90° and give 180°.
-  if side == hypotenuse or @bits() == 1 { return zero_angle }
-  (x, y) = half_angle_roots(side, hypotenuse, @plan.bits)
-  @doubled_bearing(x, y)
-}
-
-// Returns twice the bearing of a vector of two roots. That doubles its error too, so this takes
-// more steps than a bearing does.
-internal inline fn Cordic.doubled_bearing(self, x: Int, y: Int) -> Angle {
-  proved require 0 <= x < 4 << @bits() and 0 <= y < 4 << @bits()
-
-  spare_bits = @guard_bits() - 2
-  half =
-    rotations.descend(@plan, Descent { x: x << spare_bits, y: y << spare_bits }, 0, @plan.steps)
-  @rounded_angle(half.turned << 1)
-}
-
-inline fn Cordic.descent(self, folded: Folded, steps: Steps) -> Descent {
-  scale = Scale.new(folded.x, @plan.width)
-  start = Descent { x: scale.load_magnitude(folded.x), y: scale.load_magnitude(folded.y) }
-  rotations.descend(@plan, start, 0, steps)
-}
-
-inline fn Cordic.length_after(self, folded: Folded, descent: Descent) -> Int fails Overflow {
-  larger = Int.of(folded.x) else fail Overflow {}
-  if folded.y == 0 { return larger }
-  measured = Scale.new(folded.x, @plan.width).unload(rotations.without_gain(@plan, descent.x))
-
-  // No true length is under a coordinate, so this only ever takes away error.
-  max(measured, larger)
-}
-
-inline fn Cordic.bearing_after(self, folded: Folded, descent: Descent) -> Angle {
-  in_eighth = if folded.y == 0 {
-    zero_angle
-  } else if folded.y == folded.x {
-    eighth_turn
-  } else {
-    @rounded_angle(descent.turned)
-  }
-
-  folded.mirrors.unfold_angle(in_eighth)
-}
-
-// Rounds an angle in the plan's units to the good bits of a turn, which has 3 more than an eighth.
-internal inline fn Cordic.rounded_angle(self, turned: Int) -> Angle {
-  claim result.units % (1 << (64 - @bits())) == 0 by { cases @bits() }
-
-  Angle { units: u64.wrap(shift_rounded(turned, @guard_bits() + 3)) <<% (64 - @bits()) }
 }
