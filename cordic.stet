@@ -6,8 +6,8 @@ pub module
 
 must only panic explicitly
 
-part workings/sines, workings/arccosine, workings/measuring, workings/turning
-part workings/opposite_side
+part workings/sines, workings/arccosine, workings/loading, workings/measuring
+part workings/turning, workings/opposite_side
 
 import ./angle as angles
 import ./octant { Folded }
@@ -129,8 +129,8 @@ pub data Polar { length: Int, angle: Angle }
 // Returns the bearing of the point (x, y), which is off by less than 2^-bits of a turn. The axes
 // and the diagonals are exact, and the origin gives zero.
 pub fn Cordic.atan2(self, y: Int, x: Int) -> Angle {
-  folded = octant.fold_vector(Vector { x, y })
-  @bearing_after(folded, @descent(folded, @plan.bearing_steps()))
+  loaded = @load(Vector { x, y })
+  @bearing_after(loaded, @descent(loaded, @plan.bearing_steps()))
 }
 
 // Returns the angle whose tangent is tangent / one(), to within 2^-bits of a turn.
@@ -141,16 +141,16 @@ pub fn Cordic.atan(self, tangent: Int) -> Angle { @atan2(tangent, @one()) }
 pub fn Cordic.length(self, vector: Vector) -> Int fails Overflow {
   claim if succeeds { result >= 0 }
 
-  folded = octant.fold_vector(vector)
-  @length_after(folded, @descent(folded, @plan.length_steps()))
+  loaded = @load(vector)
+  @length_after(loaded, @descent(loaded, @plan.length_steps()))
 }
 
 // Returns what `length` and `atan2` do, in one pass.
 pub fn Cordic.to_polar(self, vector: Vector) -> Polar fails Overflow {
-  folded = octant.fold_vector(vector)
-  halfway = @descent(folded, @plan.length_steps())
+  loaded = @load(vector)
+  halfway = @descent(loaded, @plan.length_steps())
   finished = rotations.descend(@plan, halfway, @plan.length_steps(), @plan.bearing_steps())
-  Polar { length: @length_after(folded, halfway), angle: @bearing_after(folded, finished) }
+  Polar { length: @length_after(loaded, halfway), angle: @bearing_after(loaded, finished) }
 }
 
 // ## Turning vectors (workings/turning.stet)
@@ -163,14 +163,7 @@ pub fn Cordic.to_polar(self, vector: Vector) -> Polar fails Overflow {
 // add up the angle, and turn the first vector by the total.
 pub fn Cordic.rotate(self, vector: Vector, angle: Angle) -> Vector fails Overflow {
   if angles.nearest_quarter(angle) is (whole, 0) { return vector.turned_by_quarters(whole) }
-
-  folded = octant.fold_vector(vector)
-  (quarters, rest) = angles.nearest_quarter(folded.mirrors.fold_turn(angle))
-  scale = Scale.new(folded.x, @plan.width)
-  start = Vector { x: scale.load_magnitude(folded.x), y: scale.load_magnitude(folded.y) }
-  end = @turned_evenly(start, rest).turned_by_quarters(quarters)
-  (x, y) = folded.mirrors.unfold_point(end.x, end.y)
-  Vector { x: scale.unload(x), y: scale.unload(y) }
+  @turned_in_registers(vector, angle)
 }
 
 // Returns the vector with this length and bearing, as accurately as `rotate` does. A negative

@@ -2,22 +2,28 @@
 
 part of cordic
 
-inline fn Cordic.descent(self, folded: Folded, steps: Steps) -> Descent {
-  scale = Scale.new(folded.x, @plan.width)
-  start = Descent { x: scale.load_magnitude(folded.x), y: scale.load_magnitude(folded.y) }
-  rotations.descend(@plan, start, 0, steps)
+// Takes this many steps toward the x axis. A length needs about half as many as a bearing, so
+// `to_polar` reads its length from the first steps, and then takes the rest.
+inline fn Cordic.descent(self, loaded: Loaded, steps: Steps) -> Descent {
+  Vector { x, y } = loaded.start()
+  rotations.descend(@plan, Descent { x, y }, 0, steps)
 }
 
-inline fn Cordic.length_after(self, folded: Folded, descent: Descent) -> Int fails Overflow {
-  larger = Int.of(folded.x) else fail Overflow {}
-  if folded.y == 0 { return larger }
-  measured = Scale.new(folded.x, @plan.width).unload(rotations.without_gain(@plan, descent.x))
+// Returns the length, which is where the descent left x, once the gain and the scale are taken off.
+// A vector on an axis doesn't use the descent, so that its length is exact.
+inline fn Cordic.length_after(self, loaded: Loaded, descent: Descent) -> Int fails Overflow {
+  larger = Int.of(loaded.folded.x) else fail Overflow {}
+  if loaded.folded.y == 0 { return larger }
+  measured = loaded.scale.unload(rotations.without_gain(@plan, descent.x))
 
   // No true length is under a coordinate, so this only ever takes away error.
   max(measured, larger)
 }
 
-inline fn Cordic.bearing_after(self, folded: Folded, descent: Descent) -> Angle {
+// Returns the bearing, which is how far the descent turned, taken back out through the mirrors. A
+// vector on an axis or a diagonal doesn't use the descent, so that its bearing is exact.
+inline fn Cordic.bearing_after(self, loaded: Loaded, descent: Descent) -> Angle {
+  folded = loaded.folded
   in_eighth = if folded.y == 0 {
     zero_angle
   } else if folded.y == folded.x {

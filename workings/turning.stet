@@ -2,6 +2,16 @@
 
 part of cordic
 
+// Turns the vector's image in the first eighth, and takes the answer back out through the mirrors.
+// The steps only have to cover what's left of the angle after its nearest quarter turn.
+inline fn Cordic.turned_in_registers(self, vector: Vector, angle: Angle) -> Vector fails Overflow {
+  loaded = @load(vector)
+  (quarters, rest) = angles.nearest_quarter(loaded.folded.mirrors.fold_turn(angle))
+  end = @turned_evenly(loaded.start(), rest).turned_by_quarters(quarters)
+  (x, y) = loaded.folded.mirrors.unfold_point(end.x, end.y)
+  Vector { x: loaded.scale.unload(x), y: loaded.scale.unload(y) }
+}
+
 // Turns a loaded vector in the first eighth by up to an eighth of a turn either way. One that lies
 // on a mirror is its own image, so its two ways have to be each other's images. A whole eighth
 // takes it to the next mirror, and it has to land exactly on that.
