@@ -248,5 +248,5 @@ pub fn Cordic.opposite_side(self, a: Int, b: Int, corner: Angle) -> Int
   (longer, shorter) = (max(a, b), min(a, b))
   if corner == zero_angle { return longer - shorter }
   if corner == half_turn { return longer.checked_add(shorter) else fail Overflow {} }
-  @span(longer, shorter, corner)
+  @distance_between_ends(longer, shorter, corner)
 }

@@ -136,11 +136,11 @@ pub spec fn is_whole_root(root: Int, n: Int) -> Bool { root * root <= n < (root 
 // that it needs no wider register.
 data Partial { root: Int = 0, remainder: Int }
 
-// Whether the true root of n is at least this one, and less than `span` above it.
-spec fn Partial.is_toward(self, n: Int, span: Int) -> Bool {
+// Whether the true root of n is at least this one, and less than `margin` above it.
+spec fn Partial.is_toward(self, n: Int, margin: Int) -> Bool {
   @root >= 0
-    and 0 <= @remainder < 4 * @root + 2 * span
-    and 2 * n == 2 * @root * @root + @remainder * span
+    and 0 <= @remainder < 4 * @root + 2 * margin
+    and 2 * n == 2 * @root * @root + @remainder * margin
 }
 
 inline fn Partial.after_trying(self, bit: Int) -> Partial {

@@ -347,13 +347,13 @@ proof fn what_from_polar_does(trig: Cordic, polar: Polar) {
   rotated.what_rotate_does(trig, Vector { x: polar.length, y: 0 }, polar.angle)
 }
 
-proof fn what_span_does(trig: Cordic, a: Int, b: Int, corner: Angle) {
+proof fn what_distance_between_ends_does(trig: Cordic, a: Int, b: Int, corner: Angle) {
   require 0 < b <= a <= Int.max_value()
 
   spec exact = max(unloaded(trig.plan, a, b, corner), a - b)
 
-  claim if trig.span(a, b, corner) returns found { found == exact }
-  claim if trig.span(a, b, corner) fails _ { not fits(exact) }
+  claim if trig.distance_between_ends(a, b, corner) returns found { found == exact }
+  claim if trig.distance_between_ends(a, b, corner) fails _ { not fits(exact) }
 
   (plan, zoom, scale) = (trig.plan, zoom_for(a), Scale.new(u64(a), 61))
   (long, short) = (zoom.load(a), zoom.load(b))
@@ -378,5 +378,5 @@ pub proof fn what_opposite_side_does(trig: Cordic, a: Int, b: Int, corner: Angle
   claim if trig.opposite_side(a, b, corner) returns found { found == exact }
   claim if trig.opposite_side(a, b, corner) fails _ { not fits(exact) }
 
-  what_span_does(trig, max(a, b), min(a, b), corner)
+  what_distance_between_ends_does(trig, max(a, b), min(a, b), corner)
 }

@@ -4,7 +4,8 @@ part of cordic
 
 // Returns the distance between the far ends of two sides. It's the shorter that's turned, since a
 // turn's error grows with its vector. Both are scaled first, so that only the last rounding counts.
-internal fn Cordic.span(self, longer: Int, shorter: Int, corner: Angle) -> Int fails Overflow {
+internal fn Cordic.distance_between_ends(self, longer: Int, shorter: Int, corner: Angle) -> Int
+    fails Overflow {
   // A `proved require` would leave a guard on the shorter's shift, and that guard multiplies.
   require 0 < shorter <= longer
 
