@@ -109,9 +109,7 @@ pub fn Cordic.acos(self, cosine: Int) -> Angle fails OutOfRange {
   claim if fails OutOfRange(refusal) { refusal.value == cosine }
 
   if cosine < -@one() or cosine > @one() { fail OutOfRange { value: cosine } }
-  if cosine == 0 { return quarter_turn }
-  acute = @acute_acos(cosine.abs())
-  if cosine < 0 { half_turn.minus(acute) } else { acute }
+  @narrow_acos(cosine)
 }
 
 // Returns the angle from -90° to 90° whose sine is sine / one(), to within 2^-bits of a turn.

@@ -565,7 +565,7 @@ pub proof fn a_hypotenuse_of_one_gives_what_the_inverses_do(trig: Cordic, value:
   claim trig.acos_ratio(value, trig.one()) == trig.acos(value)
   claim trig.asin_ratio(value, trig.one()) == trig.asin(value)
 
-  if 0 < value.abs() < trig.one() { ratios.one_gives_what_acos_does(trig, value.abs()) }
+  inverses.narrow_is_as_wide(trig, value)
 }
 
 pub proof fn a_ratios_two_angles_make_a_quarter_turn(trig: Cordic, side: Int, hypotenuse: Int) {

@@ -4,9 +4,9 @@ import ../cordic { Cordic }
 import ../plan { Bits }
 import ../root as code_roots { leading_root, rounded_root }
 import ../wide { difference_of_squares, headroom }
+import ./arccosines
 import ./plane { abs, squares_keep_order }
 import ./promises { is_good_coordinate }
-import ./ratios
 import ./scaling
 import ./truth { fine, on_circle, root }
 
@@ -84,6 +84,6 @@ pub proof fn of_any_side(trig: Cordic, side: Int, hypotenuse: Int) {
     prove square == hypotenuse * hypotenuse - side * side
     of_any_square(square, hypotenuse, trig.plan.bits)
   } else {
-    ratios.height_is_exact_at_the_ends(side, hypotenuse)
+    arccosines.height_is_exact_at_the_ends(side, hypotenuse)
   }
 }

@@ -1,33 +1,46 @@
 // How an arccosine is found. An arcsine and a triangle's corner are worked out from one.
+//
+// Half of acos(c) is the bearing of (sqrt(1 + c), sqrt(1 - c)). That needs no multiplication, and
+// stays accurate next to 1, where the cosine is too flat for a search to find the angle. A bearing
+// doesn't depend on its vector's scale, so a side is never divided by its hypotenuse.
 
 part of cordic
 
-// Half of acos(c) is the bearing of (sqrt(1 + c), sqrt(1 - c)). That needs no multiplication, and
-// stays accurate next to 1, where the cosine is too flat for a search to find the angle.
-internal inline fn Cordic.acute_acos(self, cosine: Int) -> Angle {
-  require 0 < cosine <= @one()
-
-  if cosine == @one() { return zero_angle }
-  (x, y) = square_roots(@one() + cosine, @one() - cosine, @plan.bits)
-  @doubled_bearing(x, y)
-}
-
-// Works as `acos` does. A bearing doesn't depend on its vector's scale, so nothing is divided.
+// For a triangle, whose lengths can be of any size. Their roots need 128 bits, and a loop each.
 internal fn Cordic.wide_acos(self, side: i128, hypotenuse: i128) -> Angle {
   proved require hypotenuse > 0 and -hypotenuse <= side <= hypotenuse
 
-  if side == 0 { return quarter_turn }
-  acute = @wide_acute_acos(side.abs(), hypotenuse)
-  if side < 0 { half_turn.minus(acute) } else { acute }
+  @arccosine(side, hypotenuse, length => half_angle_roots(length, hypotenuse, @plan.bits))
 }
 
-internal inline fn Cordic.wide_acute_acos(self, side: i128, hypotenuse: i128) -> Angle {
-  proved require 0 < side <= hypotenuse
+// For `acos` and `asin`. This gives just what `wide_acos` does with a hypotenuse of one(), and is
+// only kept for speed. Its roots fit 64 bits and share one loop, so it takes a quarter less time.
+internal inline fn Cordic.narrow_acos(self, cosine: Int) -> Angle {
+  proved require -@one() <= cosine <= @one()
+
+  @arccosine(cosine, @one(), length => square_roots(@one() + length, @one() - length, @plan.bits))
+}
+
+// All that those two share. `roots_for` takes the side's length, and returns the roots of the
+// hypotenuse plus and minus that.
+inline fn Cordic.arccosine<N: Number>(
+  self,
+  side: N,
+  hypotenuse: N,
+  roots_for: fn(N) -> (Int, Int),
+) -> Angle {
+  if side == 0 { return quarter_turn }
+  length = if side < 0 { 0 - side } else { side }
 
   // At 1 bit every acute angle rounds to zero, but the steps could overshoot 90° and give 180°.
-  if side == hypotenuse or @bits() == 1 { return zero_angle }
-  (x, y) = half_angle_roots(side, hypotenuse, @plan.bits)
-  @doubled_bearing(x, y)
+  acute = if length == hypotenuse or @bits() == 1 {
+    zero_angle
+  } else {
+    (x, y) = roots_for(length)
+    @doubled_bearing(x, y)
+  }
+
+  if side < 0 { half_turn.minus(acute) } else { acute }
 }
 
 // Returns twice the bearing of a vector of two roots. That doubles its error too, so this takes
