@@ -6,7 +6,9 @@ import ./proofs/inverses
 import ./proofs/lengths
 import ./proofs/opposites
 import ./proofs/promises { is_good_coordinate, is_good_sine, is_good_vector, is_near_limit }
-import ./proofs/promises { is_good_angle, is_good_bearing, may_not_fit, point, ticks }
+import ./proofs/promises {
+  is_good_triangle_angle, is_good_bearing_or_inverse, may_not_fit, point, ticks,
+}
 import ./proofs/promises { is_good_saturated_sine }
 import ./proofs/ratios
 import ./proofs/remaining
@@ -118,7 +120,7 @@ pub proof fn bearings_are_accurate(trig: Cordic, x: Int, y: Int) {
   claim if x == 0 and y == 0 {
     trig.atan2(y, x) == eighths(0)
   } else {
-    is_good_bearing(trig.atan2(y, x), point(Vector { x, y }), trig.bits())
+    is_good_bearing_or_inverse(trig.atan2(y, x), point(Vector { x, y }), trig.bits())
   }
 
   if x != 0 or y != 0 { bearings.of_any_vector(trig, Vector { x, y }) }
@@ -127,7 +129,7 @@ pub proof fn bearings_are_accurate(trig: Cordic, x: Int, y: Int) {
 pub proof fn arctangents_are_accurate(trig: Cordic, tangent: Int) {
   spec target = Vector { x: 1 << trig.bits(), y: tangent }
 
-  claim is_good_bearing(trig.atan(tangent), point(target), trig.bits())
+  claim is_good_bearing_or_inverse(trig.atan(tangent), point(target), trig.bits())
 
   bearings.of_any_vector(trig, target)
 }
@@ -147,8 +149,8 @@ pub proof fn inverses_are_accurate(trig: Cordic, value: Int) {
 
   spec target = truth.on_circle(value, 1 << trig.bits())
 
-  claim is_good_bearing(trig.acos(value), target, trig.bits())
-  claim is_good_bearing(trig.asin(value), truth.swapped(target), trig.bits())
+  claim is_good_bearing_or_inverse(trig.acos(value), target, trig.bits())
+  claim is_good_bearing_or_inverse(trig.asin(value), truth.swapped(target), trig.bits())
 
   inverses.of_any_value(trig, value)
 }
@@ -485,8 +487,12 @@ pub proof fn angles_of_a_ratio_are_accurate(trig: Cordic, side: Int, hypotenuse:
 
   spec target = truth.on_circle(side, hypotenuse)
 
-  claim is_good_angle(trig.acos_ratio(side, hypotenuse), target, trig.bits())
-  claim is_good_angle(trig.asin_ratio(side, hypotenuse), truth.swapped(target), trig.bits())
+  claim is_good_triangle_angle(trig.acos_ratio(side, hypotenuse), target, trig.bits())
+  claim is_good_triangle_angle(
+    trig.asin_ratio(side, hypotenuse),
+    truth.swapped(target),
+    trig.bits(),
+  )
 
   ratios.of_any_ratio(trig, side, hypotenuse)
 }
@@ -508,7 +514,7 @@ pub proof fn corners_are_accurate(trig: Cordic, a: Int, b: Int, c: Int) {
 
   spec (side, hypotenuse) = (a * a + b * b - c * c, 2 * a * b)
 
-  claim is_good_angle(trig.corner(a, b, c), truth.on_circle(side, hypotenuse), trig.bits())
+  claim is_good_triangle_angle(trig.corner(a, b, c), truth.on_circle(side, hypotenuse), trig.bits())
 
   ratios.what_corner_does(trig, a, b, c)
   ratios.of_any_ratio(trig, side, hypotenuse)

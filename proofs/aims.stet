@@ -2,7 +2,7 @@
 import ../angle { Angle }
 import ../octant { Octant }
 import ./plane { Point, abs, on_axis, scale_cancels, squares_keep_order }
-import ./promises { is_good_bearing, ticks }
+import ./promises { is_good_bearing_or_inverse, ticks }
 import ./quarters { only_right_angles, quarter_turned, unfolded }
 import ./table { estimated, right_angle, tick_arc }
 import ./truth { fine, length, root, sine, turned }
@@ -178,7 +178,7 @@ pub proof fn aim_is_good(v: Point, factor: Int, found: Angle, angle: Int, along:
   require 1 <= bits <= 52, factor > 0, length(v) >= fine, bulk(v.scaled(factor)) >= 1 << 60
   require aims(v.scaled(factor), angle, along, tolerance(bits) + 100), is_same_angle(found, angle)
 
-  claim is_good_bearing(found, v, bits)
+  claim is_good_bearing_or_inverse(found, v, bits)
 
   (p, share) = (v.scaled(factor), tolerance(bits) + 100)
   aim_wraps(v, factor, found, angle, along, share)

@@ -13,7 +13,7 @@ import ./aims { aim_in_mirror, aim_more_loosely, aims, bulk, is_same_angle, tole
 import ./descent
 import ./halves { Ratio, doubled, spare, target_is_on_circle }
 import ./plane { Point, abs, squares_keep_order }
-import ./promises { is_good_bearing }
+import ./promises { is_good_bearing_or_inverse }
 import ./quarters { unfolded }
 import ./scaling
 import ./steps { descended }
@@ -67,10 +67,11 @@ pub spec fn follow_from(acos: Angle, asin: Angle, acute: Int, side: Int) -> Bool
   is_same_angle(acos, angle) and is_same_angle(asin, right_angle - angle)
 }
 
-// Whether both angles keep the stricter of the two promises.
+// Whether both angles keep the stricter promise, which is the one for `acos` and `asin`.
 pub spec fn are_good(acos: Angle, asin: Angle, side: Int, hypotenuse: Int, bits: Bits) -> Bool {
   target = on_circle(side, hypotenuse)
-  is_good_bearing(acos, target, bits) and is_good_bearing(asin, swapped(target), bits)
+  is_good_bearing_or_inverse(acos, target, bits)
+    and is_good_bearing_or_inverse(asin, swapped(target), bits)
 }
 
 proof fn target_is_long(value: Int, one: Int, factor: Int) {

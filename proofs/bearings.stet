@@ -7,7 +7,7 @@ import ../vector { Vector }
 import ./aims { aim_of, aims, bulk, is_same_angle, tolerance }
 import ./descent { axis_error, code_descent, folded, landing, rounded, swept }
 import ./plane { Point, abs, on_axis }
-import ./promises { is_good_bearing, point }
+import ./promises { is_good_bearing_or_inverse, point }
 import ./quarters { unfolded }
 import ./scaling { Zoom, zoom_for }
 import ./steps { Bound, both_off, descended }
@@ -165,7 +165,7 @@ proof fn what_atan2_does(trig: Cordic, vector: Vector) {
 pub proof fn of_any_vector(trig: Cordic, vector: Vector) {
   require vector.x != 0 or vector.y != 0
 
-  claim is_good_bearing(trig.atan2(vector.y, vector.x), point(vector), trig.bits())
+  claim is_good_bearing_or_inverse(trig.atan2(vector.y, vector.x), point(vector), trig.bits())
 
   (plan, v, mirrors) = (trig.plan, folded(vector), fold_vector(vector).mirrors)
   zoom = zoom_for(plan, vector)

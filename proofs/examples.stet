@@ -2,8 +2,10 @@
 // truth.stet or promises.stet could otherwise leave those proofs true, but about something else.
 import ../angle { Angle }
 import ./plane { Point, abs }
-import ./promises { is_good_bearing, is_good_coordinate, is_good_sine, is_near_limit, ticks }
-import ./promises { is_good_angle, is_good_saturated_sine }
+import ./promises {
+  is_good_bearing_or_inverse, is_good_coordinate, is_good_sine, is_near_limit, ticks,
+}
+import ./promises { is_good_triangle_angle, is_good_saturated_sine }
 import ./quarters
 import ./table { is_near_estimate }
 import ./truth { cosine, fine, length, on_circle, opposite_side, sine }
@@ -66,10 +68,10 @@ pub proof fn promises_are_no_looser_than_the_readme() {
 pub proof fn bearings_are_no_looser_than_the_readme() {
   spec east = Point { x: 1, y: 0 }
 
-  claim not is_good_bearing(Angle { units: 1 << 48 }, east, 16)
-  claim not is_good_bearing(Angle { units: 0xffff << 48 }, east, 16)
-  claim not is_good_bearing(Angle { units: 1 << 63 }, east, 16)
-  claim not is_good_angle(Angle { units: 1 << 62 }, east, 2)
+  claim not is_good_bearing_or_inverse(Angle { units: 1 << 48 }, east, 16)
+  claim not is_good_bearing_or_inverse(Angle { units: 0xffff << 48 }, east, 16)
+  claim not is_good_bearing_or_inverse(Angle { units: 1 << 63 }, east, 16)
+  claim not is_good_triangle_angle(Angle { units: 1 << 62 }, east, 2)
 
   plane.squares_keep_order(length(east), fine)
   plane.squares_keep_order(length(east) + 1, fine)

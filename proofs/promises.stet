@@ -63,9 +63,11 @@ pub spec fn may_not_fit(exact: Point, length: Int, bits: Int) -> Bool {
   is_near_limit(exact.x, length, bits) or is_near_limit(exact.y, length, bits)
 }
 
+// The promise of `atan2`, `atan`, `to_polar`, `asin` and `acos`, which is the stricter of two.
+//
 // Whether an angle is less than 2^-bits of a turn from a point's bearing, and at 1 bit less than a
 // quarter turn. Turning the point back by that angle leaves it at an angle that's just the error.
-pub spec fn is_good_bearing(found: Angle, target: Point, bits: Int) -> Bool {
+pub spec fn is_good_bearing_or_inverse(found: Angle, target: Point, bits: Int) -> Bool {
   opaque
 
   require 1 <= bits <= 52
@@ -75,12 +77,15 @@ pub spec fn is_good_bearing(found: Angle, target: Point, bits: Int) -> Bool {
   left.x > 0 and 1000 * abs(left.y) * fine <= 999 * length(target) * sine(last_bit)
 }
 
-// The same promise for a triangle's angle. At 1 or 2 bits that's an axis, which can be off by all
-// but a sliver of a quarter turn. A coordinate's sign shows that exactly, with nothing in hand.
-pub spec fn is_good_angle(found: Angle, target: Point, bits: Int) -> Bool {
+// The promise of `asin_ratio`, `acos_ratio` and `corner`, which is the same from 3 bits up.
+//
+// At 1 or 2 bits the answer is an axis. A triangle can be as thin as you like, so that can be off
+// by all but a sliver of a quarter turn. A coordinate's sign shows that exactly, with nothing in
+// hand.
+pub spec fn is_good_triangle_angle(found: Angle, target: Point, bits: Int) -> Bool {
   require 1 <= bits <= 52
 
-  if bits > 2 { return is_good_bearing(found, target, bits) }
+  if bits > 2 { return is_good_bearing_or_inverse(found, target, bits) }
   (found.units == 0 and target.x > 0)
     or (found.units == 1 << 62 and target.y > 0)
     or (found.units == 2 << 62 and target.x < 0)

@@ -5,7 +5,7 @@ import ../cordic { Cordic }
 import ../wide { difference_of_squares, product }
 import ./arccosines
 import ./plane { abs, squares_keep_order }
-import ./promises { is_good_angle }
+import ./promises { is_good_triangle_angle }
 import ./truth { on_circle, swapped }
 
 pub proof fn of_any_ratio(trig: Cordic, side: i128, hypotenuse: i128) {
@@ -14,8 +14,8 @@ pub proof fn of_any_ratio(trig: Cordic, side: i128, hypotenuse: i128) {
   spec (acos, target) = (trig.wide_acos(side, hypotenuse), on_circle(side, hypotenuse))
   spec asin = quarter_turn.minus(acos)
 
-  claim is_good_angle(acos, target, trig.plan.bits)
-  claim is_good_angle(asin, swapped(target), trig.plan.bits)
+  claim is_good_triangle_angle(acos, target, trig.plan.bits)
+  claim is_good_triangle_angle(asin, swapped(target), trig.plan.bits)
 
   arccosines.what_wide_acos_does(trig, side, hypotenuse)
   if trig.plan.bits >= 3 {
