@@ -60,6 +60,9 @@ pub fn Angle.to_count(self, per_turn: Int) -> Int fails InvalidPerTurn {
   claim if succeeds { 0 <= result < per_turn }
 
   if per_turn <= 0 { fail InvalidPerTurn { per_turn } }
+
+  // The product is in units of 2^-64 of a mark, so adding 2^63 rounds it, and sends a tie up. Past
+  // 180° that would be toward 0°, so one less is added there, which sends only a tie down.
   half_mark: i128 = if @units <= half_turn.units { 1 << 63 } else { (1 << 63) - 1 }
   nearest = (i128(@units) * per_turn + half_mark) >> 64
   if nearest == per_turn { 0 } else { Int(nearest) }

@@ -1,4 +1,12 @@
 // Square roots, found a bit at a time by shifts and subtractions.
+//
+// Each bit costs a step, so only a root's top bits + 2 bits are found, which is all that an
+// accuracy needs. `square_roots` does that for `acos` and `asin`, whose squares already have the
+// right size. A triangle's squares can be of any size, so they go through three functions:
+// 1. `half_angle_roots` or `rounded_root` shifts a square up to fill 126 bits. A short length then
+//    has as many good bits as a long one.
+// 2. `leading_root` drops the low bits of that square, which can't affect the top of its root.
+// 3. `wide_root` finds the whole root of what's left.
 import ./plan { Bits, shift_rounded }
 import ./wide { headroom }
 
@@ -32,6 +40,8 @@ pub inline fn square_roots(a: Int, b: Int, bits: Bits) -> (Int, Int) {
 pub fn half_angle_roots(side: i128, hypotenuse: i128, bits: Bits) -> (Int, Int) {
   proved require 0 <= side < hypotenuse
 
+  // The sum and the gap are quartered to fit 126 bits, and `leading_root` then drops 122 - 2 * bits
+  // more, which makes 124 - 2 * bits in all.
   spec up = 1 << headroom(hypotenuse)
   spec down = 1 << (124 - 2 * bits)
 
@@ -46,12 +56,17 @@ pub fn half_angle_roots(side: i128, hypotenuse: i128, bits: Bits) -> (Int, Int) 
   (leading_root(half_sum >> 1, bits), leading_root(half_gap >> 1, bits))
 }
 
-// Returns the top bits + 2 bits of a square root, rounded to the nearest whole number.
+// Returns a square root at its full size, as a whole number. Only its top bits + 2 bits are worked
+// out. Any below those are zeros, and any that fall after the point are rounded to the nearest.
 pub fn rounded_root(square: i128, bits: Bits) -> Int {
   proved require 0 < square < 1 << 126
 
+  // The square is shifted by an even count, so that its root is shifted by just half of that.
   zeros = (headroom(square) - 1) >> 1
   proof even_shift_fits(square, zeros)
+
+  // That root has 63 bits, of which `leading_root` leaves off the low 61 - bits. Shifting by as
+  // many puts the rest back in their places.
   root = leading_root(square << (2 * zeros), bits) << (61 - bits)
   if zeros == 0 { root } else { shift_rounded(root, zeros) }
 }
@@ -70,6 +85,7 @@ pub fn leading_root(n: i128, bits: Bits) -> Int {
 
   claim 0 <= result < 4 << bits and is_root_of_ratio(result, n, 1 << (122 - 2 * bits))
 
+  // That leaves off the root's low 61 - bits, and each of those is two bits of its square.
   wide_root(n >> (122 - 2 * bits), bits)
 }
 

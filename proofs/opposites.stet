@@ -18,8 +18,9 @@ import ./truth { fine, length, opposite_side, root, turned }
 import ./turns
 import ./waves
 
-// The scale that the package picks.
-spec fn zoom_for(longer: Int) -> Zoom {
+// The scale that the package picks for two sides. It's for the widest registers at any accuracy,
+// where the one that `scaling.zoom_for` gives a vector is for the plan's width.
+spec fn widest_zoom(longer: Int) -> Zoom {
   opaque
 
   require 0 < longer <= Int.max_value()
@@ -29,10 +30,10 @@ spec fn zoom_for(longer: Int) -> Zoom {
   Zoom { zeros: Scale.new(u64(longer), 61).zeros, width: 61 }
 }
 
-proof fn loading(a: Int, b: Int) {
+proof fn sides_are_loaded(a: Int, b: Int) {
   require 0 < b <= a <= Int.max_value()
 
-  spec zoom = zoom_for(a)
+  spec zoom = widest_zoom(a)
   spec (long, short) = (zoom.load(a), zoom.load(b))
 
   claim 0 <= short <= long < 1 << 61 and zoom.down() == 8
@@ -209,7 +210,16 @@ proof fn errors_add_up(error: Int, a: Int, b: Int, c: Int, short: Int, size: Int
   claim (1000 * error) << bits <= 999 * (a + b + c)
 }
 
-proof fn unloading(found: Int, n: Int, exact: Int, perimeter: Int, up: Int, bits: Bits) {
+// A side's allowance is a share of the perimeter, and it may use all of that. `unloading` in
+// scaling.stet is about a share of a vector's length, and has to leave a tenth of it to spare.
+proof fn unloading_keeps_it_good(
+  found: Int,
+  n: Int,
+  exact: Int,
+  perimeter: Int,
+  up: Int,
+  bits: Bits,
+) {
   require up > 0, 2 * abs(found * up - 8 * n) <= up
   require (1000 * abs(8 * n * fine - exact * up)) << bits <= 999 * perimeter * up
 
@@ -225,9 +235,9 @@ spec fn unloaded(plan: Plan, a: Int, b: Int, corner: Angle) -> Int {
 
   require 0 < b <= a <= Int.max_value()
 
-  loading(a, b)
-  (long, short) = (zoom_for(a).load(a), zoom_for(a).load(b))
-  zoom_for(a).unload(min(distance(plan, long, short, corner), long + short))
+  sides_are_loaded(a, b)
+  (long, short) = (widest_zoom(a).load(a), widest_zoom(a).load(b))
+  widest_zoom(a).unload(min(distance(plan, long, short, corner), long + short))
 }
 
 proof fn unloaded_is_good(plan: Plan, a: Int, b: Int, corner: Angle) {
@@ -237,7 +247,7 @@ proof fn unloaded_is_good(plan: Plan, a: Int, b: Int, corner: Angle) {
 
   claim is_good_coordinate(found, exact, (a + b) * fine + exact, plan.bits) and found <= a + b
 
-  (zoom, up) = (zoom_for(a), zoom_for(a).up())
+  (zoom, up) = (widest_zoom(a), widest_zoom(a).up())
   (long, short) = (zoom.load(a), zoom.load(b))
   size = length(point(gap_of(plan, long, short, corner)))
   n = min(distance(plan, long, short, corner), long + short)
@@ -249,7 +259,7 @@ proof fn unloaded_is_good(plan: Plan, a: Int, b: Int, corner: Angle) {
   error = abs(8 * n * fine - exact * up)
   errors_add_up(error, a * up * fine, b * up * fine, exact * up, short * fine, size, plan.bits)
   scaling.unload_rounds(zoom, n)
-  unloading(found, n, exact, (a + b) * fine + exact, up, plan.bits)
+  unloading_keeps_it_good(found, n, exact, (a + b) * fine + exact, up, plan.bits)
 }
 
 pub spec fn answer(plan: Plan, a: Int, b: Int, corner: Angle) -> Int {
@@ -321,14 +331,16 @@ pub proof fn answer_is_even(plan: Plan, a: Int, b: Int, corner: Angle) {
 
   claim answer(plan, a, b, corner.negated()) == answer(plan, a, b, corner)
 
-  distance_is_even(plan, zoom_for(a).load(a), zoom_for(a).load(b), corner)
+  distance_is_even(plan, widest_zoom(a).load(a), widest_zoom(a).load(b), corner)
 }
 
-// These are what tie the rest to the code.
-proof fn what_unload_does(a: Int, n: Int) {
+// The rest of this file ties all that to the code.
+
+// This is `scaling.what_unload_does` for the widest zoom, and a distance that isn't negative.
+proof fn what_widest_unload_does(a: Int, n: Int) {
   require 0 < a <= Int.max_value(), 0 <= n <= Int.max_value()
 
-  spec (scale, exact) = (Scale.new(u64(a), 61), zoom_for(a).unload(n))
+  spec (scale, exact) = (Scale.new(u64(a), 61), widest_zoom(a).unload(n))
 
   claim exact >= 0
   claim if scale.unload(n) returns found { found == exact }
@@ -355,9 +367,9 @@ proof fn what_distance_between_ends_does(trig: Cordic, a: Int, b: Int, corner: A
   claim if trig.distance_between_ends(a, b, corner) returns found { found == exact }
   claim if trig.distance_between_ends(a, b, corner) fails _ { not fits(exact) }
 
-  (plan, zoom, scale) = (trig.plan, zoom_for(a), Scale.new(u64(a), 61))
+  (plan, zoom, scale) = (trig.plan, widest_zoom(a), Scale.new(u64(a), 61))
   (long, short) = (zoom.load(a), zoom.load(b))
-  loading(a, b)
+  sides_are_loaded(a, b)
   prove scale.zeros == zoom.zeros
   prove scale.load_magnitude(u64(a)) == long and scale.load_magnitude(u64(b)) == short
 
@@ -367,7 +379,7 @@ proof fn what_distance_between_ends_does(trig: Cordic, a: Int, b: Int, corner: A
   distance_is_near(plan, long, short, corner)
 
   n = min(far, long + short)
-  if n >= 0 { what_unload_does(a, n) }
+  if n >= 0 { what_widest_unload_does(a, n) }
 }
 
 pub proof fn what_opposite_side_does(trig: Cordic, a: Int, b: Int, corner: Angle) {

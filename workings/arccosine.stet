@@ -48,6 +48,8 @@ inline fn Cordic.arccosine<N: Number>(
 internal inline fn Cordic.doubled_bearing(self, x: Int, y: Int) -> Angle {
   proved require 0 <= x < 4 << @bits() and 0 <= y < 4 << @bits()
 
+  // The roots have up to bits + 2 bits, so they already take up two of the guard bits. Shifting by
+  // the rest makes them fill the registers.
   spare_bits = @guard_bits() - 2
   half =
     rotations.descend(@plan, Descent { x: x << spare_bits, y: y << spare_bits }, 0, @plan.steps)
