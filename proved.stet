@@ -638,29 +638,21 @@ pub proof fn triangles_have_only_good_bits(trig: Cordic, a: Int, b: Int, c: Int)
 }
 
 // Makes each of a calculator's calls, with any arguments. A refusal doesn't skip the next one.
-pub fn every_call_is_safe(bits: Int, angle: Angle, vector: Vector, polar: Polar, value: Int) {
+pub fn every_calculator_call_is_safe(trig: Cordic, angle: Angle, a: Int, b: Int, c: Int) {
   claim never panics
   claim never allocates
   claim terminates
 
-  trig = Cordic.new(bits) catch _ { return }
+  _ = Cordic.new(a) catch _ {}
   _ = (trig.bits(), trig.steps(), trig.guard_bits(), trig.one())
   _ = (trig.sin_cos(angle), trig.sin(angle), trig.cos(angle), trig.sin_cos_saturated(angle))
-  _ = (trig.atan2(vector.y, vector.x), trig.atan(value))
-  _ = trig.asin(value) catch _ {}
-  _ = trig.acos(value) catch _ {}
-  _ = trig.length(vector) catch _ {}
-  _ = trig.to_polar(vector) catch _ {}
-  _ = trig.from_polar(polar) catch _ {}
-  _ = trig.rotate(vector, angle) catch _ {}
-}
-
-// The same for the calls that solve triangles.
-pub fn every_triangle_call_is_safe(trig: Cordic, a: Int, b: Int, c: Int, angle: Angle) {
-  claim never panics
-  claim never allocates
-  claim terminates
-
+  _ = trig.asin(a) catch _ {}
+  _ = trig.acos(a) catch _ {}
+  _ = (trig.atan2(a, b), trig.atan(a))
+  _ = trig.length(Vector { x: a, y: b }) catch _ {}
+  _ = trig.to_polar(Vector { x: a, y: b }) catch _ {}
+  _ = trig.rotate(Vector { x: a, y: b }, angle) catch _ {}
+  _ = trig.from_polar(Polar { length: a, angle }) catch _ {}
   _ = trig.asin_ratio(a, b) catch _ {}
   _ = trig.acos_ratio(a, b) catch _ {}
   _ = trig.remaining_side(a, b) catch _ {}
