@@ -10,7 +10,7 @@ if ! echo "$calls" | grep -qx Cordic.sin; then
   exit 1
 fi
 
-never_panics=$(sed -n '/^pub fn every_.*_is_safe(/,/^}/p' proved.stet)
+never_panics=$(sed -n '/^pub fn every_.*_is_safe(/,/^}/p' laws/errors.stet)
 never_multiplies=$(cat test/probe/calls.stet)
 status=0
 
@@ -26,7 +26,7 @@ expect_call() {
 }
 
 for call in $calls; do
-  expect_call "$never_panics" "$call" "an every_…_is_safe in proved.stet"
+  expect_call "$never_panics" "$call" "an every_…_is_safe in laws/errors.stet"
   case $call in
     Angle.*) ;; # Counts do multiply and divide.
     *) expect_call "$never_multiplies" "$call" test/probe/calls.stet ;;
