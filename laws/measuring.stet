@@ -73,7 +73,7 @@ pub proof fn a_length_is_accepted_as_a_hypotenuse(trig: Cordic, other: Cordic, v
 
 // ## Both at once
 
-// So it's as accurate as they are.
+// So `to_polar` is as accurate as `length` and `atan2` are.
 pub proof fn to_polar_gives_length_and_bearing(trig: Cordic, vector: Vector) {
   claim (trig.to_polar(vector) fails _) == (trig.length(vector) fails _)
   claim if trig.to_polar(vector) returns found {

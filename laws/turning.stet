@@ -90,7 +90,7 @@ pub proof fn turning_the_vector_turns_the_answer(trig: Cordic, vector: Vector, a
 
 // ## Polar coordinates
 
-// So these two are exact at quarter turns as well, and just as symmetric.
+// So `from_polar` is exact at quarter turns as well, and just as symmetric.
 pub proof fn from_polar_gives_what_rotate_does(trig: Cordic, length: Int, angle: Angle) {
   spec (polar, along_axis) = (Polar { length, angle }, Vector { x: length, y: 0 })
 

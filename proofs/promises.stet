@@ -1,4 +1,4 @@
-// README.md's error bounds, in the words that proved.stet uses for them.
+// README.md's error bounds, in the words that laws/errors.stet uses for them.
 //
 // Each keeps a thousandth of its allowance in hand. That's far more than the true values could be
 // off by, so the real error is strictly less than the promised one. A saturated peak is the
