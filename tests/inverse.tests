@@ -1,17 +1,19 @@
 import cordic { Angle, Cordic, OutOfRange, half_turn, quarter_turn, zero_angle }
 import random
+import ./checks { has_no_spare_bits }
 import ./reference
 import ./samples { Bits }
 
 // Whether both inverses are as accurate as promised, in their usual halves of the circle, and have
-// no bits beyond the good ones. At 1 bit, the quarter turns stay exact.
+// no bits beyond the good ones.
 fn has_good_inverses(trig: Cordic, value: Int) -> Bool {
   (asin, acos) = (trig.asin(value), trig.acos(value))
-  reference.asin_error(value, trig.bits(), asin.units) < 1.0
-    and reference.acos_error(value, trig.bits(), acos.units) < 1.0
+  reference.asin_error(value, 1 << trig.bits(), trig.bits(), asin.units) < 1.0
+    and reference.acos_error(value, 1 << trig.bits(), trig.bits(), acos.units) < 1.0
     and -(1 << 62) <= Int.wrap(asin.units) <= 1 << 62
     and acos.units <= 1 << 63
-    and (asin.units | acos.units) % (u64(1) << (64 - max(trig.bits(), 2))) == 0
+    and has_no_spare_bits(trig, asin)
+    and has_no_spare_bits(trig, acos)
 }
 
 test "a half is the sine of 30° and the cosine of 60°" {

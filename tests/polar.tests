@@ -1,5 +1,6 @@
 import cordic { Angle, Cordic, Overflow, Polar, Vector, eighth_turn, quarter_turn, zero_angle }
 import random
+import ./checks { has_no_spare_bits }
 import ./reference
 import ./samples { Bits }
 
@@ -7,8 +8,7 @@ fn has_good_bearing(trig: Cordic, x: Int, y: Int) -> Bool {
   found = trig.atan2(y, x)
   if x == 0 and y == 0 { return found == zero_angle }
 
-  // At 1 or 2 bits, the axes and the diagonals stay exact.
-  found.units % (u64(1) << (64 - max(trig.bits(), 3))) == 0
+  has_no_spare_bits(trig, found, least_bits: 3)
     and reference.bearing_error(x, y, trig.bits(), found.units) < 1.0
 }
 

@@ -76,20 +76,6 @@ fn square_root(n: Integer) -> i128 {
   n.magnitude.sqrt().to_integer().to_i128() else panic("the reference overflowed")
 }
 
-// How far an angle is from the arcsine of sine / 2^bits, in units of 2^-bits of a turn.
-pub fn asin_error(sine: Int, bits: Int, found_units: u64) -> F64 {
-  y = sine << (62 - bits)
-  bearing_error(other_side(y), y, bits, found_units)
-}
-
-pub fn acos_error(cosine: Int, bits: Int, found_units: u64) -> F64 {
-  x = cosine << (62 - bits)
-  bearing_error(x, other_side(x), bits, found_units)
-}
-
-// The third side of a right triangle whose hypotenuse is 2^62.
-fn other_side(side: Int) -> Int { Int(square_root(squared(1 << 62).sub(squared(side)))) }
-
 // The length of (x, y), scaled by 2^60.
 pub fn length(x: Int, y: Int) -> i128 { square_root(squared(x).add(squared(y)).shl(120)) }
 
@@ -103,24 +89,32 @@ pub fn may_overflow(exact: i128, x: Int, y: Int, bits: Int) -> Bool {
   (exact.abs() + (length(x, y) >> bits)) >> 60 >= Int.max_value()
 }
 
-// How far an angle is from the arccosine of side / hypotenuse, in units of 2^-bits of a turn. Both
-// sides are worked out in full, and only then scaled to a hypotenuse of 2^62.
-fn wide_acos_error(side: Integer, hypotenuse: Integer, bits: Int, found_units: u64) -> F64 {
+// The point whose bearing is the arccosine of side / hypotenuse. Both coordinates are worked out in
+// full, and only then scaled to a hypotenuse of 2^62.
+fn on_circle(side: Integer, hypotenuse: Integer) -> (Int, Int) {
   height = hypotenuse.pow(2).sub(side.pow(2)).shl(124).magnitude.sqrt().to_integer()
-  bearing_error(quotient(side.shl(62), hypotenuse), quotient(height, hypotenuse), bits, found_units)
+  (quotient(side.shl(62), hypotenuse), quotient(height, hypotenuse))
 }
 
 fn quotient(n: Integer, divisor: Integer) -> Int {
   n.div_rounded(divisor, :half_even)?.to_int() else panic("the reference overflowed")
 }
 
-pub fn acos_ratio_error(side: Int, hypotenuse: Int, bits: Int, found_units: u64) -> F64 {
-  wide_acos_error(Integer.from_int(side), Integer.from_int(hypotenuse), bits, found_units)
+// How far an angle is from the arccosine of side / hypotenuse, in units of 2^-bits of a turn.
+pub fn acos_error(side: Int, hypotenuse: Int, bits: Int, found_units: u64) -> F64 {
+  (x, y) = on_circle(Integer.from_int(side), Integer.from_int(hypotenuse))
+  bearing_error(x, y, bits, found_units)
+}
+
+// An arcsine is as far from the truth as the rest of its quarter turn is from the arccosine.
+pub fn asin_error(side: Int, hypotenuse: Int, bits: Int, found_units: u64) -> F64 {
+  acos_error(side, hypotenuse, bits, (u64(1) << 62) -% found_units)
 }
 
 pub fn corner_error(a: Int, b: Int, opposite: Int, bits: Int, found_units: u64) -> F64 {
   side = squared(a).add(squared(b)).sub(squared(opposite))
-  wide_acos_error(side, Integer.from_int(a).mul_int(b).mul_int(2), bits, found_units)
+  (x, y) = on_circle(side, Integer.from_int(a).mul_int(b).mul_int(2))
+  bearing_error(x, y, bits, found_units)
 }
 
 // The error in a right triangle's remaining side, as a share of what's allowed.

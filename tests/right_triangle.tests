@@ -1,5 +1,6 @@
 import cordic { Angle, Cordic, InvalidTriangle, half_turn, quarter_turn, zero_angle }
 import random
+import ./checks { has_no_spare_bits }
 import ./reference
 import ./samples
 
@@ -11,9 +12,9 @@ fn marks(trig: Cordic, angle: Angle) -> Int { angle.to_signed_count(trig.one()) 
 // spare bits, and the arcsine and the negated side's angles follow from it exactly.
 fn has_good_angles(trig: Cordic, side: Int, hypotenuse: Int) -> Bool {
   (asin, acos) = (trig.asin_ratio(side, hypotenuse), trig.acos_ratio(side, hypotenuse))
-  reference.acos_ratio_error(side, hypotenuse, trig.bits(), acos.units) < 1.0
+  reference.acos_error(side, hypotenuse, trig.bits(), acos.units) < 1.0
     and acos.units <= quarter_turn.units
-    and acos.units % (u64(1) << (64 - max(trig.bits(), 2))) == 0
+    and has_no_spare_bits(trig, acos)
     and asin.plus(acos) == quarter_turn
     and trig.asin_ratio(-side, hypotenuse) == asin.negated()
     and trig.acos_ratio(-side, hypotenuse) == half_turn.minus(acos)

@@ -4,24 +4,28 @@ import random
 import ./reference
 import ./samples { Bits }
 
-// Whether a vector is turned as promised, or else refused because it might really be too large.
-fn is_turned_well(trig: Cordic, vector: Vector, angle: Angle) -> Bool {
-  found = trig.rotate(vector, angle) catch _ {
+// Whether a call turns a vector as promised, or else refuses because it might really be too large.
+fn is_good_turn(
+  bits: Int,
+  vector: Vector,
+  angle: Angle,
+  call: fn() -> Vector fails Overflow,
+) -> Bool {
+  found = call() catch _ {
     (x, y) = reference.rotated(vector.x, vector.y, angle.units)
-    return reference.may_overflow(max(x.abs(), y.abs()), vector.x, vector.y, trig.bits())
+    return reference.may_overflow(max(x.abs(), y.abs()), vector.x, vector.y, bits)
   }
 
-  reference.rotation_error(vector.x, vector.y, angle.units, trig.bits(), (found.x, found.y)) < 1.0
+  reference.rotation_error(vector.x, vector.y, angle.units, bits, (found.x, found.y)) < 1.0
 }
 
-// The same for the vector that has this length and bearing.
-fn is_placed_well(trig: Cordic, length: Int, angle: Angle) -> Bool {
-  found = trig.from_polar(Polar { length, angle }) catch _ {
-    (x, y) = reference.rotated(length, 0, angle.units)
-    return reference.may_overflow(max(x.abs(), y.abs()), length, 0, trig.bits())
-  }
+fn is_turned_well(trig: Cordic, vector: Vector, angle: Angle) -> Bool {
+  is_good_turn(trig.bits(), vector, angle, () => trig.rotate(vector, angle))
+}
 
-  reference.rotation_error(length, 0, angle.units, trig.bits(), (found.x, found.y)) < 1.0
+fn is_placed_well(trig: Cordic, length: Int, angle: Angle) -> Bool {
+  along_axis = Vector { x: length, y: 0 }
+  is_good_turn(trig.bits(), along_axis, angle, () => trig.from_polar(Polar { length, angle }))
 }
 
 test "a vector turns counterclockwise" {

@@ -1,5 +1,6 @@
 import cordic { Angle, Cordic, InvalidTriangle, Overflow, half_turn, quarter_turn, zero_angle }
 import random
+import ./checks { has_no_spare_bits }
 import ./reference
 import ./samples { extremes }
 
@@ -11,7 +12,7 @@ fn has_good_corner(trig: Cordic, a: Int, b: Int, opposite: Int) -> Bool {
   found = trig.corner(a, b, opposite)
   reference.corner_error(a, b, opposite, trig.bits(), found.units) < 1.0
     and found.units <= half_turn.units
-    and found.units % (u64(1) << (64 - max(trig.bits(), 2))) == 0
+    and has_no_spare_bits(trig, found)
     and trig.corner(b, a, opposite) == found
 }
 
