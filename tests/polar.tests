@@ -49,8 +49,10 @@ test "vectors of every size are measured as promised at every accuracy" {
   }
 }
 
-test "any vector is measured as promised" (bits: Bits, x: Int, y: Int) {
-  expect is_measured_well(Cordic.new(bits), x, y)
+test "any vector is measured as promised" (bits: Bits, long: (Int, Int), short: (i32, i32)) {
+  trig = Cordic.new(bits)
+  expect is_measured_well(trig, long.0, long.1)
+  expect is_measured_well(trig, short.0, short.1)
 }
 
 test "a long vector is measured as promised at a high accuracy" {
@@ -61,12 +63,6 @@ test "the largest and smallest vectors are measured as promised" {
   trig = Cordic.new(each(1, 2, 16, 52))
   (x, y) = (each(samples.extremes), each(samples.extremes))
   expect is_measured_well(trig, x, y)
-}
-
-test "polar coordinates are the length and the bearing" (bits: Bits, x: i32, y: i32) {
-  trig = Cordic.new(bits)
-  vector = Vector { x, y }
-  expect trig.to_polar(vector) == Polar { length: trig.length(vector), angle: trig.atan2(y, x) }
 }
 
 test "the axes and the diagonals have exact bearings" {
@@ -122,27 +118,17 @@ test "a length that's beyond both coordinates isn't raised, even if it's a littl
   expect trig.length(Vector { x: 1_000_000, y: 1_000_000 }) == 1_414_212
 }
 
-test "a vector with the lowest Int as a coordinate is too long" {
-  (trig, vector) = (Cordic.new(16), Vector { x: Int.min_value(), y: 1 })
+test "a length that doesn't fit is refused" {
+  (x, y) = each((Int.min_value(), 0), (Int.min_value(), 1), (Int.max_value(), Int.max_value()))
+  (trig, vector) = (Cordic.new(16), Vector { x, y })
   expect trig.length(vector) fails Overflow {}
   expect trig.to_polar(vector) fails Overflow {}
-}
-
-test "a length that doesn't fit is refused" {
-  trig = Cordic.new(16)
-  expect trig.length(Vector { x: Int.min_value(), y: 0 }) fails Overflow {}
-  expect trig.to_polar(Vector { x: Int.max_value(), y: Int.max_value() }) fails Overflow {}
 }
 
 test "whether a length that's just too large is refused depends on the accuracy" {
   vector = Vector { x: Int.max_value(), y: 1 << 40 }
   expect Cordic.new(16).length(vector) == Int.max_value()
   expect Cordic.new(52).length(vector) fails Overflow {}
-}
-
-test "a negative length points the opposite way" {
-  polar = Polar { length: -1000, angle: Angle.from_degrees(30) }
-  expect Cordic.new(16).from_polar(polar) == Vector { x: -866, y: -500 }
 }
 
 test "an arctangent is as promised for any tangent" (bits: Bits, tangent: Int) {

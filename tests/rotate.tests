@@ -66,6 +66,11 @@ test "a vector that's off the axes can get a coordinate that's a little over its
   expect found == Vector { x: 32_773, y: -179 }
 }
 
+test "a negative length points the opposite way" {
+  polar = Polar { length: -1000, angle: Angle.from_degrees(30) }
+  expect Cordic.new(16).from_polar(polar) == Vector { x: -866, y: -500 }
+}
+
 test "polar coordinates of every size are placed as promised at every accuracy" {
   trig = Cordic.new(each(1..=52))
   var rng = random.new(trig.bits())

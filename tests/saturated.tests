@@ -14,7 +14,9 @@ fn at_count(count: Int) -> (Int, Int) {
   (found.sin, found.cos)
 }
 
-fn keeps_the_rules(trig: Cordic, angle: Angle) -> Bool {
+// Whether both values fit their word even when negated, are within a unit of the truth, and keep
+// their symmetries exactly.
+fn has_good_saturated_sines(trig: Cordic, angle: Angle) -> Bool {
   (found, limit) = (trig.sin_cos_saturated(angle), 1 << trig.bits())
   -limit < found.sin < limit
     and -limit < found.cos < limit
@@ -97,10 +99,10 @@ test "values fit, are within a unit and mirror exactly at every accuracy" {
   trig = Cordic.new(each(1..=52))
   var rng = random.new(trig.bits())
   for _ in 0..100 {
-    expect keeps_the_rules(trig, Angle { units: samples.angle_units(edit rng) })
+    expect has_good_saturated_sines(trig, Angle { units: samples.angle_units(edit rng) })
   }
 }
 
-test "they do for any angle" (bits: Bits, angle: Angle) {
-  expect keeps_the_rules(Cordic.new(bits), angle)
+test "values fit, are within a unit and mirror exactly for any angle" (bits: Bits, angle: Angle) {
+  expect has_good_saturated_sines(Cordic.new(bits), angle)
 }

@@ -3,7 +3,8 @@ import random
 import ./reference
 import ./samples { Bits }
 
-fn error(trig: Cordic, angle: Angle) -> F64 {
+// The larger of the sine's and the cosine's errors, in units of their last bit.
+fn sin_cos_error(trig: Cordic, angle: Angle) -> F64 {
   found = trig.sin_cos(angle)
   reference.sin_cos_error(angle.units, trig.bits(), found.sin, found.cos)
 }
@@ -19,20 +20,20 @@ test "sines and cosines are within one unit at every accuracy" {
   trig = Cordic.new(each(1..=52))
   var rng = random.new(trig.bits())
   for _ in 0..100 {
-    expect error(trig, Angle { units: samples.angle_units(edit rng) }) < 1.0
+    expect sin_cos_error(trig, Angle { units: samples.angle_units(edit rng) }) < 1.0
   }
 }
 
 test "a sine and cosine are within one unit for any angle" (bits: Bits, angle: Angle) {
-  expect error(Cordic.new(bits), angle) < 1.0
+  expect sin_cos_error(Cordic.new(bits), angle) < 1.0
 }
 
-test "they're within one unit on each side of every multiple of 45°" {
+test "sines and cosines are within one unit on each side of every multiple of 45°" {
   trig = Cordic.new(each(1..=52))
   for eighths in 0..8 {
     for offset in -1..=1 {
       angle = Angle.from_count(eighths, 8).plus(Angle { units: u64.wrap(offset) })
-      expect error(trig, angle) < 1.0
+      expect sin_cos_error(trig, angle) < 1.0
     }
   }
 }
