@@ -1,19 +1,13 @@
 # cordic
-Sines, arctangents, vector lengths and triangles without floating point. You say how many good bits
-you need, from 1 to 52, and the package picks the number of CORDIC steps, the guard bits and the
-angle table. A calculator's calls are written with shifts, additions and bit operations, and use no
-heap.
+This package finds sines, bearings, vector lengths and the parts of triangles without floating
+point. It's for programs that have to turn vectors and find angles in whole numbers, such as one
+that drives a motor or a robot arm. You say how many good bits you need, from 1 to 52, and every
+answer is proved to be within the error that's promised for them. It works by CORDIC, a series of
+ever smaller rotations that are made from shifts and additions.
 
-**It can't yet be built for a microcontroller, or for any 32-bit processor,** since Stet has no
-target for one. Today it runs on x86-64 and AArch64 processors, and as JavaScript or Wasm, though
-its tests have only been run on x86-64 Linux. It also builds for 64-bit RISC-V, which Stet calls
-unsupported.
-
-**That a calculator never multiplies or divides is only checked for a plain `stet build`, for x86-64
-and AArch64 Linux.** It isn't checked for a release, or for any other build or processor, and there
-the compiler may multiply. A development build (`--dev`) for x86-64 does so twice in `to_polar`.
-
-Add it to your project with `stet add PATH/TO/THIS/FOLDER trig/cordic`, and then:
+## Getting started
+Add it to your project with `stet add PATH/TO/THIS/FOLDER trig/cordic`. Then make a calculator for
+your accuracy, and call its methods. The comment on each `print` shows what it prints.
 
 ```stet
 import trig/cordic { Angle, Cordic, Vector }
@@ -32,7 +26,17 @@ fn main() {
 }
 ```
 
-demo/main.stet steers a robot arm with it. To build that, run `stet build demo/main.stet -o tmp/arm`.
+For a longer example, demo/main.stet steers a robot arm. Run it with `stet run demo/main.stet`.
+
+## Where it runs
+**It can't yet be built for a microcontroller, or for any 32-bit processor,** since Stet has no
+target for one. Today it runs on x86-64 and AArch64 processors, and as JavaScript or Wasm, though
+its tests have only been run on x86-64 Linux. It also builds for 64-bit RISC-V, which Stet calls
+unsupported.
+
+**That a calculator never multiplies or divides is only checked for a plain `stet build`, for x86-64
+and AArch64 Linux.** It isn't checked for a release, or for any other build or processor, and there
+the compiler may multiply. A development build (`--dev`) for x86-64 does so twice in `to_polar`.
 
 ## Angles
 An `Angle` is a fraction of a turn, counterclockwise from the x axis. Its `units` are a u64 in which
@@ -44,52 +48,41 @@ An `Angle` is a fraction of a turn, counterclockwise from the x axis. Its `units
 or divide, and a `per_turn` that isn't positive fails with `InvalidPerTurn`. A 16-bit binary angle
 `a`, signed or not, needs only a shift: `Angle { units: u64.wrap(a) <<% 48 }`.
 
-An angle that's halfway between two marks goes away from 0°, so left and right give mirrored counts.
-At exactly 180° it goes counterclockwise. Signed and unsigned counts name the same mark, and a mark
-at the half turn counts as negative.
+An angle that's halfway between two marks goes away from 0°, and at exactly 180° it goes
+counterclockwise. Signed and unsigned counts name the same mark, and a mark at the half turn counts
+as negative.
 
-## Calls
-`Cordic.new(bits)` makes a calculator, or fails with `UnsupportedAccuracy`. Its sines, cosines and
-tangents are Ints in which `one()`, or 2^bits, stands for 1. Coordinates can be any Ints, in any
-unit. `bits()`, `steps()` and `guard_bits()` say what was chosen.
+## Sines, bearings and vectors
+`Cordic.new(bits)` makes a calculator, and fails with `UnsupportedAccuracy` unless `bits` is from 1
+to 52. It builds its own angle table, and `bits()`, `steps()` and `guard_bits()` say what it chose.
+Its sines, cosines and tangents are Ints in which `one()`, or 2^bits, stands for 1. Coordinates can
+be any Ints, in any unit.
 
-| Call | Off by less than | Fails with |
+| Call | Gives | Off by less than |
 |-|-|-|
-| `sin(angle)`, `cos(angle)`, `sin_cos(angle)` | 1, which stands for 2^-bits | |
-| `atan2(y, x)`, `atan(tangent)` | 2^-bits of a turn | |
-| `asin(sine)`, `acos(cosine)` | 2^-bits of a turn | `OutOfRange`, beyond ±`one()` |
-| `length(vector)` | 1/2 + length / 2^bits | `Overflow`, if the result doesn't fit an Int |
-| `to_polar(vector)` | as `length` and `atan2` | `Overflow` |
-| `rotate(vector, angle)`, `from_polar(polar)` | 1/2 + length / 2^bits, in each coordinate | `Overflow` |
+| `sin(angle)`, `cos(angle)`, `sin_cos(angle)` | The sine, the cosine, or both | 1, which stands for 2^-bits |
+| `asin(sine)`, `atan(tangent)` | The angle, from -90° to 90° | 2^-bits of a turn |
+| `acos(cosine)` | The angle, from 0° to 180° | 2^-bits of a turn |
+| `atan2(y, x)` | The bearing of (x, y) | 2^-bits of a turn |
+| `length(vector)` | The vector's length | 1/2 + length / 2^bits |
+| `to_polar(vector)` | Its length and its bearing | As `length` and `atan2` |
+| `rotate(vector, angle)` | The vector, turned counterclockwise | 1/2 + length / 2^bits, in each coordinate |
+| `from_polar(polar)` | The vector with that length and bearing | As `rotate` |
 
-A length is never less than the magnitude of either coordinate, so the triangle calls accept it as
-their hypotenuse, unless it's zero.
+`asin` and `acos` fail with `OutOfRange` for a value beyond ±`one()`. The last four calls fail with
+`Overflow` if the result doesn't fit an Int.
 
-`rotate` and `from_polar` are exactly symmetric. If turning (x, y) by an angle gives (p, q), then
-turning (x, -y) by the negated angle gives (p, -q). Turning (x, y) by a quarter turn more gives
-(-q, p), and so does turning (-y, x) by the same angle. No coordinate from `from_polar` is larger in
-magnitude than its length, so a wave never goes beyond its amplitude.
+`vector.turned_by_quarters(count)` needs no calculator. It turns a vector by any number of quarter
+turns, and fails with `Overflow` if that would negate the lowest Int.
 
-`vector.turned_by_quarters(count)` needs no calculator. It turns a vector exactly, by any number of
-quarter turns, and fails with `Overflow` if that would negate the lowest Int.
-
-Time grows with the accuracy. These are nanoseconds a call, in the best round of bench/main.stet on
-an x86-64 server.
-
-| Good bits | Steps | Guard bits | `sin_cos` | `rotate` | `atan2` | `length` | `to_polar` | `asin` |
-|-:|-:|-:|-:|-:|-:|-:|-:|-:|
-| 16 | 18 | 8 | 52 | 77 | 50 | 27 | 55 | 113 |
-| 32 | 34 | 9 | 93 | 126 | 102 | 56 | 114 | 226 |
-| 52 | 54 | 9 | 140 | 189 | 168 | 96 | 174 | 343 |
-
-## Turning a vector again and again
+### Turning a vector again and again
 **Errors add up if you turn each answer again, and those in length lean one way.** Each answer is
 within its error, but tends to be a little longer than the vector that went in. At 15 bits,
 (30000, 0) that's turned by 1° at a time leaves a 16-bit register at the 68,518th turn. More bits
 only slow that down.
 
-So add up the angle, and turn the first vector by the total. Sums of angles are exact, and wrap, so
-each answer then has the error of just one call.
+So add up the angle, and turn the first vector by the total. Sums of angles are exact, so each
+answer then has the error of just one call.
 
 ```stet
 import trig/cordic { Angle, Cordic, Vector, zero_angle }
@@ -107,6 +100,15 @@ fn main() {
   Console.print("({turned.x}, {turned.y})")  // (5210, -29544)
 }
 ```
+
+### An answer isn't always the nearest
+These three are within their errors, but they can be a surprise.
+- A rising sine may step back by one unit. At 15 bits it's 12925 at 67662/2^20 of a turn, and 12924
+  at the next count.
+- A very small turn may go the wrong way. At 8 bits, turning (1000000, 0) by 1/65536 of a turn gives
+  a y of -288, where the true one is 96.
+- A vector that's off the axes may be turned to a coordinate that's a little over its length. At 8
+  bits, (19660, 26213) is 32766.4 long, and turning it by 55796/65536 of a turn gives an x of 32773.
 
 ## Q15 and other signed words
 `one()` doesn't fit a signed word of bits + 1 bits, which holds from -2^bits to 2^bits - 1.
@@ -126,12 +128,9 @@ fn main() {
 }
 ```
 
-**Each value is off by at most 1,** which stands for 2^-bits. The call is never refused, and takes
-about 3 ns more than `sin_cos`. It gives the same values, other than these:
-- Where `sin_cos` gives `one()`, it gives `one() - 1`. So in Q15 the sine of 90° is 32767, which is
-  off by exactly 1.
-- Where `sin_cos` gives `-one()`, it gives `1 - one()`, so that each wave's trough mirrors its peak.
-  So the sine of -90° and the cosine of 180° are both -32767.
+The call is never refused. It gives what `sin_cos` does, except that `one()` becomes `one() - 1`,
+and `-one()` becomes `1 - one()`. So in Q15 the sine of 90° is 32767, and the cosine of 180° is
+-32767. **Each value is off by at most 1,** which stands for 2^-bits.
 
 ## Triangles
 These calls take measured lengths, which can be any Ints in any one unit. Their sums and squares
@@ -153,9 +152,18 @@ triangle is.
 Other lengths fail with `InvalidTriangle`, which holds them in the order that you gave them, as
 `first`, `second` and, from `corner` alone, `third`. `opposite_side` can also fail with `Overflow`.
 
-These are nanoseconds a call, in the best round of bench/triangles.stet on an x86-64 server. Two of
-the calls take an addition for each bit of a length, so they have one time for sides of up to a
-million, and another for sides of up to 2^62.
+## Speed
+Time grows with the accuracy. These are nanoseconds a call, in the best round of the programs in
+bench/ on an x86-64 server. `sin_cos_saturated` takes about 3 ns more than `sin_cos`.
+
+| Good bits | Steps | Guard bits | `sin_cos` | `rotate` | `atan2` | `length` | `to_polar` | `asin` |
+|-:|-:|-:|-:|-:|-:|-:|-:|-:|
+| 16 | 18 | 8 | 52 | 77 | 50 | 27 | 55 | 113 |
+| 32 | 34 | 9 | 93 | 126 | 102 | 56 | 114 | 226 |
+| 52 | 54 | 9 | 140 | 189 | 168 | 96 | 174 | 343 |
+
+Two of the triangle calls take an addition for each bit of a length. So they have one time for sides
+of up to a million, and another for sides of up to 2^62.
 
 | Good bits | `asin_ratio` | `acos_ratio` | `remaining_side` | `corner` | `opposite_side` |
 |-:|-:|-:|-:|-:|-:|
@@ -164,9 +172,11 @@ million, and another for sides of up to 2^62.
 | 52 | 473 | 465 | 186 to 255 | 536 to 666 | 267 |
 
 ## What's proved
-These hold for every accuracy and every input. The claims are in proved.stet, and beside the code.
+These hold for every accuracy and every input, except that a symmetry leaves out any case that would
+have to negate the lowest Int. Each group names the file that has its laws.
 
-**Errors and refusals**
+### Errors and refusals
+The laws are in [laws/errors.stet](laws/errors.stet), and a refusal's terms are beside its call.
 - **Every call is within the error that's given for it above.** The proofs are about the calls
   themselves, so they cover the steps, the guard bits, the angle table and all the rounding.
 - No call of a calculator, an `Angle` or a `Vector` panics, allocates, loops forever or overflows
@@ -176,40 +186,49 @@ These hold for every accuracy and every input. The claims are in proved.stet, an
 - `Overflow` only comes if the true answer is beyond an Int's limits, or within length / 2^bits of
   them. For `opposite_side` that margin is perimeter / 2^bits, and it never comes if a + b fits.
 
-**Sines and cosines**
-- No sine or cosine is beyond ±`one()`, and `sin_cos` gives exactly what `sin` and `cos` do.
-- At quarter turns, `sin` and `cos` give exactly zero or ±`one()`. For those three values, `asin`
-  and `acos` give exact quarter turns.
-- Negating an angle exactly negates its sine and keeps its cosine, in `sin_cos_saturated` too.
-- Adding a half turn exactly negates `sin`, and `cos` is exactly the `sin` of a quarter turn
-  further. Both rules hold in `sin_cos_saturated` too, where a half turn negates both values.
-- Both values from `sin_cos_saturated` fit their word, and still do when they're negated. They're
-  exactly what `sin_cos` gives, except that `one()` becomes `one() - 1`, and `-one()` becomes
-  `1 - one()`.
-
-**Vectors**
-- `to_polar` gives exactly what `length` and `atan2` do, `from_polar` what `rotate` does to
-  (length, 0), and `atan` what `atan2` does with an x of `one()`.
-- No length from `length` or `to_polar` is less than the magnitude of either coordinate. Unless it's
-  zero, `asin_ratio`, `acos_ratio` and `remaining_side` accept it as the hypotenuse for either one.
-- Bearings along the axes and the diagonals are exact.
-- Lengths along the axes are exact, and so are quarter turns by `rotate`, `from_polar` or
-  `turned_by_quarters`. These are refused only when the answer doesn't fit an Int.
-- `rotate` and `from_polar` have the exact symmetries that are given under Calls. If one call of
-  such a pair is answered, then so is the other.
-- No coordinate from `from_polar` is larger in magnitude than its length, and it refuses no length
-  other than the lowest Int.
-
-**Angles**
+### Angles
+The laws are in [laws/angles.stet](laws/angles.stet), and those about sums are in angle.stet.
+- Sums wrap and counts round just as is described above.
+- Turning a count into an angle and back gives the same count, less any whole turns. Adding a whole
+  turn to a count gives the same angle.
+- Negating a count negates its angle. Negating any angle other than 180° negates its count, signed
+  or not, give or take whole turns.
 - An angle that a calculator returns is a multiple of 2^-bits of a turn, or of 45° at 1 or 2 bits.
-- Negating y negates `atan2`, negating a sine negates `asin`, and negating a count negates its
-  angle.
-- Sums of angles wrap, and adding a whole turn to a count gives the same angle.
-- A count gives the nearest angle, and an angle gives the nearest count, with ties as under Angles.
-  Turning a count into an angle and back gives the same count, less any whole turns.
-- Negating any angle other than 180° negates its count, signed or not, give or take whole turns.
 
-**Triangles**
+### Sines, cosines and their inverses
+The laws are in [laws/sines.stet](laws/sines.stet).
+- No sine or cosine is beyond ±`one()`, and `sin_cos` gives exactly what `sin` and `cos` do.
+- At quarter turns, `sin` and `cos` give exactly zero or ±`one()`.
+- Negating an angle exactly negates its sine and keeps its cosine. Adding a half turn exactly
+  negates both, and a cosine is exactly the sine of a quarter turn further.
+- `sin_cos_saturated` has those symmetries too. Its values fit their word, and differ from those of
+  `sin_cos` just as is described above.
+- `asin` and `acos` give exact quarter turns for zero and ±`one()`, and negating a sine negates its
+  `asin`.
+
+### Bearings and lengths
+The laws are in [laws/measuring.stet](laws/measuring.stet).
+- Bearings along the axes and the diagonals are exact, and negating y negates `atan2`.
+- `atan` gives exactly what `atan2` does with an x of `one()`.
+- A length along an axis is exact, and is refused only if it doesn't fit an Int.
+- No length is less than the magnitude of either coordinate. Unless it's zero, `asin_ratio`,
+  `acos_ratio` and `remaining_side` accept it as the hypotenuse for either one.
+- `to_polar` gives exactly what `length` and `atan2` do.
+
+### Turning vectors
+The laws are in [laws/turning.stet](laws/turning.stet).
+- Quarter turns by `rotate` or `turned_by_quarters` are exact, and are refused only if the answer
+  doesn't fit an Int.
+- `rotate` is exactly symmetric. If turning (x, y) by an angle gives (p, q), then turning (x, -y) by
+  the negated angle gives (p, -q). Turning (x, y) by a quarter turn more gives (-q, p), and so does
+  turning (-y, x) by the same angle. If one call of such a pair is answered, then so is the other.
+- `from_polar` gives exactly what `rotate` does to (length, 0), so those rules hold for it too.
+- No coordinate from `from_polar` is larger in magnitude than its length, so a wave never goes
+  beyond its amplitude. It refuses no length other than the lowest Int.
+
+### Triangles
+The laws are in [laws/triangles.stet](laws/triangles.stet), except for a remaining side's range,
+which is with its error.
 - `asin_ratio` and `acos_ratio` add up to exactly a quarter turn, and over a hypotenuse of `one()`
   they give exactly what `asin` and `acos` do. Negating the side negates the arcsine, and a side of
   zero or ± the hypotenuse gives exact quarter turns.
@@ -220,56 +239,35 @@ These hold for every accuracy and every input. The claims are in proved.stet, an
   exactly |a - b| at 0°, and exactly a + b at 180° if that fits an Int.
 - Swapping a and b changes no corner or opposite side. Negating a corner keeps its opposite side.
 
-The symmetries leave out any case that would have to negate the lowest Int.
+## What the proofs take on trust
+The true answers and the error bounds are defined by hand. The prover has no real numbers, so
+proofs/truth.stet and proofs/plane.stet define the true answers in whole ones, to 120 fraction bits.
+To allow for that rounding, proofs/promises.stet makes each bound tighter by a thousandth of its
+2^-bits, and it isn't proved that this is enough. Two bounds need no such margin. One is a saturated
+peak's toward ±1, which no real sine can pass, and the other is a triangle's angle at 1 or 2 bits,
+which only depends on a sign.
 
-## Where the proofs stop
-- **A result is within its error, but isn't always the nearest.** These three can be a surprise:
-  - A rising sine may step back by one unit. At 15 bits it's 12925 at 67662/2^20 of a turn, and
-    12924 at the next count.
-  - A very small turn may go the wrong way. At 8 bits, turning (1000000, 0) by 1/65536 of a turn
-    gives a y of -288, where the true one is 96.
-  - A vector that's off the axes may be turned to a coordinate that's a little over its length. At 8
-    bits, (19660, 26213) is 32766.4 long, and turning it by 55796/65536 of a turn gives an x of
-    32773.
-- **The true answers and the error bounds are defined by hand.** The prover has no real numbers, so
-  proofs/truth.stet and proofs/plane.stet define the true answers in whole ones, to 120 fraction
-  bits. To allow for that rounding, proofs/promises.stet makes each bound tighter by a thousandth of
-  its 2^-bits. That this is enough isn't proved. A saturated peak's bound isn't tightened toward ±1,
-  which no real sine can pass. As checks on the definitions, it's proved that their quarter turn is
-  a right angle, that they agree with mpmath at two angles, and that they refuse some answers that
-  are just too far off (proofs/examples.stet).
-- **The calls are listed by hand.** A new one needs its own laws in proved.stet, and a line in an
-  `every_…_is_safe` there. test/every_call_is_listed.sh fails if that line is missing, but it can't
-  tell if a law is.
-
-The rest of proofs/ is the argument, which the prover checks. It follows the code closely, so a
-change to a call's steps needs the same change there, even if the bound would still hold.
-
-| Files in proofs/ | What they show |
-|-|-|
-| turns, quarters, images, aims | The laws of true rotations and bearings |
-| table | Each angle in the table is the one that its step turns by |
-| steps, scaling, descent | What the loops, and getting into and out of the registers, can cost |
-| sines, rotated, lengths, bearings, inverses | Each call's costs add up to less than its bound |
-| waves | Turned vectors are symmetric, and a wave stays within its amplitude |
-| halves, ratios | Twice the bearing of two square roots is the arccosine of any ratio |
-| remaining, opposites | A triangle's sides are within their bounds and their ranges |
-| counts | A count rounds the same way on both sides of zero |
+As checks on those definitions, it's proved that their quarter turn is a right angle, that they
+agree with mpmath at two angles, and that they refuse some answers that are just too far off.
 
 ## What's only tested
-- That a calculator never multiplies, divides or uses a float, and nor does the demo in finding a
-  pose. test/shifts_and_adds.sh reads the machine code of a plain build, as a C library for x86-64
-  and AArch64 Linux, and not of any other build or processor. This is the one rule of
-  `sin_cos_saturated` that isn't proved.
-- That `asin`, `asin_ratio` and `atan` stay from -90° to 90°, and `acos`, `acos_ratio` and `corner`
-  from 0° to 180°.
-- That the examples on this page print what they say, and that the true length of the vector
-  that's turned by a total stays less than 1 from 30000.
-- The words in a refusal, and the numbers that `steps()` and `guard_bits()` report.
+- A calculator never multiplies, divides or uses a float, and nor does the demo in finding a pose. A
+  script reads the machine code of a C library, for the builds that are named under "Where it runs".
+- `asin`, `acos`, `atan`, `asin_ratio`, `acos_ratio` and `corner` stay within the ranges of angles
+  that the tables give.
+- The proof that no call panics, allocates or loops forever leaves out no public call.
+- The examples on this page print what they say. In the one that turns a vector by a total, the true
+  length stays less than 1 from 30000.
+- A refusal has the right words, and `steps()` and `guard_bits()` report the right numbers.
 
-The bounds are tested too, in ways that share nothing with the proofs' definitions. Results are
-compared with a 120-bit Taylor series at every accuracy. test/sweep.stet compares them with floats,
-for every angle at up to 16 bits, every `asin` and `acos` at up to 20, and every short triangle and a
-sample of the longest at up to 40. tests/budget.tests adds up each plan's worst case by hand, leaving
-out the triangles, and doesn't look at the calls. `sin_cos_saturated` is compared with the Taylor
-series, and with `sin_cos` at all of a 16-bit encoder's angles, but isn't in the sweep or budget.
+The error bounds are tested as well as proved, in three ways that share nothing with the proofs'
+definitions.
+- The tests compare results with a 120-bit Taylor series or exact squares, at every accuracy. They
+  also compare `sin_cos_saturated` with `sin_cos`, at all of a 16-bit encoder's angles.
+- test/sweep.stet compares results with floats. It tries every angle at up to 16 bits, every `asin`
+  and `acos` at up to 20, and every short triangle and a sample of the longest at up to 40. It
+  leaves out `sin_cos_saturated`.
+- tests/budget.tests adds up each plan's worst case by hand, without looking at the calls. It leaves
+  out the triangles and `sin_cos_saturated`.
+
+To work on the package itself, start with AGENTS.md.
