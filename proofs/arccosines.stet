@@ -163,7 +163,6 @@ pub proof fn near_an_axis(
 
   (flat, share) = (if acute == 0 { target } else { swapped(target) }, tolerance(bits))
   along = flat.x * fine
-  prove flat.length_squared() == target.length_squared()
   aims.aim_along_axis(flat, share)
   if acute == 0 {
     aim_more_loosely(flat, 0, along, share, share + 8)
@@ -183,7 +182,7 @@ pub proof fn answer_is_good(trig: Cordic, side: i128, hypotenuse: i128, acos: An
   if 0 < abs(side) < hypotenuse {
     between_the_axes(trig, side, hypotenuse, acos, asin)
   } else {
-    height_is_exact_at_the_ends(abs(side), hypotenuse)
+    height_is_exact_at_the_ends(abs(side), hypotenuse)  // So the target is on the axis.
     near_an_axis(side, hypotenuse, answer(trig, abs(side), hypotenuse), acos, asin, trig.plan.bits)
   }
 }
@@ -242,7 +241,6 @@ pub proof fn what_wide_acos_does(trig: Cordic, side: i128, hypotenuse: i128) {
 
   if 0 < abs(side) < hypotenuse and trig.plan.bits > 1 {
     (x, y) = half_angle_roots(abs(side), hypotenuse, trig.plan.bits)
-    prove roots_for(abs(side), hypotenuse, trig.plan.bits) == Point { x, y }
     what_doubled_bearing_does(trig, x, y)
   }
 }

@@ -31,8 +31,6 @@ proof fn either_axis_is_good(trig: Cordic, value: Int, acos: Angle, asin: Angle)
 
   c = abs(value)
   arccosines.coarse_answers(trig, c, one)
-  arccosines.height_is_exact_at_the_ends(c, one)
-  aims.tolerance_is_under_the_sine(bits)
   if 0 < c < one {
     coarse_targets(c, one)
     halves.target_is_on_circle(c, one, 1)
@@ -65,8 +63,8 @@ proof fn one_has_the_same_roots(trig: Cordic, c: Int) {
   shift_of_sum(bits + 2, 124 - 2 * bits)
   divisor_cancels(x, sum, 1 << (124 - 2 * bits))
   divisor_cancels(y, gap, 1 << (124 - 2 * bits))
-  roots_are_unique(x, sum)
-  roots_are_unique(y, gap)
+  roots_are_unique(x, sum)  // Each pair is the two whole roots,
+  roots_are_unique(y, gap)  // so the pairs are the same.
   if square_roots(one + c, one - c, bits) returns (narrow_x, narrow_y) {
     roots_are_unique(narrow_x, sum)
     roots_are_unique(narrow_y, gap)

@@ -1,7 +1,6 @@
 // Why a length is as accurate as promised.
 import ../cordic { Cordic }
 import ../plan { Bits, Plan, guard_bits_for }
-import ../rotations { without_gain }
 import ../vector { Vector }
 import ./descent { descent_error, folded, landing, swept }
 import ./plane { Point, abs }
@@ -124,9 +123,7 @@ pub proof fn what_length_does(trig: Cordic, vector: Vector) {
   claim if trig.length(vector) returns found { found == answer(trig.plan, vector) }
   claim if trig.length(vector) fails _ { not fits(answer(trig.plan, vector)) }
 
-  end = descent.code_descent(trig.plan, vector, trig.plan.length_steps())
   descent.what_descent_does(trig.plan, vector, trig.plan.length_steps())
-  scaling.what_unload_does(trig.plan, vector, without_gain(trig.plan, end.x))
 }
 
 pub proof fn of_any_vector(trig: Cordic, vector: Vector) {

@@ -23,7 +23,6 @@ pub proof fn of_any_ratio(trig: Cordic, side: i128, hypotenuse: i128) {
   } else {
     // The answer is an axis, and the target only has to be on its side of the origin.
     arccosines.coarse_answers(trig, abs(side), hypotenuse)
-    arccosines.height_is_exact_at_the_ends(side, hypotenuse)
   }
 }
 

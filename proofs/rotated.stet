@@ -276,7 +276,6 @@ pub proof fn what_rotate_does(trig: Cordic, vector: Vector, angle: Angle) {
     (plan, image, scale) = (trig.plan, fold_vector(vector), scaling.scale_for(trig.plan, vector))
     turn = image.mirrors.fold_turn(angle)
     (quarters, rest) = nearest_quarter(turn)
-    start_is_in_first_eighth(plan, vector)
     scaling.what_load_magnitude_does(plan, vector, image.x)  // This one sets the scale.
     scaling.what_load_magnitude_does(plan, vector, image.y)  // It's loaded at the same scale.
     start = Vector { x: scale.load_magnitude(image.x), y: scale.load_magnitude(image.y) }
