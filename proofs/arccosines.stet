@@ -212,7 +212,7 @@ proof fn half_angle_fits(plan: Plan, start: Point) {
   prove steps.half_unit(plan.width) >= 2
 }
 
-proof fn what_doubled_bearing_does(trig: Cordic, x: Int, y: Int) {
+pub proof fn what_doubled_bearing_does(trig: Cordic, x: Int, y: Int) {
   require 0 <= x < 4 << trig.bits(), 0 <= y < 4 << trig.bits()
 
   spec angle = doubled(trig.plan, Point { x, y })

@@ -7,7 +7,7 @@ import ../root as code_roots { half_angle_roots, is_whole_root, square_roots }
 import ./aims
 import ./arccosines { answer, are_good, follow_from }
 import ./halves
-import ./plane { abs, squares_keep_order }
+import ./plane { Point, abs, squares_keep_order }
 import ./truth { fine, on_circle, root }
 
 // Both coordinates of the target are small enough for either axis to be a good bearing.
@@ -71,12 +71,24 @@ proof fn one_has_the_same_roots(trig: Cordic, c: Int) {
   }
 }
 
+// At 1 bit only `wide_acos` skips its steps, but those of `narrow_acos` give zero too.
+proof fn a_half_rounds_to_zero(trig: Cordic) {
+  require trig.plan.bits == 1
+
+  claim square_roots(3, 1, 1) == (4, 2) and trig.doubled_bearing(4, 2).units == 0
+
+  prove halves.doubled(trig.plan, Point { x: 4, y: 2 }) == 0
+
+  arccosines.what_doubled_bearing_does(trig, 4, 2)
+}
+
 pub proof fn narrow_is_as_wide(trig: Cordic, value: Int) {
   require -trig.one() <= value <= trig.one()
 
   claim trig.narrow_acos(value) == trig.wide_acos(value, trig.one())
 
   if 0 < abs(value) < trig.one() { one_has_the_same_roots(trig, abs(value)) }
+  if trig.bits() == 1 { a_half_rounds_to_zero(trig) }
 }
 
 pub proof fn of_any_value(trig: Cordic, value: Int) {

@@ -10,7 +10,12 @@ part of cordic
 internal fn Cordic.wide_acos(self, side: i128, hypotenuse: i128) -> Angle {
   proved require hypotenuse > 0 and -hypotenuse <= side <= hypotenuse
 
-  @arccosine(side, hypotenuse, length => half_angle_roots(length, hypotenuse, @plan.bits))
+  arccosine(side, hypotenuse, length => {
+    // At 1 bit every acute angle rounds to zero, but the steps could overshoot 90° and give 180°.
+    if @bits() == 1 { return zero_angle }
+    (x, y) = half_angle_roots(length, hypotenuse, @plan.bits)
+    @doubled_bearing(x, y)
+  })
 }
 
 // For `acos` and `asin`. This gives just what `wide_acos` does with a hypotenuse of one(), and is
@@ -18,28 +23,20 @@ internal fn Cordic.wide_acos(self, side: i128, hypotenuse: i128) -> Angle {
 internal inline fn Cordic.narrow_acos(self, cosine: Int) -> Angle {
   proved require -@one() <= cosine <= @one()
 
-  @arccosine(cosine, @one(), length => square_roots(@one() + length, @one() - length, @plan.bits))
+  arccosine(cosine, @one(), length => {
+    // 1 bit needs no test here, which would cost time. The only acute angle then is 60°, and that's
+    // too far from 90° for the steps to overshoot.
+    (x, y) = square_roots(@one() + length, @one() - length, @plan.bits)
+    @doubled_bearing(x, y)
+  })
 }
 
-// All that those two share. `roots_for` takes the side's length, and returns the roots of the
-// hypotenuse plus and minus that.
-inline fn Cordic.arccosine<N: Number>(
-  self,
-  side: N,
-  hypotenuse: N,
-  roots_for: fn(N) -> (Int, Int),
-) -> Angle {
+// Deals with the side's sign, and with the three angles that are exact. For any other, `acute_for`
+// takes the side's length, which is between zero and the hypotenuse, and returns its angle.
+inline fn arccosine<N: Number>(side: N, hypotenuse: N, acute_for: fn(N) -> Angle) -> Angle {
   if side == 0 { return quarter_turn }
   length = if side < 0 { 0 - side } else { side }
-
-  // At 1 bit every acute angle rounds to zero, but the steps could overshoot 90° and give 180°.
-  acute = if length == hypotenuse or @bits() == 1 {
-    zero_angle
-  } else {
-    (x, y) = roots_for(length)
-    @doubled_bearing(x, y)
-  }
-
+  acute = if length == hypotenuse { zero_angle } else { acute_for(length) }
   if side < 0 { half_turn.minus(acute) } else { acute }
 }
 
