@@ -282,7 +282,6 @@ pub proof fn what_rotate_does(trig: Cordic, vector: Vector, angle: Angle) {
     prove point(start) == start_for(plan, vector)
     what_turned_evenly_does(trig, start, rest)
     end = trig.turned_evenly(start, rest).turned_by_quarters(quarters)
-    prove point(end) == around(plan, point(start), turn)
     (x, y) = image.mirrors.unfold_point(end.x, end.y)
     prove Point { x, y } == in_registers(plan, point(start), image.mirrors, angle)
     scaling.what_unload_does(plan, vector, x)
