@@ -21,6 +21,7 @@ test "a half is the sine of 30° and the cosine of 60°" {
   expect trig.asin(32_768).to_count(3600) == 300 and trig.acos(32_768).to_count(3600) == 600
   expect trig.asin(-32_768).to_signed_count(3600) == -300
   expect trig.acos(-32_768).to_count(3600) == 1200
+  expect trig.asin(32_768).units == 5461 << 48 and trig.acos(32_768).units == 10_923 << 48
 }
 
 test "every value has good inverses at the low accuracies" {

@@ -22,9 +22,7 @@ fn has_good_angles(trig: Cordic, side: Int, hypotenuse: Int) -> Bool {
 
 test "a side over a hypotenuse gives its angles" {
   trig = Cordic.new(16)
-  asin = marks(trig, trig.asin_ratio(3, 5))
-  expect asin is 6711 | 6712
-  expect marks(trig, trig.acos_ratio(3, 5)) == 16_384 - asin
+  expect marks(trig, trig.asin_ratio(3, 5)) == 6712 and marks(trig, trig.acos_ratio(3, 5)) == 9672
   expect trig.asin_ratio(-3, 5) == trig.asin_ratio(3, 5).negated()
   expect marks(trig, trig.acos_ratio(399_999, 400_000)) is 23 | 24
   expect trig.acos_ratio(-7, 7) == half_turn

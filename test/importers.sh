@@ -1,0 +1,51 @@
+#!/bin/sh
+# Adds the package to other projects that say `must not panic`, and fails unless they're accepted.
+# The package's own proof can't show that, since each importer proves the package's guards again.
+set -eu
+
+package=$PWD
+projects=$(mktemp -d)
+trap 'rm -rf "$projects"' EXIT
+
+# Starts an empty project of this name, and goes into it.
+start_project() {
+  echo "== $1"
+  mkdir "$projects/$1"
+  cd "$projects/$1"
+  head -n 1 "$package/package.stet" >package.stet
+}
+
+start_project arm
+stet add "$package" trig/cordic
+cat >arm.stet <<'END'
+pub module
+
+must not panic
+
+import trig/cordic { Angle, Cordic, InvalidTriangle, OutOfRange }
+
+const trig: Cordic = Cordic.new(16)
+
+pub fn tilt(sine: Int) -> Angle fails OutOfRange { trig.asin(sine) }
+pub fn elbow(a: Int, b: Int, reach: Int) -> Angle fails InvalidTriangle { trig.corner(a, b, reach) }
+END
+stet prove --thorough
+
+# `stet add` fails if it has to say that the arm isn't fully proved.
+start_project user_of_the_arm
+stet add "$package" trig/cordic
+stet add "$projects/arm" robot/arm
+mkdir src
+cat >src/main.stet <<'END'
+import robot/arm
+import trig/cordic { InvalidTriangle, OutOfRange }
+
+fn main() { Console.print("{arm.tilt(32_768).to_count(65_536)}") }
+
+expect arm.tilt(32_768).units == 5461 << 48
+expect arm.elbow(5, 7, 8).units == 14_889 << 48
+expect arm.tilt(65_537) fails OutOfRange { value: 65_537 }
+expect arm.elbow(5, 7, 13) fails InvalidTriangle { first: 5, second: 7, third: 13 }
+END
+stet release
+test "$(out/main)" = 5461
