@@ -49,3 +49,40 @@ expect arm.elbow(5, 7, 13) fails InvalidTriangle { first: 5, second: 7, third: 1
 END
 stet release
 test "$(out/main)" = 5461
+
+# The rest make every public call. They're written from the signatures, so a new call is tried too.
+cd "$package"
+signatures=$(stet doc cordic.stet --quiet | sed -n 's/^pub fn //p')
+echo "$signatures" | grep -q '^Cordic\.sin('
+
+# A function for each call, such as `pub fn my_sin(trig: Cordic, angle: Angle) -> Int { … }`.
+wrappers=$(echo "$signatures" | awk -F '[.()]' '{
+  type = $1; name = $2; parameters = arguments = $3; outcome = $4
+  receiver = type == "Cordic" ? "trig" : tolower(type)
+  if (!sub(/^self/, receiver ": " type, parameters)) receiver = type
+  gsub(/^self(, )?|: [A-Za-z]+/, "", arguments)
+  printf "pub fn my_%s(%s)%s { %s.%s(%s) }\n", name, parameters, outcome, receiver, name, arguments
+}')
+
+start_library() {
+  start_project "$1"
+  stet add "$package" trig/cordic
+  cat >calls.stet <<'END'
+pub module
+
+must not panic
+
+import trig/cordic { Angle, Cordic, Polar, SinCos, Vector }
+import trig/cordic { InvalidPerTurn, InvalidTriangle, OutOfRange, Overflow, UnsupportedAccuracy }
+
+END
+}
+
+start_library calculator_as_an_argument
+echo "$wrappers" >>calls.stet
+stet prove --thorough
+
+start_library calculator_as_a_constant
+echo 'const trig: Cordic = Cordic.new(16)' >>calls.stet
+echo "$wrappers" | sed -E 's/trig: Cordic(, )?//' >>calls.stet
+stet prove --thorough
