@@ -86,3 +86,32 @@ start_library calculator_as_a_constant
 echo 'const trig: Cordic = Cordic.new(16)' >>calls.stet
 echo "$wrappers" | sed -E 's/trig: Cordic(, )?//' >>calls.stet
 stet prove --thorough
+
+# A program's guards are proved apart from a library's, and one may pass where the other doesn't.
+start_project controller
+stet add "$package" trig/cordic
+mkdir src
+cat >src/main.stet <<END
+must not panic
+
+import trig/cordic { Angle, Cordic, Polar, Vector }
+
+const trig: Cordic = Cordic.new(16)
+
+fn any_int() -> Int { Int.wrap(Random.bytes(8).le64(0) else never) }
+fn any_angle() -> Angle { Angle { units: u64.wrap(any_int()) } }
+fn any_vector() -> Vector { Vector { x: any_int(), y: any_int() } }
+fn any_polar() -> Polar { Polar { length: any_int(), angle: any_angle() } }
+
+fn main() {
+$(echo "$signatures" | awk -F '[.()]' '{
+  type = $1; name = $2; arguments = tolower($3)
+  receiver = type == "Cordic" ? "trig" : "any_" tolower(type) "()"
+  if (!sub(/^self(, )?/, "", arguments)) receiver = type
+  gsub(/[a-z_]+: /, "any_", arguments)
+  gsub(/any_[a-z]+/, "&()", arguments)
+  printf "  _ = %s.%s(%s)\n", receiver, name, arguments
+}')
+}
+END
+stet release
