@@ -92,7 +92,7 @@ pub fn leading_root(n: i128, bits: Bits) -> Int {
 // Returns a square root of up to bits + 2 bits, rounded down. A thin triangle's angle is all in
 // the low half of the square, which `square_roots` takes to be zeros. Here each step brings down
 // one of those bits, as in long division.
-fn wide_root(n: i128, bits: Bits) -> Int {
+inline fn wide_root(n: i128, bits: Bits) -> Int {
   proved require 0 <= n >> (bits + 2) < 4 << bits
 
   claim 0 <= result < 4 << bits and is_whole_root(result, n)
