@@ -23,6 +23,8 @@
 11. I'm never given an angle for lengths that can't make a triangle, and never refused one for
     lengths that meet the call's terms. That's decided exactly, whatever my accuracy, so any
     opposite side that I'm given is accepted back with its two sides.
+12. If my library or my program says `must not panic`, it can make any of the package's calls, with
+    any arguments, and still pass its proof.
 
 ## Other rules
 - `Overflow` goes by the calculated answer, so next to an Int's limits it can go either way. At 16

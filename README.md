@@ -28,6 +28,9 @@ fn main() {
 
 For a longer example, demo/main.stet steers a robot arm. Run it with `stet run demo/main.stet`.
 
+A library or a program that says `must not panic` can make any of the calls. `stet add` counts a few
+places that could panic, but your own proof shows that no call does.
+
 ## Where it runs
 **It can't yet be built for a microcontroller, or for any 32-bit processor,** since Stet has no
 target for one. Today it runs on x86-64 and AArch64 processors, and as JavaScript or Wasm, though
@@ -256,6 +259,9 @@ agree with mpmath at two angles, and that they refuse some answers that are just
 - `asin`, `acos`, `atan`, `asin_ratio`, `acos_ratio` and `corner` stay within the ranges of angles
   that the tables give.
 - The proof that no call panics, allocates or loops forever leaves out no public call.
+- Another project that says `must not panic` is accepted when it makes every call. A script proves
+  such libraries and releases such a program, with the calculator as a 16-bit constant, and in a
+  library as an argument too.
 - The examples on this page print what they say. In the one that turns a vector by a total, the true
   length stays less than 1 from 30000.
 - A refusal has the right words, and `steps()` and `guard_bits()` report the right numbers.

@@ -10,6 +10,9 @@ part of cordic
 internal fn Cordic.wide_acos(self, side: i128, hypotenuse: i128) -> Angle {
   proved require hypotenuse > 0 and -hypotenuse <= side <= hypotenuse
 
+  // That implies this, but an importer's proof needs it as a plain `require` to negate the side.
+  require side > i128.min_value()
+
   arccosine(side, hypotenuse, length => {
     // At 1 bit every acute angle rounds to zero, but the steps could overshoot 90° and give 180°.
     if @bits() == 1 { return zero_angle }
@@ -43,7 +46,8 @@ inline fn arccosine<N: Number>(side: N, hypotenuse: N, acute_for: fn(N) -> Angle
 // Returns twice the bearing of a vector of two roots. That doubles its error too, so this takes
 // more steps than a bearing does.
 internal inline fn Cordic.doubled_bearing(self, x: Int, y: Int) -> Angle {
-  proved require 0 <= x < 4 << @bits() and 0 <= y < 4 << @bits()
+  // With a `proved require`, an importer can't prove that the shifts below are safe.
+  require 0 <= x < 4 << @bits() and 0 <= y < 4 << @bits()
 
   // The roots have up to bits + 2 bits, so they already take up two of the guard bits. Shifting by
   // the rest makes them fill the registers.
